@@ -1,0 +1,114 @@
+// Days, and dates as old records give them, which may lack the day or the month.
+//
+// `time.Date` won't do here, because it refuses days such as 29 February 1700, which are in the
+// registers of countries that still kept the Julian calendar.
+
+pub type Month = Int where 1 <= it <= 12
+pub type DayOfMonth = Int where 1 <= it <= 31
+
+// A record's year has four digits, so that "51" isn't taken for a year.
+pub type Year = Int where 1000 <= it <= 9999
+
+const month_names: List<Text> = [
+  "January", "February", "March", "April", "May", "June", "July", "August", "September", "October",
+  "November", "December",
+]
+
+fn days_in(year: Int, month: Month) -> DayOfMonth {
+  match month {
+    2 => if year % 4 == 0 { 29 } else { 28 }
+    4 | 6 | 9 | 11 => 30
+    else => 31
+  }
+}
+
+pub data Day { year: Int, month: Month, day: DayOfMonth }
+  where 0 <= year <= 9999 and day <= days_in(year, month)
+
+// A number that is larger for a later day, such as 18510330.
+pub fn Day.rank(self) -> Int { @year * 10_000 + @month * 100 + @day }
+
+Day is Shown {
+  fn text(self) -> Text { "{@day} {month_names[@month - 1]} {@year}" }
+}
+
+pub data Date { year: Year, month: Month? = none, day: DayOfMonth? = none }
+  where is_real(year, month, day), "there is no such day"
+
+fn is_real(year: Year, month: Month?, day: DayOfMonth?) -> Bool {
+  known_day = day else return true
+  month is some(known_month) and known_day <= days_in(year, known_month)
+}
+
+// Whether an event with this date may have been on that day.
+pub spec fn Date.covers(self, day: Day) -> Bool {
+  day.year == @year
+    and (@month is none or @month == some(day.month))
+    and (@day is none or @day == some(day.day))
+}
+
+pub fn Date.first_day(self) -> Day {
+  claim @covers(result)
+  claim every day: Day {
+    if @covers(day) { result.rank() <= day.rank() }
+  }
+
+  Day { year: @year, month: @month else 1, day: @day else 1 }
+}
+
+pub fn Date.last_day(self) -> Day {
+  claim @covers(result)
+  claim every day: Day {
+    if @covers(day) { day.rank() <= result.rank() }
+  }
+
+  month = @month else 12
+  Day { year: @year, month, day: @day else days_in(@year, month) }
+}
+
+// True only if it's certain, so "1851" is neither before nor after "March 1851".
+pub fn Date.is_before(self, other: Date) -> Bool { @last_day().rank() < other.first_day().rank() }
+
+pub fn Date.may_equal(self, other: Date) -> Bool {
+  not @is_before(other) and not other.is_before(self)
+}
+
+pub fn Date.is_same_day(self, other: Date) -> Bool { @day is not none and self == other }
+
+Date is Shown {
+  fn text(self) -> Text {
+    month = @month else return "{@year}"
+    if @day is none { "{month_names[month - 1]} {@year}" } else { "{@first_day()}" }
+  }
+}
+
+// Reads "30 Mar 1851", "March 1851", "1851" or "1851-03-30". It refuses "3/4/1851", which means
+// different days in different countries.
+pub fn Date.parse(typed: Str) -> Date? {
+  words = typed.words().list()
+  match words {
+    [day, month, year] => exact_date(year, try month_named(month), day)
+    [month, year] => Date { year: try parse_year(year), month: try month_named(month) }
+    [word] => match word.split('-').list() {
+      [year] => Date { year: try parse_year(year) }
+      [year, month, day] => exact_date(year, try Month.of(try month.parse_digits(10)), day)
+      else => none
+    }
+    else => none
+  }
+}
+
+fn parse_year(digits: Str) -> Year? { Year.of(try digits.parse_digits(10)) }
+
+fn exact_date(year_digits: Str, month: Month, day_digits: Str) -> Date? {
+  year = try parse_year(year_digits)
+  day = try DayOfMonth.of(try day_digits.parse_digits(10))
+  if is_real(year, month, day) { Date { year, month, day } } else { none }
+}
+
+// Three letters are enough to tell the months apart.
+fn month_named(word: Str) -> Month? {
+  start = word.trim_suffix(".").lower_ascii()
+  if start.size < 3 { return none }
+  Month.of(1 + try month_names.find_where(name => name.lower_ascii().starts_with(start)))
+}
