@@ -28,6 +28,22 @@ pub data Day { year: Int, month: Month, day: DayOfMonth }
 // A number that is larger for a later day, such as 18510330.
 pub fn Day.rank(self) -> Int { @year * 10_000 + @month * 100 + @day }
 
+pub fn Day.next(self) -> Day {
+  require @year < 9999
+
+  if @day < days_in(@year, @month) { return Day { ..self, day: @day + 1 } }
+  if @month < 12 { return Day { year: @year, month: @month + 1, day: 1 } }
+  Day { year: @year + 1, month: 1, day: 1 }
+}
+
+// The same day of the year, except that 29 February may have to become the 28th.
+pub fn Day.years_earlier(self, years: Int) -> Day {
+  require 0 <= years <= @year
+
+  year = @year - years
+  Day { year, month: @month, day: min(@day, days_in(year, @month)) }
+}
+
 Day is Shown {
   fn text(self) -> Text { "{@day} {month_names[@month - 1]} {@year}" }
 }

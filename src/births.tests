@@ -1,0 +1,44 @@
+import ./helpers { record }
+
+fn born(lane: [Record], tolerance: Years) -> Text {
+  range = allowed_by_all(lane, tolerance) else return "unknown"
+  if range.is_empty() { "never" } else { "{range.earliest} to {range.latest}" }
+}
+
+test "an age allows one year of birthdays, and the tolerance widens it on both sides" {
+  census = record(:census, "30 Mar 1851", "30")
+  expect born([census], 0) == "31 March 1820 to 30 March 1821"
+  expect born([census], 2) == "31 March 1818 to 30 March 1823"
+}
+
+test "a vague date or age allows more" {
+  expect born([record(:census, "1851", "30")], 0) == "2 January 1820 to 31 December 1821"
+  expect born([record(:census, "6 Jun 1841", "40-44")], 0) == "7 June 1796 to 6 June 1801"
+  expect born([record(:marriage, "1 May 1840", "full")], 1) == "2 May 1729 to 1 May 1820"
+  expect born([record(:marriage, "1 May 1840", "minor")], 1) == "2 May 1818 to 1 May 1828"
+}
+
+test "a baptism is an infant's, unless it gives an age" {
+  expect born([record(:baptism, "3 Feb 1803")], 2) == "4 February 1800 to 3 February 1803"
+  expect born([record(:baptism, "3 Feb 1803", "19")], 0) == "4 February 1783 to 3 February 1784"
+}
+
+test "ranges meet exactly around a leap day and a new year" {
+  expect born([record(:burial, "29 Feb 1852", "31")], 0) == "1 March 1820 to 28 February 1821"
+  expect born([record(:burial, "28 Feb 1851", "30")], 0) == "29 February 1820 to 28 February 1821"
+  expect born([record(:burial, "31 Dec 1851", "0")], 0) == "1 January 1851 to 31 December 1851"
+}
+
+test "each record narrows the lane, in any order" {
+  first = record(:census, "30 Mar 1851", "48")
+  second = record(:census, "7 Apr 1861", "55")
+  expect born([], 2) == "unknown"
+  expect born([first, second], 1) == "never"
+  expect born([first, second], 2) == "8 April 1803 to 30 March 1805"
+  expect born([second, first], 2) == "8 April 1803 to 30 March 1805"
+}
+
+test "the most extreme records have a range" {
+  expect born([record(:burial, "1000", "200")], 200) == "2 January 599 to 31 December 1000"
+  expect born([record(:baptism, "31 Dec 9999")], 0) == "1 January 9999 to 31 December 9999"
+}

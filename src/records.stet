@@ -1,0 +1,64 @@
+// What one old record says about the person who bears the shared name.
+import ./calendar { Date }
+
+// `youngest` is the least age at which it can happen, for a record that doesn't state one. Twelve
+// was long the legal age for a bride.
+pub table Kind | noun: Str         | abbreviation: Str | youngest: Years | happens_once: Bool {
+  baptism      | "baptism"         | "bapt"            | 0               | true
+  marriage     | "marriage"        | "marr"            | 12              | true
+  remarriage   | "remarriage"      | "remr"            | 12              | false
+  child        | "child's baptism" | "chld"            | 12              | false
+  census       | "census"          | "cens"            | 0               | false
+  burial       | "burial"          | "buri"            | 0               | true
+}
+
+// More than any record claims, and less than a year typed in the wrong field.
+pub type Years = Int where 0 <= it <= 200
+
+pub data AgeBand { least: Years, most: Years } where least <= most
+
+// Some censuses give only a band, and many marriage registers say only "of full age" or "minor".
+pub type Age = years(Years) | between(AgeBand) | full | minor
+
+// Reads "48", "40-44", "full" or "minor".
+pub fn Age.parse(typed: Str) -> Age? {
+  word = typed.trim().lower_ascii()
+  if word is "full" | "full age" | "of full age" { return :full }
+  if word == "minor" { return :minor }
+
+  (first, second) = word.cut('-')
+  least = try parse_years(first)
+  most = try parse_years(second else return :years(least))
+  if least <= most { :between(AgeBand { least, most }) } else { none }
+}
+
+fn parse_years(digits: Str) -> Years? { Years.of(try digits.trim().parse_digits(10)) }
+
+Age is Shown {
+  fn text(self) -> Text {
+    match self {
+      :years(years) => "{years}"
+      :between(band) => "{band.least}-{band.most}"
+      :full => "full age"
+      :minor => "minor"
+    }
+  }
+}
+
+// A text is empty if the record doesn't give it.
+pub data Record {
+  kind: Kind,
+  date: Date,
+  place: Text = "",
+  age: Age? = none,
+  spouse: Text = "",
+  birthplace: Text = "",
+  source: Text,
+  note: Text = "",
+}
+
+test "an age reads back as it's shown" (age: Age) { expect Age.parse("{age}") == age }
+
+test "what isn't an age is refused" {
+  expect Age.parse(each("", "-3", "44-40", "1851", "4.5", "old", "1-2-3")) is none
+}
