@@ -87,9 +87,28 @@ pub fn allowed_by_all(lane: [Record], tolerance: Years) -> Range? {
     }
   }
 
+  // Each end is set by one of the records.
+  claim if result is some(range) {
+    (any record in lane { allowed_by(record, tolerance).earliest == range.earliest })
+      and (any record in lane { allowed_by(record, tolerance).latest == range.latest })
+  }
+
   var range = allowed_by(try lane.first(), tolerance)
   for record in lane { range = range.overlap(allowed_by(record, tolerance)) }
   range
+}
+
+pub fn share_a_birthday(a: Record, b: Record, tolerance: Years) -> Bool {
+  not allowed_by(a, tolerance).overlap(allowed_by(b, tolerance)).is_empty()
+}
+
+// Ranges that overlap in pairs all share a day.
+pub proof fn pairs_are_enough(lane: [Record], tolerance: Years) {
+  claim if allowed_by_all(lane, tolerance) is some(range) {
+    range.is_empty() != every a in lane {
+      every b in lane { share_a_birthday(a, b, tolerance) }
+    }
+  }
 }
 
 // Trusting the ages less never rules out a birthday.

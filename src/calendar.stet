@@ -85,6 +85,10 @@ pub fn Date.last_day(self) -> Day {
 // True only if it's certain, so "1851" is neither before nor after "March 1851".
 pub fn Date.is_before(self, other: Date) -> Bool { @last_day().rank() < other.first_day().rank() }
 
+pub fn Date.may_be_before(self, other: Date) -> Bool {
+  @first_day().rank() < other.last_day().rank()
+}
+
 pub fn Date.may_equal(self, other: Date) -> Bool {
   not @is_before(other) and not other.is_before(self)
 }

@@ -1,0 +1,157 @@
+// Whether the records in a lane could describe a single life.
+import ./births
+import ./names
+import ./records { Record, Years }
+
+// What a lane is judged by, apart from its records.
+pub data Criteria { shared_name: Text, tolerance: Years }
+
+pub type Reason =
+  | ages           // No birthday suits both.
+  | repeated       // Two different baptisms, first marriages or burials.
+  | counted_twice  // Two entries in one year's census.
+  | after_burial
+  | already_married  // A first marriage, after a record of being married.
+  | spouses
+  | birthplaces
+  | two_places  // Different places on the same day.
+
+// Two records, by their positions in the lane, that can't both be about one person.
+pub data Clash { first: Size, second: Size }
+
+// `lane` is where to look for a remarriage that explains a change of spouse.
+fn Reason.applies(self, a: Record, b: Record, lane: [Record], criteria: Criteria) -> Bool {
+  match self {
+    :ages => not births.share_a_birthday(a, b, criteria.tolerance)
+    :repeated => a.kind == b.kind and a.kind.happens_once and not may_be_one_event(a, b)
+    :counted_twice => a.kind is :census and b.kind is :census and a.date.year == b.date.year
+    :after_burial => is_after_burial(a, b) or is_after_burial(b, a)
+    :already_married => is_already_married(a, b) or is_already_married(b, a)
+    :spouses => not names.spouses_agree(a.spouse, b.spouse, criteria.shared_name)
+      and not has_remarried(a, b, lane, criteria)
+      and not has_remarried(b, a, lane, criteria)
+    :birthplaces => not names.places_agree(a.birthplace, b.birthplace)
+    :two_places => a.date.is_same_day(b.date) and not names.places_agree(a.place, b.place)
+  }
+}
+
+// One event often leaves two records, such as a register and the bishop's transcript of it.
+fn may_be_one_event(a: Record, b: Record) -> Bool {
+  a.date.may_equal(b.date) and names.places_agree(a.place, b.place)
+}
+
+// A child may be baptised in the year after a parent's burial.
+fn is_after_burial(burial: Record, later: Record) -> Bool {
+  if burial.kind is not :burial or later.kind is :burial { return false }
+  grace_years = if later.kind is :child { 1 } else { 0 }
+  burial.date.last_day().rank() < later.date.first_day().years_earlier(grace_years).rank()
+}
+
+// A child's baptism doesn't count, since parents sometimes married afterwards.
+fn is_already_married(earlier: Record, marriage: Record) -> Bool {
+  was_married =
+    earlier.kind is :remarriage or (earlier.kind is :census and not earlier.spouse.is_empty())
+  was_married and marriage.kind is :marriage and earlier.date.is_before(marriage.date)
+}
+
+// Either record may be a stray that isn't in the lane yet.
+fn has_remarried(earlier: Record, later: Record, lane: [Record], criteria: Criteria) -> Bool {
+  is_remarriage_between(earlier, earlier, later, criteria)
+    or is_remarriage_between(later, earlier, later, criteria)
+    or lane.any(record => is_remarriage_between(record, earlier, later, criteria))
+}
+
+fn is_remarriage_between(
+  wedding: Record,
+  earlier: Record,
+  later: Record,
+  criteria: Criteria,
+) -> Bool {
+  wedding.kind is :remarriage
+    and earlier.date.may_be_before(wedding.date)
+    and earlier.date.may_be_before(later.date)
+    and not later.date.is_before(wedding.date)
+    and names.spouses_agree(wedding.spouse, later.spouse, criteria.shared_name)
+}
+
+// Every reason why these two records can't both be in this lane.
+pub fn reasons(a: Record, b: Record, lane: [Record], criteria: Criteria) -> List<Reason> {
+  claim every reason: Reason { result.has(reason) == reason.applies(a, b, lane, criteria) }
+
+  Reason.all.filter(reason => reason.applies(a, b, lane, criteria))
+}
+
+pub fn contradict(a: Record, b: Record, lane: [Record], criteria: Criteria) -> Bool {
+  claim result == any reason: Reason { reason.applies(a, b, lane, criteria) }
+  claim result or births.share_a_birthday(a, b, criteria.tolerance)
+
+  Reason.all.any(reason => reason.applies(a, b, lane, criteria))
+}
+
+spec fn is_covered(
+  found: [Clash],
+  first: Size,
+  second: Size,
+  lane: [Record],
+  criteria: Criteria,
+) -> Bool {
+  found.has(Clash { first, second })
+    or (not contradict(lane[first], lane[second], lane, criteria)
+      and births.share_a_birthday(lane[first], lane[second], criteria.tolerance))
+}
+
+pub fn in_lane(lane: [Record], criteria: Criteria) -> List<Clash> {
+  claim every clash in result {
+    clash.first < clash.second < lane.size
+      and contradict(lane[clash.first], lane[clash.second], lane, criteria)
+  }
+
+  claim every second in 0..lane.size {
+    every first in 0..second {
+      if contradict(lane[first], lane[second], lane, criteria) {
+        result.has(Clash { first, second })
+      }
+    }
+  }
+
+  // Records are only compared in pairs, but a lane with no flag always has a possible birthday.
+  claim if result.is_empty() and births.allowed_by_all(lane, criteria.tolerance) is some(range) {
+    not range.is_empty()
+  }
+
+  var found = List<Clash>()
+  for second in 0..lane.size {
+    invariant every j in 0..second {
+      every i in 0..j { is_covered(found, i, j, lane, criteria) }
+    }
+
+    for first in 0..second {
+      invariant every j in 0..second {
+        every i in 0..j { is_covered(found, i, j, lane, criteria) }
+      }
+
+      invariant every i in 0..first { is_covered(found, i, second, lane, criteria) }
+
+      if contradict(lane[first], lane[second], lane, criteria) {
+        found.push(Clash { first, second })
+      }
+    }
+  }
+
+  prove if found.is_empty() {
+    every j in 0..lane.size {
+      every i in 0..j {
+        births.share_a_birthday(lane[i], lane[j], criteria.tolerance)
+      }
+    }
+  }
+
+  proof births.pairs_are_enough(lane, criteria.tolerance)
+  found
+}
+
+// Nobody is baptised, married or counted after being buried, without a flag.
+pub proof fn the_dead_stay_dead(burial: Record, later: Record, lane: [Record], criteria: Criteria) {
+  require burial.kind is :burial and later.kind is not :child and burial.date.is_before(later.date)
+  claim contradict(burial, later, lane, criteria) and contradict(later, burial, lane, criteria)
+}

@@ -1,0 +1,86 @@
+import ./helpers { record }
+
+const usual = Criteria { shared_name: "John Hale", tolerance: 2 }
+
+// Also checks that the order of the two records makes no difference.
+fn why(a: Record, b: Record, lane: [Record] = []) -> List<Reason> {
+  expect reasons(a, b, lane, usual) == reasons(b, a, lane, usual)
+  reasons(a, b, lane, usual)
+}
+
+test "ages clash when the tolerance misses by a day" {
+  census = record(:census, "30 Mar 1851", "45")
+  expect why(record(:baptism, "30 Mar 1803"), census) == [:ages]
+  expect why(record(:baptism, "31 Mar 1803"), census) == []
+}
+
+test "a small child isn't a spouse or a parent" {
+  expect why(record(:baptism, "1830"), record(each(:marriage, :remarriage, :child), "1836"))
+    == [:ages]
+}
+
+test "what happens once may have two records, but not two dates or places" {
+  kind = each(records.Kind.baptism, :marriage, :burial)
+  first = record(kind, "3 Feb 1803", place: "Ashby")
+  expect why(first, record(kind, "1803")) == []
+  expect why(first, record(kind, "4 Feb 1803")) == [:repeated]
+  expect why(first, record(kind, "1803", place: "Thurton")) == [:repeated]
+}
+
+test "a census counts each person once, but twins are baptised together" {
+  expect why(record(:census, "1851"), record(:census, "30 Mar 1851")) == [:counted_twice]
+  expect why(record(:census, "1851"), record(:census, "1861")) == []
+  expect why(record(:child, "1 May 1851"), record(:child, "1 May 1851")) == []
+}
+
+test "only a child's baptism can follow a burial, and only for a year" {
+  burial = record(:burial, "1 May 1850")
+  expect why(burial, record(:census, "30 Mar 1851")) == [:after_burial]
+  expect why(burial, record(:marriage, "1850")) == []
+  expect why(burial, record(:child, "1 May 1851")) == []
+  expect why(burial, record(:child, "2 May 1851")) == [:after_burial]
+}
+
+test "a first marriage can't follow a record of being married" {
+  marriage = record(:marriage, "1845", spouse: "Mary")
+  expect why(record(each(:census, :remarriage), "1841", spouse: "Mary"), marriage)
+    == [:already_married]
+  expect why(record(:census, "1841"), marriage) == []
+  expect why(record(:child, "1844", spouse: "Mary"), marriage) == []
+}
+
+test "a new spouse needs a remarriage to that spouse in between" {
+  mary = record(:census, "1841", spouse: "Mary")
+  ann = record(:census, "1851", spouse: "Ann Hale")
+  wedding = record(:remarriage, "1845", spouse: "Ann Pratt")
+  expect why(mary, ann) == [:spouses]
+  expect why(mary, ann, [wedding]) == []
+  expect why(mary, wedding) == []
+  expect why(mary, ann, [record(:remarriage, each("1840", "1852"), spouse: "Ann")]) == [:spouses]
+  expect why(mary, ann, [record(:remarriage, "1845", spouse: "Jane")]) == [:spouses]
+  expect why(wedding, record(:census, "1861", spouse: "Mary"), [mary, wedding]) == [:spouses]
+}
+
+test "nobody marries two people on one day" {
+  first = record(:marriage, "1 May 1845", spouse: "Mary")
+  expect why(first, record(:remarriage, "1 May 1845", spouse: "Ann")) == [:spouses]
+}
+
+test "people move, but have one birthplace and are in one place a day" {
+  census = record(:census, "30 Mar 1851", place: "Ashby", birthplace: "Ashby")
+  expect why(census, record(:census, "1861", place: "Leeds", birthplace: "Ashby, Norfolk")) == []
+  expect why(census, record(:census, "1861", birthplace: "Leeds")) == [:birthplaces]
+  expect why(census, record(:child, "30 Mar 1851", place: "Leeds")) == [:two_places]
+  expect why(census, record(:child, "Mar 1851", place: "Leeds")) == []
+}
+
+test "every reason is given, and every pair" {
+  burial = record(:burial, "1850", "70")
+  census = record(:census, "1851", "30")
+  expect why(burial, census) == [:ages, :after_burial]
+  expect in_lane([burial, record(:child, "1845"), census], usual) == [Clash { first: 0, second: 2 }]
+}
+
+test "the order of two records never matters" (a: Record, b: Record, lane: List<Record>) {
+  _ = why(a, b, lane)
+}
