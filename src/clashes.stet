@@ -155,3 +155,43 @@ pub proof fn the_dead_stay_dead(burial: Record, later: Record, lane: [Record], c
   require burial.kind is :burial and later.kind is not :child and burial.date.is_before(later.date)
   claim contradict(burial, later, lane, criteria) and contradict(later, burial, lane, criteria)
 }
+
+// Whether to suggest this stray for this lane.
+pub fn fits(stray: Record, lane: [Record], criteria: Criteria) -> Bool {
+  claim result == every member in lane { not contradict(member, stray, lane, criteria) }
+
+  lane.all(member => not contradict(member, stray, lane, criteria))
+}
+
+// Once a suggested stray has joined a lane, at any position, it clashes with nothing there. And one
+// that wasn't suggested would have clashed.
+pub proof fn suggested_stray_is_in_no_clash(
+  stray: Record,
+  member: Record,
+  lane: [Record],
+  joined: [Record],
+  criteria: Criteria,
+) {
+  require is_joined(joined, lane, stray)
+
+  claim contradict(member, stray, joined, criteria) == contradict(member, stray, lane, criteria)
+  claim contradict(stray, member, joined, criteria) == contradict(member, stray, lane, criteria)
+}
+
+// Nor does it set two of the others against each other.
+pub proof fn stray_makes_no_clash_between_others(
+  stray: Record,
+  a: Record,
+  b: Record,
+  lane: [Record],
+  joined: [Record],
+  criteria: Criteria,
+) {
+  require is_joined(joined, lane, stray)
+
+  claim if contradict(a, b, joined, criteria) { contradict(a, b, lane, criteria) }
+}
+
+pub spec fn is_joined(joined: [Record], lane: [Record], stray: Record) -> Bool {
+  every record: Record { joined.has(record) == (lane.has(record) or record == stray) }
+}

@@ -1,4 +1,4 @@
-import ./helpers { record }
+import ./helpers { Sketch, record }
 
 const usual = Criteria { shared_name: "John Hale", tolerance: 2 }
 
@@ -83,4 +83,26 @@ test "every reason is given, and every pair" {
 
 test "the order of two records never matters" (a: Record, b: Record, lane: List<Record>) {
   _ = why(a, b, lane)
+}
+
+test "a stray fits an empty lane, and a troubled one that it makes no worse" {
+  troubled = [record(:census, "1851", "40"), record(:census, "1851", "41")]
+  expect fits(record(:burial, "1860"), [], usual)
+  expect fits(record(:burial, "1860"), troubled, usual)
+  expect not fits(record(:burial, "1850"), troubled, usual)
+}
+
+test "a stray is suggested exactly when moving it adds no flag" (sketches: List<Sketch>, at: u8) {
+  joined = sketches.first_items(6).map(sketch => sketch.to_record())
+  if joined.is_empty() { return }
+  position = at % joined.size
+  lane = joined[..position] + joined[position + 1..]
+
+  before = in_lane(lane, usual).map(clash => Clash {
+    first: if clash.first < position { clash.first } else { clash.first + 1 },
+    second: if clash.second < position { clash.second } else { clash.second + 1 },
+  })
+
+  expect fits(joined[position], lane, usual)
+    == in_lane(joined, usual).all(clash => before.has(clash))
 }

@@ -19,3 +19,18 @@ pub fn record(
     source: "the {kind.noun} register",
   }
 }
+
+pub type Choice = Int where 0 <= it <= 3
+
+// A record drawn from so few values that generated ones often agree, and often just fail to.
+pub data Sketch { kind: Kind, date: Choice, age: Choice, spouse: Choice, place: Choice }
+
+pub fn Sketch.to_record(self) -> Record {
+  record(
+    @kind,
+    ["1841", "1 May 1845", "1845", "1851"][@date],
+    ["", "full", "30", "38"][@age],
+    spouse: ["", "Mary", "Mary Cole", "Ann"][@spouse],
+    place: ["", "Ashby", "Ashby, Norfolk", "Leeds"][@place],
+  )
+}
