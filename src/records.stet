@@ -57,6 +57,13 @@ pub data Record {
   note: Text = "",
 }
 
+// A key for telling a life in order. A vaguely dated burial goes as late as it can, and records of
+// one day go in the order of their kinds.
+pub fn Record.place_in_time(self) -> (Int, Int) {
+  day = if @kind is :burial { @date.last_day() } else { @date.first_day() }
+  (day.rank(), Int(@kind))
+}
+
 test "an age reads back as it's shown" (age: Age) { expect Age.parse("{age}") == age }
 
 test "what isn't an age is refused" {

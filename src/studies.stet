@@ -1,0 +1,122 @@
+// All that the user has typed and decided about one shared name.
+import ./clashes { Criteria }
+import ./records { Record, Years }
+
+// `number` is how the user cites the record, so it's never changed or given to another. `lane` is
+// none for a stray.
+pub data Entry { number: Size, lane: Size?, record: Record }
+
+pub type Study {
+  pub name: Text = "",
+  pub tolerance: Years = 2,
+  // What the user calls each lane's person, such as "the weaver".
+  pub readonly lanes: List<Text> = [],
+  pub readonly entries: List<Entry> = [],
+  pub readonly next_number: Size = 1,
+}
+  // Each record is listed once, so it has at most one lane.
+  claim every j in 0..@entries.size {
+    every i in 0..j { @entries[i].number < @entries[j].number }
+  }
+  claim every entry in @entries { entry.number < @next_number }
+  // No record is out of sight, in a lane that doesn't exist.
+  claim every entry in @entries {
+    if entry.lane is some(lane) { lane < @lanes.size }
+  }
+
+pub fn Study.new(name: Str) -> Study { Study { name } }
+
+pub fn Study.criteria(self) -> Criteria { Criteria { shared_name: @name, tolerance: @tolerance } }
+
+// The records in a lane, or for none the strays, from the earliest to the latest.
+pub fn Study.entries_in(self, lane: Size?) -> List<Entry> {
+  claim every entry: Entry {
+    result.has(entry) == (@entries.has(entry) and entry.lane == lane)
+  }
+
+  @entries.filter(entry => entry.lane == lane).sorted_by(entry => entry.record.place_in_time())
+}
+
+pub proof fn no_record_has_two_people(study: Study, one: Size?, other: Size?) {
+  require one != other
+
+  claim every a in study.entries_in(one) {
+    every b in study.entries_in(other) { a.number != b.number }
+  }
+}
+
+// Adds a stray, and returns its number.
+pub fn Study.add(edit self, record: Record) -> Size {
+  claim @entries == old @entries + [Entry { number: result, lane: none, record }]
+
+  number = @next_number
+  @next_number += 1
+  @entries.push(Entry { number, lane: none, record })
+  number
+}
+
+pub fn Study.correct(edit self, number: Size, record: Record) {
+  claim @entries == (old @entries).map(entry => if entry.number == number {
+    Entry { ..entry, record }
+  } else {
+    entry
+  })
+
+  for edit entry in @entries {
+    if entry.number == number { entry.record = record }
+  }
+}
+
+pub fn Study.delete(edit self, number: Size) {
+  claim @entries == (old @entries).filter(entry => entry.number != number)
+
+  @entries.retain(entry => entry.number != number)
+}
+
+pub fn Study.move(edit self, number: Size, lane: Size?) {
+  require if lane is some(index) { index < @lanes.size }
+
+  claim @entries == (old @entries).map(entry => if entry.number == number {
+    Entry { ..entry, lane }
+  } else {
+    entry
+  })
+
+  for edit entry in @entries {
+    if entry.number == number { entry.lane = lane }
+  }
+}
+
+pub fn Study.add_lane(edit self, label: Str) { @lanes.push(label) }
+
+pub fn Study.rename_lane(edit self, lane: Size, label: Str) {
+  require lane < @lanes.size
+
+  @lanes[lane] = label
+}
+
+// Its records become strays, and the lanes after it close the gap.
+pub fn Study.remove_lane(edit self, removed: Size) {
+  require removed < @lanes.size
+
+  claim @entries.size == old @entries.size
+  claim every i, before in old @entries {
+    @entries[i].number == before.number and @entries[i].record == before.record
+  }
+
+  // Everyone else keeps their own records.
+  claim every i, before in old @entries {
+    if before.lane is some(was) and was != removed {
+      @entries[i].lane is some(now) and @lanes[now] == (old @lanes)[was]
+    } else {
+      @entries[i].lane is none
+    }
+  }
+
+  @lanes.remove(removed)
+  for edit entry in @entries {
+    if entry.lane is some(lane) and lane >= removed {
+      entry.lane = if lane == removed { none } else { lane - 1 }
+    }
+  }
+}
