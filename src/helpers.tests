@@ -1,5 +1,6 @@
 import ./calendar { Date }
 import ./records { Age, Kind, Record }
+import ./studies { Study }
 
 pub fn record(
   kind: Kind,
@@ -33,4 +34,22 @@ pub fn Sketch.to_record(self) -> Record {
     spouse: ["", "Mary", "Mary Cole", "Ann"][@spouse],
     place: ["", "Ashby", "Ashby, Norfolk", "Leeds"][@place],
   )
+}
+
+// Records 1 and 2 are the weaver's and 3 is the farmer's. Of the strays, 4 fits only the farmer, 5
+// fits both and 6 fits neither.
+pub fn two_men() -> Study {
+  var study = Study.new("John Hale")
+  study.add_lane("weaver")
+  study.add_lane("farmer")
+  _ = study.add(record(:baptism, "3 Feb 1803", place: "Ashby"))
+  _ = study.add(record(:census, "30 Mar 1851", "47", spouse: "Mary", birthplace: "Ashby"))
+  _ = study.add(record(:census, "30 Mar 1851", "30", spouse: "Ann"))
+  _ = study.add(record(:census, "7 Apr 1861", "41", spouse: "Ann"))
+  _ = study.add(record(:burial, "May 1870"))
+  _ = study.add(record(:burial, "1880", "20"))
+  study.move(1, 0)
+  study.move(2, 0)
+  study.move(3, 1)
+  study
 }
