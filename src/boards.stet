@@ -59,6 +59,11 @@ pub fn Board.new(take study: Study) -> Board {
   }
 }
 
+// A lane's records, or for none the strays.
+pub fn Board.column(self, lane: Size?) -> [Entry] {
+  if lane is some(index) { @lanes[index].entries } else { @strays }
+}
+
 // The lanes to suggest for a stray.
 pub fn Board.suggestions(self, stray: Record) -> List<Size> {
   claim every index in result { index < @lanes.size }

@@ -1,6 +1,6 @@
 // Phrases that the screen and the saved stories share.
 import ./births { Range }
-import ./boards { Objection }
+import ./boards { Board, Objection }
 import ./clashes { Reason }
 import ./records { Record, Years }
 import ./studies { Entry, Study }
@@ -42,6 +42,19 @@ pub fn facts(entry: Entry) -> Text {
     + labeled(", ", stated_age(record))
     + labeled(", spouse ", record.spouse)
     + labeled(", born at ", record.birthplace)
+}
+
+// What a record that fits this lane would do to its birth range.
+pub fn fit(board: Board, record: Record, index: Size) -> Text {
+  allowed = births.allowed_by(record, board.study.tolerance)
+  before = board.lanes[index].born else return "is empty, and would be born {years(allowed)}"
+  if before.is_empty() { return "gains no clash, but has no possible birth as it is" }
+  after = years(before.overlap(allowed))
+  if after == years(before) {
+    "fits, born {after}"
+  } else {
+    "fits, and would narrow the birth to {after}"
+  }
 }
 
 // As in "#12 (1851 census): counted twice in 1851".

@@ -1,0 +1,152 @@
+// The strays and the lanes side by side, and below them the selected record.
+import extra/term_ui as ui
+import extra/tui { Style }
+import ./app { App }
+import ./boards { Board, Lane }
+import ./records { Record }
+import ./studies { Entry }
+import ./styles
+import ./wording { labeled }
+
+// With these, the strays and four lanes fit in 80 columns.
+const least_strays_width = 20
+const least_lane_width = 15
+
+pub fn columns(edit app: App) {
+  ui.with_size((width, height) => {
+    count = app.board.lanes.size
+    shown = min(count, max((width - least_strays_width) / least_lane_width, 1))
+    first = max((app.cursor.lane else 0) + 1 - max(shown, 1), 0)
+
+    ui.row(height: :fill, () => {
+      ui.column(width: :weighted(least_strays_width), () => {
+        heading("Strays", app.cursor.lane is none)
+        ui.label("{app.board.strays.size} to sort")
+        rows(edit app, none, height)
+      })
+
+      for index in first..first + shown {
+        ui.separator()
+        ui.column(width: :weighted(least_lane_width - 1), () => {
+          heading("{index + 1} {app.board.study.lanes[index]}", app.cursor.lane == index)
+          birth_range(app.board.lanes[index])
+          rows(edit app, index, height)
+        })
+      }
+    })
+
+    if shown < count {
+      ui.label("← lanes {first + 1} to {first + shown} of {count} →", align: :right)
+    }
+  })
+}
+
+fn heading(title: Str, is_current: Bool) {
+  ui.label(
+    title,
+    style: if is_current { Style { ..styles.current, underline: true } } else { styles.strong },
+  )
+}
+
+fn birth_range(lane: Lane) {
+  match lane.born {
+    none => ui.label("no records")
+    some(range) if range.is_empty() => ui.label("no birth fits", style: styles.bad)
+    some(range) => ui.label(
+      "born {wording.years(range)}",
+      style: if lane.clashes.is_empty() { styles.good } else { styles.bad },
+    )
+  }
+}
+
+// Only the cursor's column is a list, so the focus is always there.
+fn rows(edit app: App, lane: Size?, height: Size) {
+  count = app.board.column(lane).size
+  if app.cursor.lane == lane {
+    name = if lane is some(index) { "lane {index}" } else { "strays" }
+    row = ui.list(
+      name,
+      count,
+      app.cursor.row,
+      position => record_row(app.board.value, lane, position),
+    )
+    return app.select(lane, row)
+  }
+
+  ui.column(
+    height: :fill,
+    () => for position in 0..min(count, height) {
+      ui.row(() => {
+        record_row(app.board.value, lane, position)
+        if ui.is_clicked() { app.select(lane, position) }
+      })
+    },
+  )
+}
+
+fn record_row(board: Board, lane: Size?, position: Size) {
+  record = board.column(lane)[position].record
+  match lane {
+    none => stray_row(record, board.suggestions(record))
+    some(index) if board.lanes[index].is_flagged(position) =>
+      ui.label("!{summary(record)}", style: styles.bad, width: :fill)
+    some(_) => ui.label(" {summary(record)}", width: :fill)
+  }
+}
+
+fn stray_row(record: Record, suggestions: [Size]) {
+  (mark, style) = match suggestions.size {
+    0 => (Text("none"), styles.bad)
+    1 => ("→{suggestions[0] + 1}", styles.good)
+    2..=3 => ("→{suggestions.map(index => "{index + 1}").join(",")}", styles.unsure)
+    else => (Text("many"), styles.unsure)
+  }
+
+  ui.row(width: :fill, gap: 1, () => {
+    ui.label(summary(record), width: :fill)
+    ui.label(mark, style: style, width: :fit)
+  })
+}
+
+fn summary(record: Record) -> Text {
+  age = if record.age is some(stated) { " {stated}" } else { "" }
+  "{record.date.year} {record.kind.abbreviation}{age}{labeled(" & ", record.spouse)}{labeled(" at ", record.place)}"
+}
+
+pub fn record_details(entry: Entry) {
+  ui.text(wording.facts(entry), style: styles.strong)
+  ui.text("Source: {entry.record.source}{labeled(". Note: ", entry.record.note)}")
+}
+
+// A placed record is judged against its own lane, and a stray against each, with those that it fits
+// first.
+pub fn details(board: Board, entry: Entry) {
+  record_details(entry)
+  if entry.lane is some(index) {
+    objections = board.objections(entry, index)
+    if objections.is_empty() {
+      ui.label("✓ It agrees with the rest of its lane.", style: styles.good)
+    }
+
+    for against in objections {
+      ui.text(
+        "✗ {wording.objection(entry.record, against, board.study.tolerance)}",
+        style: styles.bad,
+      )
+    }
+
+    return
+  }
+
+  for index in board.suggestions(entry.record) {
+    ui.label("✓ {index + 1} {wording.fit(board, entry.record, index)}", style: styles.good)
+  }
+
+  for index in 0..board.lanes.size {
+    if board.objections(entry, index).first() is some(against) {
+      ui.label(
+        "✗ {index + 1} has {wording.objection(entry.record, against, board.study.tolerance)}"
+      )
+    }
+  }
+}

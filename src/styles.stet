@@ -1,0 +1,9 @@
+// Color only repeats what a mark or a word already says, so nothing is lost without it.
+import extra/tui { Style }
+
+pub const plain = Style {}
+pub const strong = Style { bold: true }
+pub const current = Style { color: :cyan, bold: true }
+pub const good = Style { color: :green }
+pub const unsure = Style { color: :yellow }
+pub const bad = Style { color: :red, bold: true }
