@@ -1,11 +1,17 @@
 // The state of the interface, and what the user can do to it. It knows nothing about the screen.
 import ./boards { Board }
+import ./drafts { Draft, Mistake }
 import ./records { Years }
 import ./studies { Entry, Study }
 import ./wording
 
 // `lane` is none among the strays.
 pub data Cursor { lane: Size? = none, row: Size = 0 }
+
+// `number` is none for a new record.
+pub data Form { number: Size?, draft: Draft, mistake: Mistake? = none }
+
+pub type Dialog = record(Form) | delete(Entry)
 
 // How things were before a change, and what the user was told of that change.
 type Snapshot { study: Frozen<Study>, cursor: Cursor, notice: Text }
@@ -15,6 +21,7 @@ pub type App {
   pub readonly board: Frozen<Board>,
   pub readonly cursor: Cursor = Cursor {},
   pub notice: Text = "",
+  pub dialog: Dialog? = none,
   past: List<Snapshot> = [],
 }
 
@@ -36,8 +43,10 @@ pub fn App.go_right(edit self) {
   if next < @board.lanes.size { @select(next, @cursor.row) }
 }
 
-// Every change to the study goes through here, so each can be undone.
+// Every change to the study goes through here, so each can be undone. It also closes the dialog
+// that asked for it.
 fn App.change(edit self, notice: Str, apply: fn(edit Study)) {
+  @dialog = none
   var study = copy @board.study
   apply(edit study)
   if study == @board.study { return }
@@ -87,4 +96,35 @@ pub fn App.adjust_tolerance(edit self, step: Int) {
   tolerance = Years.of(@board.study.tolerance + step) else return
   notice = "A stated age may be out by {tolerance.with_noun("year", "years")}."
   @change(notice, study => study.tolerance = tolerance)
+}
+
+// Records often come in batches from one register, so a new one starts as the same kind as the
+// last.
+pub fn App.start_record(edit self) {
+  kind = @board.study.entries.last()?.record.kind else :baptism
+  @dialog = Dialog.record(Form { number: none, draft: Draft { kind } })
+}
+
+pub fn App.edit_selected(edit self) {
+  entry = @selected() else return
+  @dialog = Dialog.record(Form { number: entry.number, draft: Draft.of(entry.record) })
+}
+
+pub fn App.save_form(edit self, form: Form) {
+  record = form.draft.to_record()
+  number = form.number else @board.study.next_number
+  if form.number is none {
+    @change("Added #{number} to the strays.", study => { _ = study.add(record) })
+  } else {
+    @change("Corrected #{number}.", study => study.correct(number, record))
+  }
+
+  lane = if form.number is none { none } else { @cursor.lane }
+  row = @board.column(lane).find_where(entry => entry.number == number)
+    else panic("a new record is a stray, and a corrected one keeps its lane")
+  @select(lane, row)
+}
+
+pub fn App.delete(edit self, entry: Entry) {
+  @change("Deleted {wording.mention(entry)}.", study => study.delete(entry.number))
 }

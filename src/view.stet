@@ -1,8 +1,9 @@
 // What the screen shows, and what each key does.
 import extra/term_ui as ui
-import ./app { App }
+import ./app { App, Dialog }
 import ./board_view
 import ./boards { Board }
+import ./dialogs
 import ./styles
 
 // Room for a record that takes two rows, its source, and a verdict for each of four lanes.
@@ -26,6 +27,7 @@ pub fn show(edit app: App) {
 
   status_line(app.notice)
   board_keys(edit app)
+  dialogs.show(edit app)
 }
 
 fn title_line(board: Board) {
@@ -43,7 +45,7 @@ fn title_line(board: Board) {
 
 fn status_line(notice: Str) {
   if not notice.is_empty() { return ui.label(notice, style: styles.current) }
-  ui.label("1-9 to lane  0 to strays  u undo  q quit")
+  ui.label("a add  e edit  1-9 to lane  0 to strays  u undo  q quit")
 }
 
 fn board_keys(edit app: App) {
@@ -56,6 +58,12 @@ fn board_keys(edit app: App) {
   if ui.is_pressed(:char('0')) { app.move_selected(none) }
   if ui.is_pressed(:char('+')) or ui.is_pressed(:char('=')) { app.adjust_tolerance(1) }
   if ui.is_pressed(:char('-')) { app.adjust_tolerance(-1) }
+  if ui.is_pressed(:char('a')) { app.start_record() }
+  if ui.is_pressed(:char('e')) { app.edit_selected() }
+  if ui.is_pressed(:char('x')) and app.selected() is some(entry) {
+    app.dialog = Dialog.delete(entry)
+  }
+
   if ui.is_pressed(:char('u')) { app.undo() }
   if ui.is_pressed(:char('q')) { ui.quit() }
 }

@@ -1,7 +1,12 @@
 // A Session runs the view with no terminal.
 import ./helpers { two_men }
 import ./studies { Study }
+import ./wording
 
+const escape = "\x1b"
+const ctrl_s = "\x13"
+const ctrl_u = "\x15"
+const up = "\x1b[A"
 const down = "\x1b[B"
 const right = "\x1b[C"
 const left = "\x1b[D"
@@ -64,6 +69,35 @@ test "undo goes back one change at a time" {
   expect after("21+uu").study == after("2").study
   outcome = after("21+uuuu")
   expect outcome.study == two_men() and outcome.screen.contains("nothing to undo")
+}
+
+test "a record is typed a line at a time, and is then the selected stray" {
+  outcome = after("a{left}\r2 apr 1871\rLeeds\r68\rMary\rAshby\rRG 10/1\rquarryman\r")
+  entry = outcome.study.entries[6]
+  expect wording.facts(entry)
+    == "#7 census, 2 April 1871, at Leeds, aged 68, spouse Mary, born at Ashby"
+  expect entry.record.source == "RG 10/1" and entry.record.note == "quarryman"
+  expect entry.lane is none and outcome.highlighted.contains("1871 cens")
+}
+
+test "a mistake keeps what was typed, and goes to its line" {
+  keys = "a{down}31 Feb 1871\rLeeds{ctrl_s}"
+  expect after(keys).study == two_men() and after(keys).screen.contains("Write a real date")
+  entry = after("{keys}{ctrl_u}1871{ctrl_s}register{up}Ashby{ctrl_s}").study.entries[6]
+  expect wording.facts(entry) == "#7 burial, 1871, at Leeds, born at Ashby"
+}
+
+test "a corrected record keeps its lane, which is judged again" {
+  keys = "{right}{down}e\r\r\r{ctrl_u}27"
+  outcome = after("{keys}{ctrl_s}")
+  expect outcome.study.entries[1].lane == 0 and outcome.screen.contains("no birth fits")
+  expect after("{keys}{escape}").study == two_men()
+}
+
+test "a record is deleted only after y, and can be brought back" {
+  expect after("x{escape}y").study == two_men()
+  expect after("xy").study.entries.map(entry => entry.number) == [1, 2, 3, 5, 6]
+  expect after("xyu").study == two_men()
 }
 
 test "any keys and clicks, on a screen of any size, can be undone" (

@@ -1,0 +1,75 @@
+// A record as it's being typed.
+import unicode
+import ./calendar { Date }
+import ./records { Age, Kind, Record }
+
+pub data Draft {
+  kind: Kind = :baptism,
+  date: Text = "",
+  place: Text = "",
+  age: Text = "",
+  spouse: Text = "",
+  birthplace: Text = "",
+  source: Text = "",
+  note: Text = "",
+}
+
+pub table Mistake | field: Str | message: Str {
+  bad_date        | "Date"     | "Write a real date, as 30 Mar 1851, Mar 1851 or 1851."
+  bad_age         | "Age"      | "Write the age as 48, 40-44, full or minor, and 0 for a baby."
+  no_source       | "Source"   | "Say where you found it, so that the life story can cite it."
+}
+
+pub fn Draft.of(record: Record) -> Draft {
+  Draft {
+    kind: record.kind,
+    date: "{record.date}",
+    place: record.place,
+    age: if record.age is some(age) { "{age}" } else { "" },
+    spouse: record.spouse,
+    birthplace: record.birthplace,
+    source: record.source,
+    note: record.note,
+  }
+}
+
+pub fn Draft.to_record(self) -> Record {
+  date = Date.parse(unicode.trim(@date)) else fail Mistake.bad_date
+  typed_age = unicode.trim(@age)
+  age = Age.parse(typed_age)
+  if age is none and not typed_age.is_empty() { fail Mistake.bad_age }
+  source = unicode.trim(@source)
+  if source.is_empty() { fail Mistake.no_source }
+
+  Record {
+    kind: @kind,
+    date,
+    place: unicode.trim(@place),
+    age,
+    spouse: unicode.trim(@spouse),
+    birthplace: unicode.trim(@birthplace),
+    source,
+    note: unicode.trim(@note),
+  }
+}
+
+test "a record needs a date and a source, and an age that can be read" {
+  expect Draft { source: "register" }.to_record() fails :bad_date
+  expect Draft { date: "1851", source: " " }.to_record() fails :no_source
+  expect Draft { date: "1851", age: "3 months", source: "register" }.to_record() fails :bad_age
+}
+
+test "opening a record and saving it changes nothing" (kind: Kind, date: Date, age: Age?) {
+  record = Record {
+    kind,
+    date,
+    place: "a",
+    age,
+    spouse: "b",
+    birthplace: "c",
+    source: "d",
+    note: "e",
+  }
+
+  expect Draft.of(record).to_record() == record
+}
