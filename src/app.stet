@@ -1,4 +1,5 @@
 // The state of the interface, and what the user can do to it. It knows nothing about the screen.
+import unicode
 import ./boards { Board }
 import ./drafts { Draft, Mistake }
 import ./records { Years }
@@ -11,7 +12,10 @@ pub data Cursor { lane: Size? = none, row: Size = 0 }
 // `number` is none for a new record.
 pub data Form { number: Size?, draft: Draft, mistake: Mistake? = none }
 
-pub type Dialog = record(Form) | delete(Entry)
+// What a name is being asked for.
+pub type Named = study | new_lane | lane(Size)
+
+pub type Dialog = record(Form) | delete(Entry) | name(Named, Text) | remove_lane(Size)
 
 // How things were before a change, and what the user was told of that change.
 type Snapshot { study: Frozen<Study>, cursor: Cursor, notice: Text }
@@ -25,7 +29,11 @@ pub type App {
   past: List<Snapshot> = [],
 }
 
-pub fn App.new(take study: Study) -> App { App { board: Frozen.of(Board.new(study)) } }
+pub fn App.new(take study: Study) -> App {
+  var app = App { board: Frozen.of(Board.new(study)) }
+  if app.board.study.name.is_empty() { app.ask_name(:study) }
+  app
+}
 
 pub fn App.selected(self) -> Entry? { @board.column(@cursor.lane).get(@cursor.row) }
 
@@ -54,7 +62,8 @@ fn App.change(edit self, notice: Str, apply: fn(edit Study)) {
   @past.push(Snapshot { study: Frozen.of(@board.study), cursor: @cursor, notice })
   @board = Frozen.of(Board.new(study))
   @notice = notice
-  @select(@cursor.lane, @cursor.row)
+  is_lane_gone = @cursor.lane is some(lane) and lane >= @board.lanes.size
+  @select(if is_lane_gone { none } else { @cursor.lane }, @cursor.row)
 }
 
 pub fn App.undo(edit self) {
@@ -127,4 +136,28 @@ pub fn App.save_form(edit self, form: Form) {
 
 pub fn App.delete(edit self, entry: Entry) {
   @change("Deleted {wording.mention(entry)}.", study => study.delete(entry.number))
+}
+
+pub fn App.ask_name(edit self, named: Named) {
+  current: Text = match named {
+    :study => @board.study.name
+    :new_lane => ""
+    :lane(index) => @board.study.lanes[index]
+  }
+
+  @dialog = Dialog.name(named, current)
+}
+
+pub fn App.give_name(edit self, named: Named, typed: Str) {
+  name = unicode.trim(typed)
+  match named {
+    :study => @change("Set the shared name.", study => study.name = name)
+    :new_lane => @change("Added lane {@board.lanes.size + 1}.", study => study.add_lane(name))
+    :lane(index) => @change("Renamed lane {index + 1}.", study => study.rename_lane(index, name))
+  }
+}
+
+pub fn App.remove_lane(edit self, index: Size) {
+  notice = "Removed {wording.lane_name(@board.study, index)}. Its records are strays."
+  @change(notice, study => study.remove_lane(index))
 }

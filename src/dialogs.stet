@@ -1,10 +1,11 @@
 // The boxes that open over the board.
 import extra/term_ui as ui
-import ./app { App, Dialog, Form }
+import ./app { App, Dialog, Form, Named }
 import ./board_view
 import ./records { Kind }
 import ./studies { Entry }
 import ./styles
+import ./wording
 
 const wide = ui.Length.fixed(78)
 const label_width = ui.Length.fixed(12)
@@ -14,6 +15,8 @@ pub fn show(edit app: App) {
     none => {}
     some(:record(form)) => record_form(edit app, form)
     some(:delete(entry)) => confirm_deletion(edit app, entry)
+    some(:name(named, typed)) => name_prompt(edit app, named, typed)
+    some(:remove_lane(index)) => confirm_lane_removal(edit app, index)
   }
 }
 
@@ -113,6 +116,29 @@ fn confirm_deletion(edit app: App, entry: Entry) {
   ui.dialog("delete", "Delete this record?", width: wide, () => {
     board_view.record_details(entry)
     if ui.is_pressed(:char('y'), help: "delete it") { app.delete(entry) }
+    close_on_escape(edit app, "keep it")
+  })
+}
+
+fn name_prompt(edit app: App, named: Named, take typed: Text) {
+  (title, hint) = match named {
+    :study => ("What name do these people share?", "such as John Hale")
+    :new_lane => ("Who is the new lane for?", "such as the weaver")
+    :lane(_) => ("Who is this lane for?", "such as the weaver")
+  }
+
+  ui.dialog("name", title, () => {
+    is_entered = ui.text_input("name", edit typed, placeholder: hint)
+    app.dialog = Dialog.name(named, typed)
+    if is_entered { app.give_name(named, typed) }
+    close_on_escape(edit app, "cancel")
+  })
+}
+
+fn confirm_lane_removal(edit app: App, index: Size) {
+  ui.dialog("remove lane", "Remove {wording.lane_name(app.board.study, index)}?", () => {
+    ui.text("Its records will go back to the strays.")
+    if ui.is_pressed(:char('y'), help: "remove it") { app.remove_lane(index) }
     close_on_escape(edit app, "keep it")
   })
 }

@@ -23,6 +23,10 @@ pub fn show(edit app: App) {
   ui.separator()
   ui.column(height: :fixed(details_height), () => {
     if app.selected() is some(entry) { board_view.details(app.board.value, entry) }
+    if app.board.study.entries.is_empty() { ui.text("Press a to type in your first record.") }
+    if app.board.lanes.is_empty() {
+      ui.text("Press n to add a lane for each person who had this name.")
+    }
   })
 
   status_line(app.notice)
@@ -45,7 +49,7 @@ fn title_line(board: Board) {
 
 fn status_line(notice: Str) {
   if not notice.is_empty() { return ui.label(notice, style: styles.current) }
-  ui.label("a add  e edit  1-9 to lane  0 to strays  u undo  q quit")
+  ui.label("a add  e edit  1-9 to lane  0 to strays  n new lane  u undo  q quit")
 }
 
 fn board_keys(edit app: App) {
@@ -62,6 +66,13 @@ fn board_keys(edit app: App) {
   if ui.is_pressed(:char('e')) { app.edit_selected() }
   if ui.is_pressed(:char('x')) and app.selected() is some(entry) {
     app.dialog = Dialog.delete(entry)
+  }
+
+  if ui.is_pressed(:char('t')) { app.ask_name(:study) }
+  if ui.is_pressed(:char('n')) { app.ask_name(:new_lane) }
+  if app.cursor.lane is some(index) {
+    if ui.is_pressed(:char('r')) { app.ask_name(:lane(index)) }
+    if ui.is_pressed(:char('X')) { app.dialog = Dialog.remove_lane(index) }
   }
 
   if ui.is_pressed(:char('u')) { app.undo() }

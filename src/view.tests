@@ -100,6 +100,27 @@ test "a record is deleted only after y, and can be brought back" {
   expect after("xyu").study == two_men()
 }
 
+test "a new study asks for the name, and says how to begin" {
+  expect after("", Study.new("")).screen.contains("What name do these people share?")
+  outcome = after(" Jane Roe \r1exrX{right}", Study.new(""))
+  expect outcome.study == Study.new("Jane Roe") and outcome.screen.contains("Press a to type in")
+  expect after("ts\r").study.name == "John Hales"
+}
+
+test "lanes are added, renamed and removed" {
+  expect after("nsmith\r{right}r{ctrl_u}tailor\r").study.lanes == ["tailor", "farmer", "smith"]
+  expect after("nsmith{escape}{right}X{escape}").study == two_men()
+  study = after("{right}{right}Xy").study
+  expect study.lanes == ["weaver"] and study.entries[2].lane is none
+}
+
+test "lanes that don't fit on the screen scroll into view" {
+  keys = "n\r".repeat(3) + "nsixth\r "
+  expect after(keys).screen.contains("lanes 1 to 4 of 6")
+    and not after(keys).screen.contains("sixth")
+  expect after(keys + right.repeat(6)).screen.contains("6 sixth")
+}
+
 test "any keys and clicks, on a screen of any size, can be undone" (
   choices: List<u8>,
   columns: u8,

@@ -30,7 +30,7 @@ fn main() {
   terminal = Exec.stream(child, :input) else panic("it has no terminal")
   var screen = tui.Pane.new(80, 24, 0)
   wait_for(terminal, edit screen, "±2 years")
-  terminal.add("+".bytes)
+  terminal.add("John Hale\r+".bytes)
   wait_for(terminal, edit screen, "±3 years")
   terminal.add("q".bytes)
 
