@@ -15,7 +15,12 @@ pub data Form { number: Size?, draft: Draft, mistake: Mistake? = none }
 // What a name is being asked for.
 pub type Named = study | new_lane | lane(Size)
 
-pub type Dialog = record(Form) | delete(Entry) | name(Named, Text) | remove_lane(Size)
+pub type Dialog =
+  | record(Form)
+  | delete(Entry)
+  | name(Named, Text)
+  | remove_lane(Size)
+  | compare(entry: Entry, lane: Size)
 
 // How things were before a change, and what the user was told of that change.
 type Snapshot { study: Frozen<Study>, cursor: Cursor, notice: Text }
@@ -160,4 +165,11 @@ pub fn App.give_name(edit self, named: Named, typed: Str) {
 pub fn App.remove_lane(edit self, index: Size) {
   notice = "Removed {wording.lane_name(@board.study, index)}. Its records are strays."
   @change(notice, study => study.remove_lane(index))
+}
+
+// Starts at the record's own lane, or else at the first that's suggested.
+pub fn App.compare_selected(edit self) {
+  entry = @selected() else return
+  if @board.lanes.is_empty() { return }
+  @dialog = Dialog.compare(entry, entry.lane else @board.suggestions(entry.record).first() else 0)
 }

@@ -2,12 +2,13 @@
 import extra/term_ui as ui
 import ./app { App, Dialog, Form, Named }
 import ./board_view
+import ./boards { Board }
 import ./records { Kind }
 import ./studies { Entry }
 import ./styles
 import ./wording
 
-const wide = ui.Length.fixed(78)
+const wide = ui.Length.fixed(80)
 const label_width = ui.Length.fixed(12)
 
 pub fn show(edit app: App) {
@@ -17,6 +18,7 @@ pub fn show(edit app: App) {
     some(:delete(entry)) => confirm_deletion(edit app, entry)
     some(:name(named, typed)) => name_prompt(edit app, named, typed)
     some(:remove_lane(index)) => confirm_lane_removal(edit app, index)
+    some(:compare(entry, lane)) => comparison(edit app, entry, lane)
   }
 }
 
@@ -141,4 +143,34 @@ fn confirm_lane_removal(edit app: App, index: Size) {
     if ui.is_pressed(:char('y'), help: "remove it") { app.remove_lane(index) }
     close_on_escape(edit app, "keep it")
   })
+}
+
+// The whole case for and against each lane. It's also the way to reach a lane beyond the ninth.
+fn comparison(edit app: App, entry: Entry, lane: Size) {
+  ui.dialog("compare", "Whose record is this?", width: wide, height: :fill, () => {
+    board_view.record_details(entry)
+    ui.separator()
+    chosen =
+      ui.list("lanes", app.board.lanes.size, lane, index => verdict(app.board.value, entry, index))
+    app.dialog = Dialog.compare(entry, chosen)
+    if ui.is_pressed(:enter, help: "move it to this lane") { app.move_selected(chosen) }
+    close_on_escape(edit app, "leave it")
+  })
+}
+
+fn verdict(board: Board, entry: Entry, index: Size) {
+  name = wording.lane_name(board.study, index)
+    + if entry.lane == index { ", where it is now," } else { "" }
+  objections = board.objections(entry, index)
+  if objections.is_empty() {
+    return ui.text("✓ {name} {wording.fit(board, entry.record, index)}", style: styles.good)
+  }
+
+  ui.text("✗ {name} clashes:", style: styles.bad)
+  ui.column(
+    padding: (4, 0),
+    () => for against in objections {
+      ui.text(wording.objection(entry.record, against, board.study.tolerance))
+    },
+  )
 }

@@ -49,7 +49,7 @@ fn title_line(board: Board) {
 
 fn status_line(notice: Str) {
   if not notice.is_empty() { return ui.label(notice, style: styles.current) }
-  ui.label("a add  e edit  1-9 to lane  0 to strays  n new lane  u undo  q quit")
+  ui.label("a add  e edit  1-9 to lane  Enter compare  n new lane  u undo  q quit")
 }
 
 fn board_keys(edit app: App) {
@@ -60,6 +60,7 @@ fn board_keys(edit app: App) {
   }
 
   if ui.is_pressed(:char('0')) { app.move_selected(none) }
+  if ui.is_pressed(:enter) { app.compare_selected() }
   if ui.is_pressed(:char('+')) or ui.is_pressed(:char('=')) { app.adjust_tolerance(1) }
   if ui.is_pressed(:char('-')) { app.adjust_tolerance(-1) }
   if ui.is_pressed(:char('a')) { app.start_record() }

@@ -121,6 +121,16 @@ test "lanes that don't fit on the screen scroll into view" {
   expect after(keys + right.repeat(6)).screen.contains("6 sixth")
 }
 
+test "Enter compares a record with every lane, starting at one that it fits" {
+  screen = after("\r").screen
+  expect screen.contains("1801–1806; spouse Ann")
+    and screen.contains("against Mary")
+    and screen.contains("✓ Lane 2 (farmer) fits")
+  expect after("\r{escape}").study == two_men()
+  expect after("\r\r").study == after("2").study
+  expect after("n\r".repeat(9) + "\r" + down.repeat(9) + "\r").study.entries[3].lane == 10
+}
+
 test "any keys and clicks, on a screen of any size, can be undone" (
   choices: List<u8>,
   columns: u8,
