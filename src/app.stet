@@ -29,6 +29,8 @@ type Snapshot { study: Frozen<Study>, cursor: Cursor, notice: Text }
 pub type App {
   pub readonly board: Frozen<Board>,
   pub readonly cursor: Cursor = Cursor {},
+  // This goes up whenever the study changes, even by an undo.
+  pub readonly revision: Size = 0,
   pub notice: Text = "",
   pub dialog: Dialog? = none,
   past: List<Snapshot> = [],
@@ -66,6 +68,7 @@ fn App.change(edit self, notice: Str, apply: fn(edit Study)) {
 
   @past.push(Snapshot { study: Frozen.of(@board.study), cursor: @cursor, notice })
   @board = Frozen.of(Board.new(study))
+  @revision += 1
   @notice = notice
   is_lane_gone = @cursor.lane is some(lane) and lane >= @board.lanes.size
   @select(if is_lane_gone { none } else { @cursor.lane }, @cursor.row)
@@ -78,6 +81,7 @@ pub fn App.undo(edit self) {
   }
 
   @board = Frozen.of(Board.new(snapshot.study.value))
+  @revision += 1
   @cursor = snapshot.cursor
   @notice = "Undone: {snapshot.notice}"
 }

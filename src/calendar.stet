@@ -2,6 +2,7 @@
 //
 // `time.Date` won't do here, because it refuses days such as 29 February 1700, which are in the
 // registers of countries that still kept the Julian calendar.
+import json { Json }
 
 pub type Month = Int where 1 <= it <= 12
 pub type DayOfMonth = Int where 1 <= it <= 31
@@ -50,6 +51,8 @@ Day is Shown {
 
 pub data Date { year: Year, month: Month? = none, day: DayOfMonth? = none }
   where is_real(year, month, day), "there is no such day"
+
+pub Date is Json
 
 fn is_real(year: Year, month: Month?, day: DayOfMonth?) -> Bool {
   known_day = day else return true

@@ -1,27 +1,59 @@
-// program
+// namesakes FOLDER
 //
-// Shows a screen on the terminal until the user quits.
+// Runs the board on the terminal, and saves the study in FOLDER after every change.
 import cli
 import io
 import screen_io { ScreenIo }
 import terminal
 import extra/term_ui as ui
 import ./app { App }
+import ./storage
 import ./studies { Study }
+import ./styles
 import ./view
 
-// Sorts old records among ancestors who share a name.
-data Options is cli.Cli {}
+// Sorts old records among ancestors who share a name. Your work is kept in FOLDER.
+data Options { folder: cli.File }
+
+Options is cli.Cli { folder as "FOLDER" }
 
 // How long the program has to finish after a signal such as SIGTERM.
 const time_to_stop = 5s
+const retry_interval = 2s
+
+type Failure { message: LogLine }
+
+type State { app: App, saved_revision: Size, save_problem: Text? = none }
+
+fn save_changes(folder: Path, edit state: State) {
+  if state.saved_revision == state.app.revision { return }
+  storage.save(folder, state.app.board.value)
+  state.saved_revision = state.app.revision
+  state.save_problem = none
+}
+
+fn autosave(folder: Path, edit state: State) {
+  is_retry_due = state.save_problem is not none and ui.every("retry", retry_interval)
+  if ui.has_changed("revision", "{state.app.revision}") or is_retry_due {
+    save_changes(folder, edit state) catch e { state.save_problem = "{e}" }
+  }
+
+  if state.save_problem is some(problem) {
+    ui.text("NOT SAVED, still trying: {problem}", style: styles.bad)
+  }
+}
 
 // Takes over the terminal, runs the view until it ends, and then puts the terminal back.
-fn run_on_screen(edit app: App) -> ui.Ending {
+fn run_on_screen(folder: Path, edit state: State) -> ui.Ending {
   (ending, received) = terminal.full_screen(time_to_stop, screen => with ScreenIo = screen.io() {
-    ui.run(edit app, (edit draft, edit provider) => with ui.View = edit provider {
-      view.show(edit draft)
-    })
+    ui.run(
+      edit state,
+      ui.Options { uses_alt: false },
+      (edit draft, edit provider) => with ui.View = edit provider {
+        view.show(edit draft.app)
+        autosave(folder, edit draft)
+      },
+    )
   })
 
   // If a signal stopped the program, it exits by that signal once main has returned.
@@ -29,14 +61,38 @@ fn run_on_screen(edit app: App) -> ui.Ending {
   ending
 }
 
-fn main() -> u8 {
-  _ = cli.read<Options>("program") catch e { return cli.report(e) }
-  var app = App.new(Study.new(""))
-  ending = run_on_screen(edit app) catch e {
-    return io.report(1, "program: can't use the terminal: {e}")
+fn run(options: Options) -> ui.Ending {
+  folder = options.folder.path()
+  _lock = storage.open(folder) catch e {
+    if e.reason is :busy {
+      fail Failure { message: "that folder is open in another window" }
+    }
+
+    fail Failure { message: "can't open the folder: {e}" }
   }
 
-  // Save the user's work however it ended, but act on what they chose only after a quit.
+  saved = storage.load(folder) catch e { fail Failure { message: "can't read records.json: {e}" } }
+  app = App.new(saved else Study.new(""))
+
+  // It's better to learn that the folder can't be written before typing anything.
+  storage.save(folder, app.board.value) catch e { fail Failure { message: "can't save: {e}" } }
+
+  var state = State { saved_revision: app.revision, app }
+  ending = run_on_screen(folder, edit state) catch e {
+    fail Failure { message: "can't use the terminal: {e}" }
+  }
+
+  save_changes(folder, edit state) catch e {
+    Console.print(storage.encode(state.app.board.study))
+    fail Failure { message: "can't save, so records.json is printed above: {e}" }
+  }
+
+  ending
+}
+
+fn main() -> u8 {
+  options = cli.read<Options>("namesakes") catch e { return cli.report(e) }
+  ending = run(options) catch failure { return io.report(1, "namesakes: {failure.message}") }
   match ending {
     :quit => 0
     :interrupted => 130  // as a shell reports Ctrl-C

@@ -1,38 +1,99 @@
 // These tests run the real main on a fake terminal. Time is simulated, so waiting takes no time.
+// `run_as_written` keeps keys and signals from being lost, after which main would rightly not end.
 import sockets { FakeSignals }
-import system { FakeEnv, FakeLog, FakeStdin, FakeStdout }
+import system { FakeDisk, FakeEnv, FakeLog, FakeStdin, FakeStdout }
+import tasks
 import unix { FakeTerminal }
+import ./helpers { two_men }
 
-with Env = FakeEnv.new(),
+with Env = FakeEnv { vars: Map(), arguments: ["hale"] },
+  Fs, Disk, FileInfo, FileControl = FakeDisk.new(),
   Log = FakeLog.new(),
   Signals = FakeSignals.new(),
   Stdin = FakeStdin { input: [], stays_open: true },
   Stdout, Console = FakeStdout.new(),
   Terminal = FakeTerminal.new()
 
-test "q quits, and the terminal is put back" {
-  // If the q were lost, the program would rightly keep running.
+fn saved() -> Study { storage.load("hale") else panic("nothing was saved") }
+
+fn has_logged(text: Str) -> Bool { Log.lines.any(line => line.contains(text)) }
+
+test "q quits and puts the terminal back, and the next run carries on" {
   run_as_written()
-  Stdin.after(1s, "John Hale\r")
+  Stdin.after(1s, "John Hale\rnweaver\r")
   Stdin.after(2s, "q")
   expect main() == 0 and Terminal.mode is :normal
   expect Stdout.out.contains("Strays")
+
+  Stdin.after(1s, "nfarmer\r+q")
+  expect main() == 0
+  expect saved().name == "John Hale"
+    and saved().lanes == ["weaver", "farmer"]
+    and saved().tolerance == 3
 }
 
 test "Ctrl-C isn't a success" {
   run_as_written()
-  Stdin.after(1s, "\x03")
-  expect main() == 130
+  Stdin.after(1s, "John Hale\r\x03")
+  expect main() == 130 and saved().name == "John Hale"
 }
 
 test "the terminal is put back after SIGTERM" {
-  run_as_written()  // If the signal were lost, the program would rightly keep running.
+  run_as_written()
   Signals.after(1s, :term)
   _ = main()
   expect Terminal.mode is :normal and Signals.exit_signal == :term
 }
 
 test "it says so if there's no terminal" {
+  run_as_written()
   Terminal.attached = false
-  expect main() == 1 and Log.lines.any(line => line.contains("can't use the terminal"))
+  expect main() == 1 and has_logged("can't use the terminal")
+}
+
+test "a damaged file is refused and left alone" {
+  run_as_written()
+  (good, bad) = each(
+    (`"number": 2`, `"number": 1`),
+    (`"lane": 1`, `"lane": 2`),
+    (`"day": 7`, `"day": 31`),
+    (`"spouse"`, `"wife"`),
+    ("]", ""),
+  )
+  damaged = storage.encode(two_men()).replace(good, bad)
+  io.make_folders("hale")
+  io.save("hale/records.json", damaged)
+  expect main() == 1 and has_logged("can't read records.json")
+  expect io.read_text("hale/records.json") == damaged
+}
+
+// Runs main while the disk is full for a time, starting after a second.
+fn main_with_full_disk(duration: Duration) -> u8 {
+  (code, _) = tasks.all(
+    () => main(),
+    () => {
+      _ = tasks.sleep(1s)
+      Fs.free_bytes = 0
+      _ = tasks.sleep(duration)
+      Fs.free_bytes = 1 << 20
+      _ = tasks.sleep(retry_interval + 1s)
+      if Terminal.mode is not :normal { expect saved().name == "John Hale" }
+    },
+  )
+
+  code
+}
+
+test "a failed save is shown, and tried again while the program runs" {
+  run_as_written()
+  Stdin.after(2s, "John Hale\r")
+  Stdin.after(1m, "q")
+  expect main_with_full_disk(10s) == 0 and Stdout.out.contains("NOT SAVED")
+}
+
+test "work that still can't be saved at the end is printed" {
+  run_as_written()
+  Stdin.after(2s, "John Hale\r")
+  Stdin.after(1m, "q")
+  expect main_with_full_disk(1h) == 1 and Stdout.out.contains(`"name": "John Hale"`)
 }

@@ -1,4 +1,5 @@
 // What one old record says about the person who bears the shared name.
+import json { Json }
 import ./calendar { Date }
 
 // `youngest` is the least age at which it can happen, for a record that doesn't state one. Twelve
@@ -19,6 +20,7 @@ pub data AgeBand { least: Years, most: Years } where least <= most
 
 // Some censuses give only a band, and many marriage registers say only "of full age" or "minor".
 pub type Age = years(Years) | between(AgeBand) | full | minor
+pub Age is Json
 
 // Reads "48", "40-44", "full" or "minor".
 pub fn Age.parse(typed: Str) -> Age? {

@@ -1,20 +1,24 @@
 // All that the user has typed and decided about one shared name.
+import json { Json }
 import ./clashes { Criteria }
 import ./records { Record, Years }
+
+const usual_tolerance = 2
 
 // `number` is how the user cites the record, so it's never changed or given to another. `lane` is
 // none for a stray.
 pub data Entry { number: Size, lane: Size?, record: Record }
 
 pub type Study {
-  pub name: Text = "",
-  pub tolerance: Years = 2,
+  pub name: Text,
+  pub tolerance: Years,
   // What the user calls each lane's person, such as "the weaver".
-  pub readonly lanes: List<Text> = [],
-  pub readonly entries: List<Entry> = [],
-  pub readonly next_number: Size = 1,
+  pub readonly lanes: List<Text>,
+  pub readonly entries: List<Entry>,
+  pub readonly next_number: Size,
 }
   // Each record is listed once, so it has at most one lane.
+  // allow(slow-guard): Records are typed by hand, and this runs once, when the file is read.
   claim every j in 0..@entries.size {
     every i in 0..j { @entries[i].number < @entries[j].number }
   }
@@ -24,7 +28,11 @@ pub type Study {
     if entry.lane is some(lane) { lane < @lanes.size }
   }
 
-pub fn Study.new(name: Str) -> Study { Study { name } }
+pub Study is Json { is_saved = true }
+
+pub fn Study.new(name: Str) -> Study {
+  Study { name, tolerance: usual_tolerance, lanes: [], entries: [], next_number: 1 }
+}
 
 pub fn Study.criteria(self) -> Criteria { Criteria { shared_name: @name, tolerance: @tolerance } }
 
