@@ -3,6 +3,7 @@ import unicode
 import ./boards { Board }
 import ./drafts { Draft, Mistake }
 import ./records { Years }
+import ./reports { Block }
 import ./studies { Entry, Study }
 import ./wording
 
@@ -21,6 +22,7 @@ pub type Dialog =
   | name(Named, Text)
   | remove_lane(Size)
   | compare(entry: Entry, lane: Size)
+  | page(title: Text, blocks: Frozen<List<Block>>)
 
 // How things were before a change, and what the user was told of that change.
 type Snapshot { study: Frozen<Study>, cursor: Cursor, notice: Text }
@@ -176,4 +178,18 @@ pub fn App.compare_selected(edit self) {
   entry = @selected() else return
   if @board.lanes.is_empty() { return }
   @dialog = Dialog.compare(entry, entry.lane else @board.suggestions(entry.record).first() else 0)
+}
+
+pub fn App.open_page(edit self, title: Str, take blocks: List<Block>) {
+  @dialog = Dialog.page(title, Frozen.of(blocks))
+}
+
+// Shows the story of the cursor's lane, or from among the strays, everyone's.
+pub fn App.open_story(edit self) {
+  blocks = match @cursor.lane {
+    some(index) => reports.life_story(@board.value, index)
+    none => reports.life_stories(@board.value)
+  }
+
+  @open_page("From life-stories.txt", blocks)
 }

@@ -115,7 +115,7 @@ fn summary(record: Record) -> Text {
 
 pub fn record_details(entry: Entry) {
   ui.text(wording.facts(entry), style: styles.strong)
-  ui.text("Source: {entry.record.source}{labeled(". Note: ", entry.record.note)}")
+  ui.text(wording.source_and_note(entry.record))
 }
 
 // A placed record is judged against its own lane, and a stray against each, with those that it fits

@@ -4,6 +4,7 @@ import ./app { App, Dialog, Form, Named }
 import ./board_view
 import ./boards { Board }
 import ./records { Kind }
+import ./reports { Block }
 import ./studies { Entry }
 import ./styles
 import ./wording
@@ -19,6 +20,7 @@ pub fn show(edit app: App) {
     some(:name(named, typed)) => name_prompt(edit app, named, typed)
     some(:remove_lane(index)) => confirm_lane_removal(edit app, index)
     some(:compare(entry, lane)) => comparison(edit app, entry, lane)
+    some(:page(title, blocks)) => page(edit app, title, copy blocks)
   }
 }
 
@@ -173,4 +175,18 @@ fn verdict(board: Board, entry: Entry, index: Size) {
       ui.text(wording.objection(entry.record, against, board.study.tolerance))
     },
   )
+}
+
+fn page(edit app: App, title: Str, blocks: Frozen<List<Block>>) {
+  ui.dialog("page", title, width: wide, height: :fill, () => {
+    ui.scroll_list("blocks", blocks.value.size, index => match blocks.value[index] {
+      :heading(text) => ui.text(text, style: styles.current)
+      :paragraph(text) => ui.text(text)
+      :item(text) => ui.column(padding: (reports.item_indent, 0), () => ui.text(text))
+      :gap => ui.label("")
+    })
+
+    if ui.is_pressed(:char('q')) { app.dialog = none }
+    close_on_escape(edit app, "close")
+  })
 }

@@ -30,6 +30,8 @@ test "q quits and puts the terminal back, and the next run carries on" {
   expect saved().name == "John Hale"
     and saved().lanes == ["weaver", "farmer"]
     and saved().tolerance == 3
+  expect io.read_text("hale/life-stories.txt").contains("Lane 2 (farmer): John Hale")
+  expect io.read_text("hale/in-doubt.txt").contains("no strays and no clashes")
 }
 
 test "Ctrl-C isn't a success" {

@@ -2,6 +2,7 @@
 import io
 import json
 import ./boards { Board }
+import ./reports
 import ./studies { Study }
 
 // Makes the folder if need be, and keeps other copies of the program out until the lock is dropped.
@@ -21,4 +22,16 @@ pub fn load(folder: Path) -> Study? {
 
 pub fn encode(study: Study) -> Text { json.pretty(json.encode(study)) + "\n" }
 
-pub fn save(folder: Path, board: Board) { io.save("{folder}/records.json", encode(board.study)) }
+// The records go first, since the reports are made again from them at every start.
+pub fn save(folder: Path, board: Board) {
+  io.save("{folder}/records.json", encode(board.study))
+  save_report("{folder}/life-stories.txt", reports.life_stories(board))
+  save_report("{folder}/in-doubt.txt", reports.doubts(board))
+}
+
+fn save_report(path: Path, blocks: [reports.Block]) {
+  io.save(
+    path,
+    "{reports.to_text(blocks)}\n(This file is rewritten after every change. Copy it before you edit it.)\n",
+  )
+}

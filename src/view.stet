@@ -4,6 +4,7 @@ import ./app { App, Dialog }
 import ./board_view
 import ./boards { Board }
 import ./dialogs
+import ./reports
 import ./styles
 
 // Room for a record that takes two rows, its source, and a verdict for each of four lanes.
@@ -74,6 +75,11 @@ fn board_keys(edit app: App) {
   if app.cursor.lane is some(index) {
     if ui.is_pressed(:char('r')) { app.ask_name(:lane(index)) }
     if ui.is_pressed(:char('X')) { app.dialog = Dialog.remove_lane(index) }
+  }
+
+  if ui.is_pressed(:char('s')) { app.open_story() }
+  if ui.is_pressed(:char('d')) {
+    app.open_page("From in-doubt.txt", reports.doubts(app.board.value))
   }
 
   if ui.is_pressed(:char('u')) { app.undo() }

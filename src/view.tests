@@ -131,6 +131,14 @@ test "Enter compares a record with every lane, starting at one that it fits" {
   expect after("n\r".repeat(9) + "\r" + down.repeat(9) + "\r").study.entries[3].lane == 10
 }
 
+test "s shows the life stories, and d the doubts" {
+  expect after("s").screen.contains("Lane 1 (weaver): John Hale")
+  screen = after("{right}{right}s").screen
+  expect screen.contains("Lane 2 (farmer): John Hale") and not screen.contains("weaver")
+  expect after("d").screen.contains("Could belong to Lane 2")
+  expect after("d1{escape}").screen == after("").screen
+}
+
 test "any keys and clicks, on a screen of any size, can be undone" (
   choices: List<u8>,
   columns: u8,

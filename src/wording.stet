@@ -44,6 +44,10 @@ pub fn facts(entry: Entry) -> Text {
     + labeled(", born at ", record.birthplace)
 }
 
+pub fn source_and_note(record: Record) -> Text {
+  "Source: {record.source}{labeled(". Note: ", record.note)}"
+}
+
 // What a record that fits this lane would do to its birth range.
 pub fn fit(board: Board, record: Record, index: Size) -> Text {
   allowed = births.allowed_by(record, board.study.tolerance)

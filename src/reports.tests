@@ -1,0 +1,79 @@
+import ./helpers { Choice, Sketch, record, two_men }
+import ./studies { Study }
+
+test "a story gives the birth, each event and its source" {
+  expect to_text(life_story(Board.new(two_men()), 0)) == """
+    Lane 1 (weaver): John Hale
+    ==========================
+
+    Born between 31 March 1801 [#2] and 3 February 1803 [#1], if a stated age may
+    be out by 2 years.
+
+    On 3 February 1803, John was baptised at Ashby. [#1]
+    On 30 March 1851, John (aged 47, born at Ashby, spouse of Mary) was counted in
+    the census. [#2]
+
+    Sources
+        [#1] the baptism register
+        [#2] the census register
+
+    """
+}
+
+test "a wedding names the spouse once, and a note is kept" {
+  expect sentence(record(:marriage, "1826", "minor", spouse: "Mary"), "John")
+    == "In 1826, John (a minor) married Mary."
+  expect sentence(
+    Record { ..record(:remarriage, "1845", spouse: "Ann", place: "Leeds"), note: "by licence" },
+    "John",
+  ) == "In 1845, John married again, to Ann at Leeds. Note: by licence"
+}
+
+test "a story with a clash says so" {
+  var study = two_men()
+  study.move(3, 0)
+  story = to_text(life_stories(Board.new(study)))
+  expect story.contains("No date of birth suits") and story.contains("can't all describe one life")
+  expect story.contains("#2 (1851 census) and #3 (1851 census)")
+    and story.contains("No records are in this lane")
+}
+
+test "the doubts say where each stray could go, and why not elsewhere" {
+  text = to_text(doubts(Board.new(two_men())))
+  expect text.contains("Could belong to Lane 2 (farmer).\n    Not lane 1, for #1 (1803 baptism)")
+  expect text.contains("Could belong to Lane 1 (weaver) or Lane 2 (farmer).")
+    and text.contains("Fits no lane.")
+  expect to_text(doubts(Board.new(Study.new("")))).contains("no strays and no clashes")
+}
+
+test "a record is told and sourced in its own story only, and doubted if it strays or clashes" (
+  placed: List<(Sketch, Choice)>,
+) {
+  var study = Study.new("John Hale")
+  for _ in 0..3 { study.add_lane("") }
+  for (sketch, choice) in placed.first_items(10) {
+    number = study.add(sketch.to_record())
+    study.move(number, Size.of(choice - 1))
+  }
+
+  board = Board.new(study)
+  stories = List.filled_by(3, index => to_text(life_story(board, index)))
+  doubted = doubts(board)
+  for entry in study.entries {
+    for index, story in stories {
+      (told, sources) = story.cut_text("\nSources\n")
+      expect told.contains("[#{entry.number}]\n") == (entry.lane == index)
+      expect (sources else "").contains("[#{entry.number}] {entry.record.source}")
+        == (entry.lane == index)
+    }
+
+    expect doubted.has(:paragraph(wording.facts(entry))) == (entry.lane is none)
+    is_listed_as_clashing = doubted.any(
+      block => block is :item(text)
+        and text.starts_with("#")
+        and text.contains(wording.mention(entry))
+    )
+    expect is_listed_as_clashing
+      == (entry.lane is some(index) and not board.objections(entry, index).is_empty())
+  }
+}
