@@ -4,6 +4,7 @@ import ./app { App, Dialog }
 import ./board_view
 import ./boards { Board }
 import ./dialogs
+import ./help
 import ./reports
 import ./styles
 
@@ -50,7 +51,7 @@ fn title_line(board: Board) {
 
 fn status_line(notice: Str) {
   if not notice.is_empty() { return ui.label(notice, style: styles.current) }
-  ui.label("a add  e edit  1-9 to lane  Enter compare  n new lane  u undo  q quit")
+  ui.label("a add  e edit  1-9 to lane  Enter compare  s story  d doubts  ? help  q quit")
 }
 
 fn board_keys(edit app: App) {
@@ -82,6 +83,7 @@ fn board_keys(edit app: App) {
     app.open_page("From in-doubt.txt", reports.doubts(app.board.value))
   }
 
+  if ui.is_pressed(:char('?')) { app.open_page("Help", help.page) }
   if ui.is_pressed(:char('u')) { app.undo() }
   if ui.is_pressed(:char('q')) { ui.quit() }
 }

@@ -139,6 +139,10 @@ test "s shows the life stories, and d the doubts" {
   expect after("d1{escape}").screen == after("").screen
 }
 
+test "? lists the keys" {
+  expect after("").screen.contains("? help  q quit") and after("?").screen.contains("u  undo")
+}
+
 test "any keys and clicks, on a screen of any size, can be undone" (
   choices: List<u8>,
   columns: u8,

@@ -1,0 +1,35 @@
+// The page that ? opens.
+import ./reports { Block }
+
+pub const page: List<Block> = [
+  :heading("Keys"),
+  :paragraph("""
+    arrows  choose a record            n  add a lane for a person
+    a       add a record               r  rename this lane
+    e       edit it                    X  remove this lane
+    x       delete it                  t  change the shared name
+    1 to 9  move it to that lane       s  read the life story
+    0       move it to the strays      d  list the records in doubt
+    Enter   compare it with each lane  u  undo
+    + -     change the tolerance       q  quit (all is saved as you go)
+    """),
+  :gap,
+  :heading("Marks"),
+  :paragraph("""
+    →1,3    This stray adds no contradiction to lane 1, or to lane 3.
+    many    It fits four lanes or more.
+    none    It fits no lane, so it may be about someone else.
+    !       This record clashes with another in its lane.
+    """),
+  :gap,
+  :heading("When a flag seems wrong"),
+  :paragraph(
+    "Ages: the tolerance is how many years a stated age may be out. A baptism with no age is taken for an infant's, so give the age of anyone older."
+  ),
+  :gap,
+  :paragraph("Spouses: enter a later wedding as a remarriage, and it explains the new name."),
+  :gap,
+  :paragraph(
+    "Spellings: Mary agrees with Mary Cole, but Ann doesn't agree with Anne. Choose one spelling of each name and place, and keep the clerk's in the note."
+  ),
+]
