@@ -7,13 +7,17 @@ import screen_io { ScreenIo }
 import terminal
 import extra/term_ui as ui
 import ./app { App }
+import ./example
 import ./storage
 import ./studies { Study }
 import ./styles
 import ./view
 
 // Sorts old records among ancestors who share a name. Your work is kept in FOLDER.
-data Options { folder: cli.File }
+data Options {
+  folder: cli.File,
+  example: Bool,  // if FOLDER is new, fill it with sixty invented records
+}
 
 Options is cli.Cli { folder as "FOLDER" }
 
@@ -72,7 +76,7 @@ fn run(options: Options) -> ui.Ending {
   }
 
   saved = storage.load(folder) catch e { fail Failure { message: "can't read records.json: {e}" } }
-  app = App.new(saved else Study.new(""))
+  app = App.new(saved else if options.example { example.four_john_hales() } else { Study.new("") })
 
   // It's better to learn that the folder can't be written before typing anything.
   storage.save(folder, app.board.value) catch e { fail Failure { message: "can't save: {e}" } }

@@ -34,6 +34,15 @@ test "q quits and puts the terminal back, and the next run carries on" {
   expect io.read_text("hale/in-doubt.txt").contains("no strays and no clashes")
 }
 
+test "--example fills a new folder, and never replaces a study" {
+  run_as_written()
+  Env.arguments = ["--example", "hale"]
+  Stdin.after(1s, "xyq")
+  expect main() == 0 and saved().entries.size == 59
+  Stdin.after(1s, "q")
+  expect main() == 0 and saved().entries.size == 59
+}
+
 test "Ctrl-C isn't a success" {
   run_as_written()
   Stdin.after(1s, "John Hale\r\x03")
