@@ -15,15 +15,18 @@ fn one_includes_the_other(a: [Text], b: [Text]) -> Bool {
   a.all(part => b.has(part)) or b.all(part => a.has(part))
 }
 
-// The shared surname is ignored, because a census gives it to a wife whose marriage record has her
-// own.
+// A census gives the shared surname to a wife whose marriage record has her own. The same word may
+// also be a forename, as Thomas is, and then it counts.
+fn without_surname(spouse: Str, surname: Str) -> List<Text> {
+  var kept = words(spouse)
+  if kept.size > 1 and kept.last() == surname { _ = kept.pop() }
+  kept
+}
+
 pub fn spouses_agree(a: Str, b: Str, shared_name: Str) -> Bool {
   if a.is_empty() or b.is_empty() or a == b { return true }
   surname = words(shared_name).last() else ""
-  one_includes_the_other(
-    words(a).filter(word => word != surname),
-    words(b).filter(word => word != surname),
-  )
+  one_includes_the_other(without_surname(a, surname), without_surname(b, surname))
 }
 
 // Places are compared by the parts between commas, since Great Ashby isn't Ashby.
@@ -43,6 +46,14 @@ test "a spouse may be named in part, or by the shared surname" {
   )
   expect spouses_agree("Zoë", "ZOE\u{308}", "")
   expect not spouses_agree("Mary Cole", each("Ann", "Mary Pratt", "Maria", "Ann Hale"), "John Hale")
+}
+
+test "a forename counts even if it's the shared surname" {
+  expect not spouses_agree(
+    each("Thomas", "Thomas Cole", "Thomas Thomas"),
+    "William Cole",
+    "Mary Thomas",
+  )
 }
 
 test "a place may be named with or without its county" {
