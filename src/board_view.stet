@@ -1,4 +1,5 @@
 // The strays and the lanes side by side, and below them the selected record.
+import unicode
 import extra/term_ui as ui
 import extra/tui { Style }
 import ./app { App }
@@ -13,7 +14,7 @@ const least_strays_width = 20
 const least_lane_width = 15
 
 pub fn columns(edit app: App) {
-  ui.with_size((width, height) => {
+  ui.with_size((width, _) => {
     count = app.board.lanes.size
     shown = min(count, max((width - least_strays_width) / least_lane_width, 1))
     first = max((app.cursor.lane else 0) + 1 - max(shown, 1), 0)
@@ -22,7 +23,7 @@ pub fn columns(edit app: App) {
       ui.column(width: :weighted(least_strays_width), () => {
         heading("Strays", app.cursor.lane is none)
         ui.label("{app.board.strays.size} to sort")
-        rows(edit app, none, height)
+        rows(edit app, none)
       })
 
       for index in first..first + shown {
@@ -30,7 +31,7 @@ pub fn columns(edit app: App) {
         ui.column(width: :weighted(least_lane_width - 1), () => {
           heading("{index + 1} {app.board.study.lanes[index]}", app.cursor.lane == index)
           birth_range(app.board.lanes[index])
-          rows(edit app, index, height)
+          rows(edit app, index)
         })
       }
     })
@@ -60,41 +61,46 @@ fn birth_range(lane: Lane) {
 }
 
 // Only the cursor's column is a list, so the focus is always there.
-fn rows(edit app: App, lane: Size?, height: Size) {
+fn rows(edit app: App, lane: Size?) {
+  name = if lane is some(index) { "lane {index}" } else { "strays" }
+  ui.component(name, () => ui.with_size((width, height) => {
+    if app.cursor.lane != lane { return idle_rows(edit app, lane, width, height) }
+    count = app.board.column(lane).size
+    scrollbar_width = if count > height { 1 } else { 0 }
+    row = ui.list(name, count, app.cursor.row, position => {
+      record_row(app.board.value, lane, position, width - scrollbar_width)
+    })
+
+    app.select(lane, row)
+  }))
+}
+
+fn idle_rows(edit app: App, lane: Size?, width: Size, height: Size) {
   count = app.board.column(lane).size
-  if app.cursor.lane == lane {
-    name = if lane is some(index) { "lane {index}" } else { "strays" }
-    row = ui.list(
-      name,
-      count,
-      app.cursor.row,
-      position => record_row(app.board.value, lane, position),
-    )
-    return app.select(lane, row)
+  shown = if count <= height { count } else { max(height - 1, 0) }
+  for position in 0..shown {
+    ui.row(() => {
+      record_row(app.board.value, lane, position, width)
+      if ui.is_clicked() { app.select(lane, position) }
+    })
   }
 
-  ui.column(
-    height: :fill,
-    () => for position in 0..min(count, height) {
-      ui.row(() => {
-        record_row(app.board.value, lane, position)
-        if ui.is_clicked() { app.select(lane, position) }
-      })
-    },
-  )
+  if shown < count { ui.label(" and {count - shown} more") }
 }
 
-fn record_row(board: Board, lane: Size?, position: Size) {
+fn record_row(board: Board, lane: Size?, position: Size, width: Int) {
   record = board.column(lane)[position].record
-  match lane {
-    none => stray_row(record, board.suggestions(record))
-    some(index) if board.lanes[index].is_flagged(position) =>
-      ui.label("!{summary(record)}", style: styles.bad, width: :fill)
-    some(_) => ui.label(" {summary(record)}", width: :fill)
+  index = lane else return stray_row(record, board.suggestions(record), width)
+  (mark, style) = if board.lanes[index].is_flagged(position) {
+    ("!", styles.bad)
+  } else {
+    (" ", styles.plain)
   }
+
+  ui.label("{mark}{summary(record, width - 1)}", style: style, width: :fill)
 }
 
-fn stray_row(record: Record, suggestions: [Size]) {
+fn stray_row(record: Record, suggestions: [Size], width: Int) {
   (mark, style) = match suggestions.size {
     0 => (Text("none"), styles.bad)
     1 => ("→{suggestions[0] + 1}", styles.good)
@@ -103,14 +109,23 @@ fn stray_row(record: Record, suggestions: [Size]) {
   }
 
   ui.row(width: :fill, gap: 1, () => {
-    ui.label(summary(record), width: :fill)
+    ui.label(summary(record, width - mark.char_count() - 1), width: :fill)
     ui.label(mark, style: style, width: :fit)
   })
 }
 
-fn summary(record: Record) -> Text {
-  age = if record.age is some(stated) { " {stated}" } else { "" }
-  "{record.date.year} {record.kind.abbreviation}{age}{labeled(" & ", record.spouse)}{labeled(" at ", record.place)}"
+// The year and the kind, and then what there's room for. Only the first detail may be cut short.
+fn summary(record: Record, width: Int) -> Text {
+  age = if record.age is some(stated) and stated is not :full { "{stated}" } else { "" }
+  var text = "{record.date.year} {record.kind.abbreviation}"
+  details = "{age} {record.spouse}"
+  for index, word in details.words().list() {
+    if index > 0 and unicode.display_width("{text} {word}") > width { return text }
+    text.add(" {word}")
+  }
+
+  with_place = text + labeled(" at ", record.place)
+  if unicode.display_width(with_place) <= width { with_place } else { text }
 }
 
 pub fn record_details(entry: Entry) {

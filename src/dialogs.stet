@@ -33,7 +33,7 @@ table kind_hint(kind: Kind) -> Str {
   :baptism    => "this person's own"
   :marriage   => "this person's first"
   :remarriage => "as a widow or widower"
-  :child      => "give the parent's age and spouse"
+  :child      => "this person is a parent"
   :census     => "this person's line in it"
   :burial     => "this person's own"
 }
@@ -186,7 +186,7 @@ fn page(edit app: App, title: Str, blocks: Frozen<List<Block>>) {
       :gap => ui.label("")
     })
 
-    if ui.is_pressed(:char('q')) { app.dialog = none }
-    close_on_escape(edit app, "close")
+    if ui.is_pressed(:escape) or ui.is_pressed(:char('q')) { app.dialog = none }
+    ui.label("↑ ↓ scroll   Esc close")
   })
 }

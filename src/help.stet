@@ -22,6 +22,10 @@ pub const page: List<Block> = [
     !       This record clashes with another in its lane.
     """),
   :gap,
+  :paragraph(
+    "A row gives a record's year and kind, and then its age, spouse and place if there's room. The kinds are bap (baptism), mar (marriage), rem (remarriage), chd (a child's baptism), cen (census) and bur (burial)."
+  ),
+  :gap,
   :heading("When a flag seems wrong"),
   :paragraph(
     "Ages: the tolerance is how many years a stated age may be out. A baptism with no age is taken for an infant's, so give the age of anyone older."

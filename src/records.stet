@@ -5,12 +5,12 @@ import ./calendar { Date }
 // `youngest` is the least age at which it can happen, for a record that doesn't state one. Twelve
 // was long the legal age for a bride.
 pub table Kind | noun: Str         | abbreviation: Str | youngest: Years | happens_once: Bool {
-  baptism      | "baptism"         | "bapt"            | 0               | true
-  marriage     | "marriage"        | "marr"            | 12              | true
-  remarriage   | "remarriage"      | "remr"            | 12              | false
-  child        | "child's baptism" | "chld"            | 12              | false
-  census       | "census"          | "cens"            | 0               | false
-  burial       | "burial"          | "buri"            | 0               | true
+  baptism      | "baptism"         | "bap"             | 0               | true
+  marriage     | "marriage"        | "mar"             | 12              | true
+  remarriage   | "remarriage"      | "rem"             | 12              | false
+  child        | "child's baptism" | "chd"             | 12              | false
+  census       | "census"          | "cen"             | 0               | false
+  burial       | "burial"          | "bur"             | 0               | true
 }
 
 // More than any record claims, and less than a year typed in the wrong field.

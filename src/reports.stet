@@ -23,10 +23,10 @@ pub fn life_story(board: Board, index: Size) -> List<Block> {
     return story + [:paragraph("No records are in this lane yet.")]
   }
 
-  story.extend([:paragraph(birth(lane, board.study.tolerance)), :gap])
+  story.push(:paragraph(birth(lane, board.study.tolerance)))
   person = unicode.words(board.study.name).first() else "this person"
   for entry in lane.entries {
-    story.push(:paragraph("{sentence(entry.record, person)} [#{entry.number}]"))
+    story.extend([:gap, :paragraph("{sentence(entry.record, person)} [#{entry.number}]")])
   }
 
   if not lane.clashes.is_empty() {

@@ -10,6 +10,7 @@ test "a story gives the birth, each event and its source" {
     be out by 2 years.
 
     On 3 February 1803, John was baptised at Ashby. [#1]
+
     On 30 March 1851, John (aged 47, born at Ashby, spouse of Mary) was counted in
     the census. [#2]
 

@@ -24,14 +24,11 @@ pub fn show(edit app: App) {
   board_view.columns(edit app)
   ui.separator()
   ui.column(height: :fixed(details_height), () => {
-    if app.selected() is some(entry) { board_view.details(app.board.value, entry) }
-    if app.board.study.entries.is_empty() { ui.text("Press a to type in your first record.") }
-    if app.board.lanes.is_empty() {
-      ui.text("Press n to add a lane for each person who had this name.")
-    }
+    details(app)
+    if not app.notice.is_empty() { ui.label(app.notice, style: styles.current) }
   })
 
-  status_line(app.notice)
+  ui.label("a add  e edit  1-9 to lane  Enter compare  s story  d doubts  ? help  q quit")
   board_keys(edit app)
   dialogs.show(edit app)
 }
@@ -49,9 +46,14 @@ fn title_line(board: Board) {
   })
 }
 
-fn status_line(notice: Str) {
-  if not notice.is_empty() { return ui.label(notice, style: styles.current) }
-  ui.label("a add  e edit  1-9 to lane  Enter compare  s story  d doubts  ? help  q quit")
+fn details(app: App) {
+  ui.column(height: :fill, () => {
+    if app.selected() is some(entry) { board_view.details(app.board.value, entry) }
+    if app.board.study.entries.is_empty() { ui.text("Press a to type in your first record.") }
+    if app.board.lanes.is_empty() {
+      ui.text("Press n to add a lane for each person who had this name.")
+    }
+  })
 }
 
 fn board_keys(edit app: App) {

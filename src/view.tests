@@ -1,4 +1,5 @@
 // A Session runs the view with no terminal.
+import ./example
 import ./helpers { two_men }
 import ./studies { Study }
 import ./wording
@@ -40,7 +41,7 @@ test "a digit moves the record, and the cursor goes on to the next stray" {
   outcome = after("2")
   expect outcome.study.entries[3].lane == 1 and outcome.screen.contains("born 1818–1822")
   expect outcome.screen.contains("#4 went to Lane 2 (farmer).")
-    and outcome.highlighted.contains("1870 buri")
+    and outcome.highlighted.contains("1870 bur")
   expect after("{right}{down}0").study.entries[1].lane is none
   expect after("{right}{right}{right}{left}{left}{left}{down}1").study.entries[4].lane == 0
 }
@@ -49,7 +50,7 @@ test "a move that clashes is allowed, and flagged on both records" {
   expect after("1").screen.contains("and clashes with 2 records.")
   screen = after("1{right}").screen
   expect screen.contains("2 clashes") and screen.contains("no birth fits")
-  expect screen.contains("!1803 bapt") and screen.contains("!1861 cens")
+  expect screen.contains("!1803 bap") and screen.contains("!1861 cen")
   expect screen.contains("✗ #4 (1861 census): born 1800–1803 against 1817–1822")
 }
 
@@ -77,7 +78,7 @@ test "a record is typed a line at a time, and is then the selected stray" {
   expect wording.facts(entry)
     == "#7 census, 2 April 1871, at Leeds, aged 68, spouse Mary, born at Ashby"
   expect entry.record.source == "RG 10/1" and entry.record.note == "quarryman"
-  expect entry.lane is none and outcome.highlighted.contains("1871 cens")
+  expect entry.lane is none and outcome.highlighted.contains("1871 cen")
 }
 
 test "a mistake keeps what was typed, and goes to its line" {
@@ -141,6 +142,12 @@ test "s shows the life stories, and d the doubts" {
 
 test "? lists the keys" {
   expect after("").screen.contains("? help  q quit") and after("?").screen.contains("u  undo")
+}
+
+test "a long column says how much is hidden, and a notice doesn't hide the keys" {
+  screen = after("+", example.four_john_hales()).screen
+  expect screen.contains("and 3 more") and screen.contains("1834 rem Ann ")
+  expect screen.contains("may be out by 3 years") and screen.contains("? help")
 }
 
 test "any keys and clicks, on a screen of any size, can be undone" (
