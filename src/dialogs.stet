@@ -51,6 +51,8 @@ fn record_form(edit app: App, take form: Form) {
       }
     }
 
+    // Someone who is typing means "copy" by Ctrl-C, and quitting would lose the record.
+    _ = ui.is_pressed(:char('c'), mods: :ctrl)
     if ui.is_pressed(:escape) { app.dialog = none }
     ui.label("Enter next line, and save after the last   Ctrl-S save now   Esc cancel")
   })

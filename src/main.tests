@@ -78,6 +78,20 @@ test "a damaged file is refused and left alone" {
   expect io.read_text("hale/records.json") == damaged
 }
 
+test "stories whose records have gone missing aren't saved over" {
+  run_as_written()
+  io.make_folders("hale")
+  io.save("hale/life-stories.txt", "the last copy")
+  expect main() == 1 and has_logged("can't read records.json")
+  expect io.read_text("hale/life-stories.txt") == "the last copy"
+}
+
+test "Ctrl-C doesn't lose a record that's being typed" {
+  run_as_written()
+  Stdin.after(1s, "John Hale\ra\r1803\x03\r\r\r\r\rregister\r\rq")
+  expect main() == 0 and saved().entries.size == 1
+}
+
 // Runs main while the disk is full for a time, starting after a second.
 fn main_with_full_disk(duration: Duration) -> u8 {
   (code, _) = tasks.all(

@@ -5,28 +5,30 @@ import ./boards { Board }
 import ./reports
 import ./studies { Study }
 
+const records_file = "records.json"
+const stories_file = "life-stories.txt"
+const doubts_file = "in-doubt.txt"
+
 // Makes the folder if need be, and keeps other copies of the program out until the lock is dropped.
 pub fn open(folder: Path) -> io.Lock {
   io.make_folders(folder)
   io.lock("{folder}/", 0s)
 }
 
-// Returns none for a new study. A damaged file is a failure, so that it's never saved over.
+// Returns none for a new study. A damaged file is a failure, so that it's never saved over. So is a
+// missing one if there are reports, which may then be the last copy of the work.
 pub fn load(folder: Path) -> Study? {
-  contents = io.read("{folder}/records.json") catch io.Error { reason: :missing, .. } {
-    return none
-  }
-
-  json.decode_saved<Study>(contents)
+  is_new = [records_file, stories_file, doubts_file].all(name => not io.exists("{folder}/{name}"))
+  if is_new { none } else { json.decode_saved<Study>(io.read("{folder}/{records_file}")) }
 }
 
 pub fn encode(study: Study) -> Text { json.pretty(json.encode(study)) + "\n" }
 
 // The records go first, since the reports are made again from them at every start.
 pub fn save(folder: Path, board: Board) {
-  io.save("{folder}/records.json", encode(board.study))
-  save_report("{folder}/life-stories.txt", reports.life_stories(board))
-  save_report("{folder}/in-doubt.txt", reports.doubts(board))
+  io.save("{folder}/{records_file}", encode(board.study))
+  save_report("{folder}/{stories_file}", reports.life_stories(board))
+  save_report("{folder}/{doubts_file}", reports.doubts(board))
 }
 
 fn save_report(path: Path, blocks: [reports.Block]) {
