@@ -31,6 +31,8 @@ fn main() {
   wait_for(terminal, edit screen, "±2 years")
   terminal.add("John Hale\r+".bytes)
   wait_for(terminal, edit screen, "±3 years")
+  terminal.add("nweaver\ra\r3 Feb 1803\rAshby\r\r\r\rparish register\r\r1".bytes)
+  wait_for(terminal, edit screen, "born 1799–1803")
   terminal.add("q".bytes)
 
   // Read to the end, since it can't end while the terminal's buffer is full.

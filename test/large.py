@@ -1,0 +1,76 @@
+#!/usr/bin/env python3
+"""Runs the built program on a study far larger than the sixty records that it's meant for.
+
+To time other sizes by hand: large.py RECORDS LANES
+"""
+import fcntl
+import json
+import os
+import pty
+import select
+import struct
+import subprocess
+import sys
+import termios
+import time
+from pathlib import Path
+
+RECORDS, LANES = map(int, sys.argv[1:] or (1000, 40))
+
+
+def entry(number):
+    """Every fourth record is a stray, and the rest are dealt out with no regard for clashes."""
+    record = {
+        "kind": ["census", "child", "marriage", "remarriage", "child", "baptism", "burial"][number % 7],
+        "date": {"year": 1800 + number % 97},
+        "age": {"years": 20 + number % 43},
+        "spouse": ["Mary Cole", "Ann", "Mary"][number % 3],
+        "source": f"register page {number}",
+    }
+    return {"number": number, "lane": number // 4 % LANES if number % 4 else None, "record": record}
+
+
+def press(terminal, keys, expected):
+    started, seen = time.monotonic(), b""
+    os.write(terminal, keys.encode())
+    while expected.encode() not in seen:
+        assert select.select([terminal], [], [], 120)[0], f"it never showed {expected}"
+        seen += os.read(terminal, 65536)
+    print(f"{keys!r}: {time.monotonic() - started:.2f} s")
+
+
+study = {
+    "name": "John Hale",
+    "tolerance": 2,
+    "lanes": [""] * LANES,
+    "entries": [entry(number) for number in range(1, RECORDS + 1)],
+    "next_number": RECORDS + 1,
+}
+folder = Path("large")
+folder.mkdir()
+(folder / "records.json").write_text(json.dumps(study))
+
+terminal, child_end = pty.openpty()
+fcntl.ioctl(child_end, termios.TIOCSWINSZ, struct.pack("4H", 24, 80, 0, 0))
+program = subprocess.Popen(
+    [os.environ["PROGRAM"], folder], stdin=child_end, stdout=child_end, env={**os.environ, "TERM": "xterm"}
+)
+try:
+    press(terminal, "", "Strays")
+    press(terminal, "1", "went")
+    press(terminal, "d", "in-doubt.txt")
+    press(terminal, "qq", "\x1b[?1049l")  # This leaves the full screen.
+    assert program.wait(120) == 0
+finally:
+    program.kill()
+
+saved = json.loads((folder / "records.json").read_text())["entries"]
+assert len(saved) == RECORDS
+assert sum("lane" not in each for each in saved) == RECORDS // 4 - 1
+
+stories = (folder / "life-stories.txt").read_text("utf-8")
+doubts = (folder / "in-doubt.txt").read_text("utf-8")
+for each in saved:
+    source = each["record"]["source"] + "\n"
+    assert (source in stories) == ("lane" in each)
+    assert (source in doubts) == ("lane" not in each)
