@@ -86,7 +86,15 @@ pub fn Date.last_day(self) -> Day {
 }
 
 // True only if it's certain, so "1851" is neither before nor after "March 1851".
-pub fn Date.is_before(self, other: Date) -> Bool { @last_day().rank() < other.first_day().rank() }
+pub fn Date.is_before(self, other: Date) -> Bool {
+  claim result == every day: Day {
+    every other_day: Day {
+      if @covers(day) and other.covers(other_day) { day.rank() < other_day.rank() }
+    }
+  }
+
+  @last_day().rank() < other.first_day().rank()
+}
 
 pub fn Date.may_be_before(self, other: Date) -> Bool {
   @first_day().rank() < other.last_day().rank()

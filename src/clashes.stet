@@ -126,10 +126,6 @@ pub fn in_lane(lane: [Record], criteria: Criteria) -> List<Clash> {
     }
 
     for first in 0..second {
-      invariant every j in 0..second {
-        every i in 0..j { is_covered(found, i, j, lane, criteria) }
-      }
-
       invariant every i in 0..first { is_covered(found, i, second, lane, criteria) }
 
       if contradict(lane[first], lane[second], lane, criteria) {
@@ -176,6 +172,10 @@ pub proof fn suggested_stray_is_in_no_clash(
 
   claim contradict(member, stray, joined, criteria) == contradict(member, stray, lane, criteria)
   claim contradict(stray, member, joined, criteria) == contradict(member, stray, lane, criteria)
+
+  // A lane is only searched for a remarriage, and the stray is the only new candidate.
+  prove every record in lane { joined.has(record) }
+  prove every record in joined { lane.has(record) or record == stray }
 }
 
 // Nor does it set two of the others against each other.
