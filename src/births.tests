@@ -23,6 +23,39 @@ test "a baptism is an infant's, unless it gives an age" {
   expect born([record(:baptism, "3 Feb 1803", "19")], 0) == "4 February 1783 to 3 February 1784"
 }
 
+test "a record that names a spouse and gives no age allows 12 to 110, at any tolerance" {
+  tolerance = each(0, 2, 10)
+  married = record(each(:burial, :census), "20 Nov 1790", spouse: "Mary")
+  expect born([married], tolerance) == "21 November 1679 to 20 November 1778"
+  expect born([Record { ..married, spouse: "" }], tolerance)
+    == "21 November 1679 to 20 November 1790"
+}
+
+test "a married minor is at least 12, but a stated number or band may be less" {
+  expect born([record(:census, "30 Mar 1851", "minor", spouse: "Mary")], 2)
+    == "31 March 1828 to 30 March 1839"
+  expect born([record(:census, "30 Mar 1851", "10", spouse: "Mary")], 2)
+    == "31 March 1838 to 30 March 1843"
+  expect born([record(:census, "30 Mar 1851", "10-14", spouse: "Mary")], 2)
+    == "31 March 1834 to 30 March 1843"
+}
+
+test "the tolerance takes full age no lower than 12 for a spouse or a parent" {
+  of_age = record(each(:marriage, :remarriage, :child), "1 May 1840", "full")
+  expect born([of_age], 2) == "2 May 1729 to 1 May 1821"
+  expect born([of_age], each(9, 10, 25)) == "2 May 1729 to 1 May 1828"
+  expect born([record(:census, "1 May 1840", "full")], 10) == "2 May 1729 to 1 May 1829"
+}
+
+test "a baptism that names a spouse isn't an infant's" {
+  expect born([record(:baptism, "1 May 1840", spouse: "Mary")], 2) == "2 May 1729 to 1 May 1828"
+  expect born([record(:baptism, "1 May 1840")], 2) == "2 May 1837 to 1 May 1840"
+}
+
+test "a spouse is 12 by the last day that a vague date may mean" {
+  expect born([record(:burial, "1790", spouse: "Mary")], 2) == "2 January 1679 to 31 December 1778"
+}
+
 test "ranges meet exactly around a leap day and a new year" {
   expect born([record(:burial, "29 Feb 1852", "31")], 0) == "1 March 1820 to 28 February 1821"
   expect born([record(:burial, "28 Feb 1851", "30")], 0) == "29 February 1820 to 28 February 1821"

@@ -53,3 +53,16 @@ pub fn two_men() -> Study {
   study.move(3, 1)
   study
 }
+
+// Records 1 and 2 are baptisms on these dates, each in a lane of its own, and 3 is the stray.
+pub fn two_baptisms(first: Str, second: Str, stray: Record) -> Study {
+  var study = Study.new("John Hale")
+  for index, date in [first, second] {
+    study.add_lane("")
+    number = study.add(record(:baptism, date))
+    study.move(number, index)
+  }
+
+  _ = study.add(stray)
+  study
+}

@@ -1,6 +1,6 @@
 // A Session runs the view with no terminal.
 import ./example
-import ./helpers { two_men }
+import ./helpers { record, two_baptisms, two_men }
 import ./studies { Study }
 import ./wording
 
@@ -52,6 +52,25 @@ test "a move that clashes is allowed, and flagged on both records" {
   expect screen.contains("2 clashes") and screen.contains("no birth fits")
   expect screen.contains("!1803 bap") and screen.contains("!1861 cen")
   expect screen.contains("✗ #4 (1861 census): born 1800–1803 against 1817–1822")
+}
+
+fn man_and_boy() -> Study {
+  two_baptisms("4 May 1750", "9 Mar 1788", record(:burial, "20 Nov 1790", spouse: "Mary"))
+}
+
+test "a married man's burial is suggested for the man, and not for a boy of two" {
+  screen = after("", man_and_boy()).screen
+  expect screen.contains("→1") and not screen.contains("→1,2")
+  expect screen.contains("✗ 2 has #2 (1788 baptism): born 1679–1778 against 1785–1788")
+  expect after("1s", man_and_boy()).screen.contains("between 5 May 1747 [#1] and 4 May 1750 [#1]")
+  expect after("1d", man_and_boy()).screen.contains("There are no strays and no clashes.")
+}
+
+test "a married man's burial clashes in the lane of a boy of two" {
+  screen = after("2", man_and_boy()).screen
+  expect screen.contains("!1788 bap") and screen.contains("!1790 bur")
+  expect screen.contains("no birth fits")
+  expect after("2d", man_and_boy()).screen.contains("#2 (1788 baptism) and #3 (1790 burial)")
 }
 
 test "a lane that doesn't exist takes nothing" {
