@@ -52,6 +52,18 @@ pub spec fn allows(record: Record, tolerance: Years, born: Day) -> Bool {
   }
 }
 
+spec fn is_spouse_or_parent(record: Record) -> Bool {
+  record.kind is :marriage | :remarriage | :child or not record.spouse.is_empty()
+}
+
+// Whether this range would make someone a spouse or a parent before 12, on a record that states no
+// number or band. It doesn't use `allows`, so that a slip there can't hide the harm.
+pub spec fn Range.makes_too_young(self, record: Record) -> Bool {
+  is_spouse_or_parent(record)
+    and record.age is not some(:years(_) | :between(_))
+    and age_on(record.date.last_day(), born: @latest) < 12
+}
+
 // The youngest and the oldest that the person in this record can have been.
 fn true_ages(record: Record, tolerance: Years) -> (Int, Int) {
   match record.age {
@@ -67,6 +79,7 @@ fn true_ages(record: Record, tolerance: Years) -> (Int, Int) {
 pub fn allowed_by(record: Record, tolerance: Years) -> Range {
   claim every born: Day { result.has(born) == allows(record, tolerance, born) }
   claim not result.is_empty()
+  claim not result.makes_too_young(record)
 
   // Nobody is born after a record of them was made, whatever the tolerance.
   claim result.latest.rank() <= record.date.last_day().rank()

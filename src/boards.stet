@@ -13,6 +13,11 @@ pub type Lane {
   pub readonly born: births.Range?,
   pub readonly clashes: List<Clash>,
 }
+  // No birth range makes a spouse or a parent younger than 12, unless that record states a number
+  // or a band.
+  claim if @born is some(range) {
+    every record in @records { not range.makes_too_young(record) }
+  }
 
 fn Lane.new(study: Study, index: Size) -> Lane {
   claim result.entries == study.entries_in(index)
