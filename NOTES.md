@@ -15,6 +15,7 @@ SPEC.md leaves these open. Each says what the program does for now.
 4. Every clash of spouses, places or dates in a lane is flagged.
 5. Nothing that I typed is lost or altered, unless I change or delete it myself.
 6. A life story tells every record in its lane and no other, each with its source, and every stray or clashing record is listed as in doubt.
+7. No birth range makes a spouse or a parent younger than 12, unless that record states a number or a band.
 
 ## Other rules
 - A record needs a source, and a date with at least a four-digit year. `3/4/1851` is refused as ambiguous.
@@ -22,8 +23,9 @@ SPEC.md leaves these open. Each says what the program does for now.
 - Years begin on 1 January, so an Old Style date such as 12 Feb 1731/2 is typed as 1732. Every fourth year has a 29 February.
 - An age is completed years, a band (`40-44`, as for the rounded ages of the 1841 census), `full` (21 or more) or `minor`. Ages and the tolerance go up to 200.
 - The tolerance starts at 2 years. It widens a stated age both ways, but never puts a birth after its record.
-- A baptism with no age counts as stating the age 0.
-- Where a record leaves it open, a person is at most 110, and a spouse or a parent at least 12. The tolerance doesn't widen those, and a stated number overrides them.
+- A baptism with no age and no spouse counts as stating the age 0. With a spouse, it allows 12 to 110.
+- A record shows a spouse or a parent if it's a marriage, a remarriage or a child's baptism, or if it names a spouse, whatever its kind. Anything typed as the spouse counts as a name, even `?`.
+- If such a record gives no age, `minor` or `full`, the person was at least 12 on its date. Where any record leaves it open, the person was at most 110. The tolerance doesn't widen those limits, and a stated number or band overrides them.
 - Birth ranges are worked out in days. The board shows their years, and the story their days.
 - Two spouses agree if one name has all the words of the other, ignoring case, punctuation and a final word that is the shared surname. Places agree likewise, by the parts between commas. A blank agrees with anything, and another spelling doesn't.
 - Every stray fits an empty lane, and may fit a lane that already has clashes.

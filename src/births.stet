@@ -5,6 +5,7 @@ import ./records { Record, Years }
 
 const longest_life = 110
 const age_of_majority = 21
+const youngest_spouse_or_parent = 12  // This was long the legal age for a bride.
 
 // Both ends are included. It's empty if `earliest` is after `latest`.
 pub data Range { earliest: Day, latest: Day }
@@ -31,9 +32,9 @@ spec fn is_credible(age: Int, record: Record, tolerance: Years) -> Bool {
   age >= 0 and match record.age {
     some(:years(stated)) => (age - stated).abs() <= tolerance
     some(:between(band)) => band.least - tolerance <= age <= band.most + tolerance
-    some(:full) => age + tolerance >= 21 and age <= 110
+    some(:full) => age + tolerance >= 21 and is_old_enough(age, record) and age <= 110
     some(:minor) => age - tolerance < 21 and is_old_enough(age, record)
-    none => if record.kind is :baptism {
+    none => if record.kind is :baptism and not is_spouse_or_parent(record) {
       age <= tolerance
     } else {
       is_old_enough(age, record) and age <= 110
@@ -42,7 +43,7 @@ spec fn is_credible(age: Int, record: Record, tolerance: Years) -> Bool {
 }
 
 spec fn is_old_enough(age: Int, record: Record) -> Bool {
-  age >= 12 or record.kind is :baptism | :census | :burial
+  age >= 12 or not is_spouse_or_parent(record)
 }
 
 // Whether this record could be about someone who was born on that day.
@@ -66,13 +67,14 @@ pub spec fn Range.makes_too_young(self, record: Record) -> Bool {
 
 // The youngest and the oldest that the person in this record can have been.
 fn true_ages(record: Record, tolerance: Years) -> (Int, Int) {
+  least_unstated = if record.shows_spouse_or_parent() { youngest_spouse_or_parent } else { 0 }
   match record.age {
     some(:years(stated)) => (max(stated - tolerance, 0), stated + tolerance)
     some(:between(band)) => (max(band.least - tolerance, 0), band.most + tolerance)
-    some(:full) => (max(age_of_majority - tolerance, 0), longest_life)
-    some(:minor) => (record.kind.youngest, age_of_majority - 1 + tolerance)
-    none if record.kind is :baptism => (0, tolerance)
-    none => (record.kind.youngest, longest_life)
+    some(:full) => (max(age_of_majority - tolerance, least_unstated), longest_life)
+    some(:minor) => (least_unstated, age_of_majority - 1 + tolerance)
+    none if record.kind is :baptism and not record.shows_spouse_or_parent() => (0, tolerance)
+    none => (least_unstated, longest_life)
   }
 }
 
@@ -98,6 +100,10 @@ pub fn allowed_by_all(lane: [Record], tolerance: Years) -> Range? {
     every born: Day {
       range.has(born) == every record in lane { allows(record, tolerance, born) }
     }
+  }
+
+  claim if result is some(range) {
+    every record in lane { not range.makes_too_young(record) }
   }
 
   // Each end is set by one of the records.

@@ -28,7 +28,7 @@ pub const page: List<Block> = [
   :gap,
   :heading("When a flag seems wrong"),
   :paragraph(
-    "Ages: the tolerance is how many years a stated age may be out. A baptism with no age is taken for an infant's, so give the age of anyone older."
+    "Ages: the tolerance is how many years a stated age may be out. A baptism with no age and no spouse is taken for an infant's, so give the age of anyone older. A spouse or a parent is at least 12, unless the record gives a number or a band."
   ),
   :gap,
   :paragraph("Spouses: enter a later wedding as a remarriage, and it explains the new name."),

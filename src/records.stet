@@ -2,15 +2,13 @@
 import json { Json }
 import ./calendar { Date }
 
-// `youngest` is the least age at which it can happen, for a record that doesn't state one. Twelve
-// was long the legal age for a bride.
-pub table Kind | noun: Str         | abbreviation: Str | youngest: Years | happens_once: Bool {
-  baptism      | "baptism"         | "bap"             | 0               | true
-  marriage     | "marriage"        | "mar"             | 12              | true
-  remarriage   | "remarriage"      | "rem"             | 12              | false
-  child        | "child's baptism" | "chd"             | 12              | false
-  census       | "census"          | "cen"             | 0               | false
-  burial       | "burial"          | "bur"             | 0               | true
+pub table Kind | noun: Str         | abbreviation: Str | happens_once: Bool {
+  baptism      | "baptism"         | "bap"             | true
+  marriage     | "marriage"        | "mar"             | true
+  remarriage   | "remarriage"      | "rem"             | false
+  child        | "child's baptism" | "chd"             | false
+  census       | "census"          | "cen"             | false
+  burial       | "burial"          | "bur"             | true
 }
 
 // More than any record claims, and less than a year typed in the wrong field.
@@ -57,6 +55,10 @@ pub data Record {
   birthplace: Text = "",
   source: Text,
   note: Text = "",
+}
+
+pub fn Record.shows_spouse_or_parent(self) -> Bool {
+  @kind is :marriage | :remarriage | :child or not @spouse.is_empty()
 }
 
 // A key for telling a life in order. A vaguely dated burial goes as late as it can, and records of
