@@ -1,13 +1,5 @@
 # Notes
 
-## Open questions
-SPEC.md leaves these open. Each says what the program does for now.
-
-- **Is a second spouse a contradiction?** It is, until the lane has a record entered as a *remarriage* to that spouse, dated between the two. So a widower whose second wedding was never found stays flagged.
-- **Is a change of place a contradiction?** No, since people move. Places clash only where one life couldn't have both. A place of baptism isn't taken for a birthplace.
-- **Do "baptisms" include those of the ancestor's children?** Yes, as a kind of their own, since they name a parent and a spouse.
-- **May she put a record where it clashes?** Yes. The program flags it and lists it as in doubt, but the judgment is hers.
-
 ## Rules that must always hold
 1. A record belongs to at most one person.
 2. Each birth range is exactly the overlap allowed by that lane's records and my chosen tolerance.
@@ -18,6 +10,10 @@ SPEC.md leaves these open. Each says what the program does for now.
 7. No birth range makes a spouse or a parent younger than 12, unless that record states a number or a band.
 
 ## Other rules
+- A second spouse is a contradiction until the lane has a record entered as a *remarriage* to that spouse, dated between the two. So a widower whose second wedding was never found stays flagged.
+- A change of place isn't a contradiction, since people move. Places clash only where one life couldn't have both. A place of baptism isn't taken for a birthplace.
+- The baptism of an ancestor's child is a kind of record of its own, since it names a parent and a spouse.
+- A record may be put where it clashes. It's then flagged, and listed as in doubt.
 - A record needs a source, and a date with at least a four-digit year. `3/4/1851` is refused as ambiguous.
 - A vague date, such as `1851`, may mean any of its days. It gets the benefit of the doubt against each other record separately.
 - Years begin on 1 January, so an Old Style date such as 12 Feb 1731/2 is typed as 1732. Every fourth year has a 29 February.
