@@ -33,7 +33,7 @@ A change takes about 0.01 s with sixty records, half a second with a thousand, a
 
 Two records in one lane clash if they have:
 
-- ages that no one birthday suits
+- ages that no one birthday suits, where a spouse or a parent is at least 12 unless the record states a number or a band
 - different dates or places for a baptism, a first marriage or a burial
 - two entries in the same year's census
 - anything after a burial, except a child's baptism within a year
@@ -47,6 +47,7 @@ Proved, for every input:
 
 - No record is in two lanes, or both in a lane and among the strays.
 - A lane's birth range holds exactly the days that every one of its records allows at your tolerance. Raising the tolerance never rules a day out.
+- No birth range makes a spouse or a parent younger than 12 on a record's date, at any tolerance, unless that record states a number or a band. That covers marriages, remarriages, children's baptisms and any record that names a spouse. A vague date, such as 1790, counts as its last day.
 - A stray is suggested for a lane exactly when it would clash with nothing there, and moving it makes no new clash between the others.
 - A lane's list of clashes has every pair that the checks above reject, and no other. A lane with no clash has a possible birthday, and nothing but a child's baptism can follow a burial without one.
 - Adding, moving, correcting or deleting a record leaves the other records as they were, and removing a lane loses none.
