@@ -29,6 +29,12 @@ pub data Day { year: Int, month: Month, day: DayOfMonth }
 // A number that is larger for a later day, such as 18510330.
 pub fn Day.rank(self) -> Int { @year * 10_000 + @month * 100 + @day }
 
+// The claims compare days by their ranks, so this ties those to the calendar.
+pub proof fn ranks_are_in_calendar_order(a: Day, b: Day) {
+  claim (a.rank() < b.rank()) == ((a.year, a.month, a.day) < (b.year, b.month, b.day))
+  claim (a.rank() == b.rank()) == (a == b)
+}
+
 pub fn Day.next(self) -> Day {
   require @year < 9999
 
@@ -85,6 +91,13 @@ pub fn Date.last_day(self) -> Day {
   Day { year: @year, month, day: @day else days_in(@year, month) }
 }
 
+// A vague date may mean any day from its first to its last.
+pub proof fn covers_a_span(date: Date) {
+  claim every day: Day {
+    date.covers(day) == (date.first_day().rank() <= day.rank() <= date.last_day().rank())
+  }
+}
+
 // True only if it's certain, so "1851" is neither before nor after "March 1851".
 pub fn Date.is_before(self, other: Date) -> Bool {
   claim result == every day: Day {
@@ -97,14 +110,33 @@ pub fn Date.is_before(self, other: Date) -> Bool {
 }
 
 pub fn Date.may_be_before(self, other: Date) -> Bool {
+  claim result == any day: Day {
+    any other_day: Day {
+      @covers(day) and other.covers(other_day) and day.rank() < other_day.rank()
+    }
+  }
+
   @first_day().rank() < other.last_day().rank()
 }
 
 pub fn Date.may_equal(self, other: Date) -> Bool {
+  claim result == any day: Day { @covers(day) and other.covers(day) }
+
   not @is_before(other) and not other.is_before(self)
 }
 
-pub fn Date.is_same_day(self, other: Date) -> Bool { @day is not none and self == other }
+// True only if it's certain, so "1851" isn't the same day as "1851".
+pub fn Date.is_same_day(self, other: Date) -> Bool {
+  claim result == every day: Day {
+    every other_day: Day {
+      if @covers(day) and other.covers(other_day) { day == other_day }
+    }
+  }
+
+  prove @covers(@first_day()) and @covers(@last_day())
+  prove other.covers(other.first_day()) and other.covers(other.last_day())
+  @day is not none and self == other
+}
 
 Date is Shown {
   fn text(self) -> Text {

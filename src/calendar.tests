@@ -34,3 +34,24 @@ test "a vague date is before another only if all of it is" {
   expect date("31 Dec 1851").may_equal(date("1851"))
   expect not date("1851").is_same_day(date("1851"))
 }
+
+test "a date may be before another unless all of it is on or after all of the other" {
+  expect date("1851").may_be_before(date(each("1851", "2 Jan 1851", "1852")))
+  expect not date("1851").may_be_before(date(each("1 Jan 1851", "1850")))
+  expect not date("1 May 1851").may_be_before(date("1 May 1851"))
+}
+
+// The proofs take the lengths of the months as given.
+test "each month has its own length, and every fourth February a day more" {
+  (year, february) = each((1851, 28), (1850, 28), (1852, 29), (1900, 29))
+  expect List.filled_by(12, index => Date { year, month: index + 1 }.last_day().day)
+    == [31, february, 31, 30, 31, 30, 31, 31, 30, 31, 30, 31]
+}
+
+test "each month is read and shown by its own name" {
+  names = "January February March April May June July August September October November December"
+  for index, name in names.words().list() {
+    expect date("{name[..3]} 1851") == Date { year: 1851, month: index + 1 }
+    expect "{Date { year: 1851, month: index + 1 }}" == "{name} 1851"
+  }
+}
