@@ -12,7 +12,11 @@ pub data Range { earliest: Day, latest: Day }
 
 pub spec fn Range.has(self, day: Day) -> Bool { @earliest.rank() <= day.rank() <= @latest.rank() }
 
-pub fn Range.is_empty(self) -> Bool { @latest.rank() < @earliest.rank() }
+pub fn Range.is_empty(self) -> Bool {
+  claim result == not any day: Day { @has(day) }
+
+  @latest.rank() < @earliest.rank()
+}
 
 pub fn Range.overlap(self, other: Range) -> Range {
   Range {
@@ -118,6 +122,8 @@ pub fn allowed_by_all(lane: [Record], tolerance: Years) -> Range? {
 }
 
 pub fn share_a_birthday(a: Record, b: Record, tolerance: Years) -> Bool {
+  claim result == any born: Day { allows(a, tolerance, born) and allows(b, tolerance, born) }
+
   not allowed_by(a, tolerance).overlap(allowed_by(b, tolerance)).is_empty()
 }
 

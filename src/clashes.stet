@@ -1,5 +1,6 @@
 // Whether the records in a lane could describe a single life.
 import ./births
+import ./clash_rules
 import ./names
 import ./records { Record, Years }
 
@@ -21,6 +22,8 @@ pub data Clash { first: Size, second: Size }
 
 // `lane` is where to look for a remarriage that explains a change of spouse.
 fn Reason.applies(self, a: Record, b: Record, lane: [Record], criteria: Criteria) -> Bool {
+  claim result == clash_rules.holds(self, a, b, lane, criteria)
+
   match self {
     :ages => not births.share_a_birthday(a, b, criteria.tolerance)
     :repeated => a.kind == b.kind and a.kind.happens_once and not may_be_one_event(a, b)
@@ -42,6 +45,8 @@ fn may_be_one_event(a: Record, b: Record) -> Bool {
 
 // A child may be baptised in the year after a parent's burial.
 fn is_after_burial(burial: Record, later: Record) -> Bool {
+  claim result == clash_rules.follows_burial(later, burial)
+
   if burial.kind is not :burial or later.kind is :burial { return false }
   grace_years = if later.kind is :child { 1 } else { 0 }
   burial.date.last_day().rank() < later.date.first_day().years_earlier(grace_years).rank()
@@ -49,6 +54,8 @@ fn is_after_burial(burial: Record, later: Record) -> Bool {
 
 // A child's baptism doesn't count, since parents sometimes married afterwards.
 fn is_already_married(earlier: Record, marriage: Record) -> Bool {
+  claim result == clash_rules.follows_being_married(marriage, earlier)
+
   was_married =
     earlier.kind is :remarriage or (earlier.kind is :census and not earlier.spouse.is_empty())
   was_married and marriage.kind is :marriage and earlier.date.is_before(marriage.date)
@@ -67,6 +74,8 @@ fn is_remarriage_between(
   later: Record,
   criteria: Criteria,
 ) -> Bool {
+  claim result == clash_rules.explains_new_spouse(wedding, earlier, later, criteria)
+
   wedding.kind is :remarriage
     and earlier.date.may_be_before(wedding.date)
     and earlier.date.may_be_before(later.date)
@@ -76,13 +85,15 @@ fn is_remarriage_between(
 
 // Every reason why these two records can't both be in this lane.
 pub fn reasons(a: Record, b: Record, lane: [Record], criteria: Criteria) -> List<Reason> {
-  claim every reason: Reason { result.has(reason) == reason.applies(a, b, lane, criteria) }
+  claim every reason: Reason {
+    result.has(reason) == clash_rules.holds(reason, a, b, lane, criteria)
+  }
 
   Reason.all.filter(reason => reason.applies(a, b, lane, criteria))
 }
 
 pub fn contradict(a: Record, b: Record, lane: [Record], criteria: Criteria) -> Bool {
-  claim result == any reason: Reason { reason.applies(a, b, lane, criteria) }
+  claim result == any reason: Reason { clash_rules.holds(reason, a, b, lane, criteria) }
   claim result or births.share_a_birthday(a, b, criteria.tolerance)
 
   Reason.all.any(reason => reason.applies(a, b, lane, criteria))

@@ -41,12 +41,33 @@ test "only a child's baptism can follow a burial, and only for a year" {
   expect why(burial, record(:child, "2 May 1851")) == [:after_burial]
 }
 
+test "a vague burial may have been on its last day" {
+  burial = record(:burial, "1851")
+  expect why(burial, record(:census, each("30 Mar 1851", "31 Dec 1851"))) == []
+  expect why(burial, record(:census, "1 Jan 1852")) == [:after_burial]
+  expect why(burial, record(:child, each("1852", "31 Dec 1852"))) == []
+  expect why(burial, record(:child, "1853")) == [:after_burial]
+}
+
+test "the year after a burial runs to the end of February, in a leap year or not" {
+  expect why(record(:burial, "28 Feb 1851"), record(:child, "29 Feb 1852")) == []
+  expect why(record(:burial, "28 Feb 1851"), record(:child, "1 Mar 1852")) == [:after_burial]
+  expect why(record(:burial, "29 Feb 1852"), record(:child, "28 Feb 1853")) == []
+  expect why(record(:burial, "29 Feb 1852"), record(:child, "1 Mar 1853")) == [:after_burial]
+}
+
 test "a first marriage can't follow a record of being married" {
   marriage = record(:marriage, "1845", spouse: "Mary")
   expect why(record(each(:census, :remarriage), "1841", spouse: "Mary"), marriage)
     == [:already_married]
   expect why(record(:census, "1841"), marriage) == []
   expect why(record(:child, "1844", spouse: "Mary"), marriage) == []
+}
+
+test "a vague first marriage may have come before a census of that year" {
+  census = record(:census, "30 Mar 1851", spouse: "Mary")
+  expect why(census, record(:marriage, each("1851", "Mar 1851", "30 Mar 1851"))) == []
+  expect why(census, record(:marriage, each("Apr 1851", "31 Mar 1851"))) == [:already_married]
 }
 
 test "a new spouse needs a remarriage to that spouse in between" {
@@ -59,6 +80,14 @@ test "a new spouse needs a remarriage to that spouse in between" {
   expect why(mary, ann, [record(:remarriage, each("1840", "1852"), spouse: "Ann")]) == [:spouses]
   expect why(mary, ann, [record(:remarriage, "1845", spouse: "Jane")]) == [:spouses]
   expect why(wedding, record(:census, "1861", spouse: "Mary"), [mary, wedding]) == [:spouses]
+}
+
+test "no other kind of record explains a new spouse" {
+  mary = record(:child, "1841", spouse: "Mary")
+  ann = record(:child, "1851", spouse: "Ann")
+  between = record(each(records.Kind.all), "1845", spouse: "Ann")
+  expect why(mary, ann, [between]).has(:spouses) == (between.kind is not :remarriage)
+  expect why(mary, between).has(:spouses) == (between.kind is not :remarriage)
 }
 
 test "nobody marries two people on one day" {
