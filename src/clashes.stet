@@ -157,12 +157,6 @@ pub fn in_lane(lane: [Record], criteria: Criteria) -> List<Clash> {
   found
 }
 
-// Nobody is baptised, married or counted after being buried, without a flag.
-pub proof fn the_dead_stay_dead(burial: Record, later: Record, lane: [Record], criteria: Criteria) {
-  require burial.kind is :burial and later.kind is not :child and burial.date.is_before(later.date)
-  claim contradict(burial, later, lane, criteria) and contradict(later, burial, lane, criteria)
-}
-
 // Whether to suggest this stray for this lane.
 pub fn fits(stray: Record, lane: [Record], criteria: Criteria) -> Bool {
   claim result == every member in lane { not contradict(member, stray, lane, criteria) }

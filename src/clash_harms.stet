@@ -1,0 +1,84 @@
+// What must never happen, whatever clash_rules.stet says: two people pass for one, or a record is
+// turned away for saying too little.
+import ./births
+import ./calendar { Date, Day }
+import ./clashes { Criteria, contradict }
+import ./names
+import ./records { Record, Years }
+
+// Nobody is baptised, married or counted after being buried, without a flag.
+pub proof fn the_dead_stay_dead(burial: Record, later: Record, lane: [Record], criteria: Criteria) {
+  require burial.kind is :burial and later.kind is not :child and burial.date.is_before(later.date)
+  claim contradict(burial, later, lane, criteria) and contradict(later, burial, lane, criteria)
+}
+
+// Nor has a child baptised years afterwards.
+pub proof fn the_dead_have_no_children(
+  burial: Record,
+  child: Record,
+  lane: [Record],
+  criteria: Criteria,
+) {
+  require burial.kind is :burial and child.date.year > burial.date.year + 1
+  claim contradict(burial, child, lane, criteria)
+}
+
+// Nobody is baptised twice, or has two first marriages, without a flag.
+pub proof fn once_means_once(first: Record, second: Record, lane: [Record], criteria: Criteria) {
+  require first.kind is :baptism | :marriage and second.kind == first.kind
+  require first.date.is_before(second.date)
+  claim contradict(first, second, lane, criteria)
+}
+
+// Nobody has two spouses without a flag, unless a record is entered as a remarriage.
+pub proof fn two_spouses_need_a_remarriage(
+  a: Record,
+  b: Record,
+  lane: [Record],
+  criteria: Criteria,
+) {
+  require not names.spouses_agree(a.spouse, b.spouse, criteria.shared_name)
+  require a.kind is not :remarriage and b.kind is not :remarriage
+  require every record in lane { record.kind is not :remarriage }
+  claim contradict(a, b, lane, criteria)
+}
+
+// A vague date has the benefit of the doubt: if one of its days would do, so does it.
+pub proof fn a_vaguer_date_makes_no_clash(
+  a: Record,
+  vaguer: Date,
+  b: Record,
+  lane: [Record],
+  criteria: Criteria,
+) {
+  require every day: Day {
+    if a.date.covers(day) { vaguer.covers(day) }
+  }
+
+  claim if contradict(Record { ..a, date: vaguer }, b, lane, criteria) {
+    contradict(a, b, lane, criteria)
+  }
+}
+
+pub proof fn more_tolerance_makes_no_clash(
+  a: Record,
+  b: Record,
+  lane: [Record],
+  criteria: Criteria,
+  more: Years,
+) {
+  require criteria.tolerance <= more
+
+  claim if contradict(a, b, lane, Criteria { ..criteria, tolerance: more }) {
+    contradict(a, b, lane, criteria)
+  }
+}
+
+// Taking a suggestion never leaves a lane with no birthday, if it had one.
+pub proof fn a_suggestion_leaves_a_birthday(stray: Record, lane: [Record], criteria: Criteria) {
+  require clashes.fits(stray, lane, criteria)
+
+  claim if births.allowed_by_all(lane, criteria.tolerance) is some(range) and not range.is_empty() {
+    not range.overlap(births.allowed_by(stray, criteria.tolerance)).is_empty()
+  }
+}
