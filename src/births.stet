@@ -37,7 +37,7 @@ spec fn is_credible(age: Int, record: Record, tolerance: Years) -> Bool {
     some(:years(stated)) => (age - stated).abs() <= tolerance
     some(:between(band)) => band.least - tolerance <= age <= band.most + tolerance
     some(:full) => age + tolerance >= 21 and is_old_enough(age, record) and age <= 110
-    some(:minor) => age - tolerance < 21 and is_old_enough(age, record)
+    some(:minor) => age - tolerance < 21 and is_old_enough(age, record) and age <= 110
     none => if record.kind is :baptism and not is_spouse_or_parent(record) {
       age <= tolerance
     } else {
@@ -76,7 +76,7 @@ fn true_ages(record: Record, tolerance: Years) -> (Int, Int) {
     some(:years(stated)) => (max(stated - tolerance, 0), stated + tolerance)
     some(:between(band)) => (max(band.least - tolerance, 0), band.most + tolerance)
     some(:full) => (max(age_of_majority - tolerance, least_unstated), longest_life)
-    some(:minor) => (least_unstated, age_of_majority - 1 + tolerance)
+    some(:minor) => (least_unstated, min(age_of_majority - 1 + tolerance, longest_life))
     none if record.kind is :baptism and not record.shows_spouse_or_parent() => (0, tolerance)
     none => (least_unstated, longest_life)
   }

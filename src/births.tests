@@ -47,6 +47,13 @@ test "the tolerance takes full age no lower than 12 for a spouse or a parent" {
   expect born([record(:census, "1 May 1840", "full")], 10) == "2 May 1729 to 1 May 1829"
 }
 
+test "no tolerance makes a minor older than 110, but it does widen a number" {
+  minor = record(:census, "1 May 1840", "minor")
+  expect born([minor], 89) == "2 May 1730 to 1 May 1840"
+  expect born([minor], each(90, 91, 200)) == "2 May 1729 to 1 May 1840"
+  expect born([record(:census, "1 May 1840", "20")], 91) == "2 May 1728 to 1 May 1840"
+}
+
 test "a baptism that names a spouse isn't an infant's" {
   expect born([record(:baptism, "1 May 1840", spouse: "Mary")], 2) == "2 May 1729 to 1 May 1828"
   expect born([record(:baptism, "1 May 1840")], 2) == "2 May 1837 to 1 May 1840"
