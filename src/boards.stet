@@ -1,6 +1,7 @@
 // A study, together with all that follows from it. The screen and the saved stories both read this.
 import ./births
 import ./calendar { Day }
+import ./clash_rules
 import ./clashes { Clash, Reason }
 import ./records { Record }
 import ./studies { Entry, Study }
@@ -19,17 +20,22 @@ pub type Lane {
     every record in @records { not range.makes_too_young(record) }
   }
 
+// Whether this is the study's lane, with exactly the birth range and the clashes of its records.
+pub spec fn Lane.follows_from(self, study: Study, index: Size) -> Bool {
+  study.has_in(index, @entries)
+    and @records == @entries.map(entry => entry.record)
+    and clashes.are_all(@clashes, @records, study.criteria())
+    and (@born is none) == @entries.is_empty()
+    and if @born is some(range) {
+      every born: Day {
+        range.has(born) == every record in @records { births.allows(record, study.tolerance, born) }
+      }
+    }
+}
+
 fn Lane.new(study: Study, index: Size) -> Lane {
   claim result.entries == study.entries_in(index)
-  claim result.records == result.entries.map(entry => entry.record)
-  claim result.clashes == clashes.in_lane(result.records, study.criteria())
-  claim (result.born is none) == result.entries.is_empty()
-  claim if result.born is some(range) {
-    every born: Day {
-      range.has(born)
-        == every record in result.records { births.allows(record, study.tolerance, born) }
-    }
-  }
+  claim result.follows_from(study, index)
 
   entries = study.entries_in(index)
   members = entries.map(entry => entry.record)
@@ -51,10 +57,12 @@ pub type Board {
   pub readonly strays: List<Entry>,
   pub readonly lanes: List<Lane>,
 }
+  claim @study.has_in(none, @strays)
+  claim @lanes.size == @study.lanes.size
+  claim every index, lane in @lanes { lane.follows_from(@study, index) }
 
 pub fn Board.new(take study: Study) -> Board {
   claim result.study == study and result.strays == study.entries_in(none)
-  claim result.lanes.size == study.lanes.size
   claim every index, lane in result.lanes { lane == Lane.new(study, index) }
 
   Board {
@@ -66,6 +74,8 @@ pub fn Board.new(take study: Study) -> Board {
 
 // A lane's records, or for none the strays.
 pub fn Board.column(self, lane: Size?) -> [Entry] {
+  claim @study.has_in(lane, result)
+
   if lane is some(index) { @lanes[index].entries } else { @strays }
 }
 
@@ -73,7 +83,9 @@ pub fn Board.column(self, lane: Size?) -> [Entry] {
 pub fn Board.suggestions(self, stray: Record) -> List<Size> {
   claim every index in result { index < @lanes.size }
   claim every index, lane in @lanes {
-    result.has(index) == clashes.fits(stray, lane.records, @study.criteria())
+    result.has(index) == every member in lane.records {
+      not clash_rules.clash(member, stray, lane.records, @study.criteria())
+    }
   }
 
   criteria = @study.criteria()
@@ -88,8 +100,32 @@ pub fn Board.suggestions(self, stray: Record) -> List<Size> {
 // A record in a lane that contradicts the one in question.
 pub data Objection { entry: Entry, reasons: List<Reason> }
 
+// Whether these are two records that can't both be in this lane.
+pub spec fn Board.objects(self, member: Entry, subject: Entry, index: Size) -> Bool {
+  member.number != subject.number
+    and clash_rules.clash(member.record, subject.record, @lanes[index].records, @study.criteria())
+}
+
 // What speaks against this record's being in this lane, whether or not it's there now.
 pub fn Board.objections(self, subject: Entry, index: Size) -> List<Objection> {
+  claim result.is_empty() != @is_opposed(subject, index)
+  claim every objection in result {
+    @lanes[index].entries.has(objection.entry)
+      and @objects(objection.entry, subject, index)
+      and objection.reasons == clashes.reasons(
+        objection.entry.record,
+        subject.record,
+        @lanes[index].records,
+        @study.criteria(),
+      )
+  }
+
+  claim every entry in @lanes[index].entries {
+    if @objects(entry, subject, index) {
+      any objection in result { objection.entry == entry }
+    }
+  }
+
   lane = @lanes[index]
   criteria = @study.criteria()
   lane.entries.filter_map(entry => {
@@ -97,4 +133,100 @@ pub fn Board.objections(self, subject: Entry, index: Size) -> List<Objection> {
     reasons = clashes.reasons(entry.record, subject.record, lane.records, criteria)
     if reasons.is_empty() { none } else { Objection { entry, reasons } }
   })
+}
+
+// Whether any other record in this lane speaks against this one.
+pub spec fn Board.is_opposed(self, subject: Entry, index: Size) -> Bool {
+  any member in @lanes[index].entries { @objects(member, subject, index) }
+}
+
+// Flags, suggestions and objections are worked out separately, but they agree.
+pub proof fn flagged_exactly_when_opposed(board: Board, index: Size, position: Size) {
+  require index < board.lanes.size and position < board.lanes[index].entries.size
+
+  spec lane = board.lanes[index]
+  claim lane.is_flagged(position) == board.is_opposed(lane.entries[position], index)
+
+  spec criteria = board.study.criteria()
+  prove lane.follows_from(board.study, index)
+  prove every other, member in lane.entries {
+    board.objects(member, lane.entries[position], index)
+      == (lane.clashes.has(Clash { first: other, second: position })
+        or lane.clashes.has(Clash { first: position, second: other }))
+  } by {
+    clash_rules.order_makes_no_difference(
+      lane.records[other],
+      lane.records[position],
+      lane.records,
+      criteria,
+    )
+  }
+}
+
+pub proof fn suggested_exactly_when_unopposed(board: Board, stray: Entry, index: Size) {
+  require index < board.lanes.size and board.strays.has(stray)
+
+  claim board.suggestions(stray.record).has(index) != board.is_opposed(stray, index)
+
+  spec lane = board.lanes[index]
+  prove lane.follows_from(board.study, index)
+  prove every member in lane.entries { member.number != stray.number }
+}
+
+// A suggested stray isn't flagged once it's moved, any other is, and the rest gain no clash with
+// each other. The last `require` is what `Study.move` claims.
+pub proof fn a_suggestion_foretells_the_move(
+  before: Board,
+  after: Board,
+  stray: Entry,
+  index: Size,
+) {
+  require before.strays.has(stray) and index < before.lanes.size and index < after.lanes.size
+  require after.study.criteria() == before.study.criteria()
+  require after.study.entries == before.study.entries.map(entry => if entry.number == stray.number {
+    Entry { ..entry, lane: index }
+  } else {
+    entry
+  })
+
+  claim before.suggestions(stray.record).has(index) != after.is_opposed(stray, index)
+  claim every a: Entry {
+    every b: Entry {
+      if after.objects(a, b, index) { before.objects(a, b, index) }
+    }
+  }
+
+  spec (lane, joined) = (before.lanes[index], after.lanes[index])
+  spec criteria = before.study.criteria()
+  spec moved = Entry { ..stray, lane: index }
+  prove lane.follows_from(before.study, index) and joined.follows_from(after.study, index)
+  prove every entry in before.study.entries { (entry.number == stray.number) == (entry == stray) }
+  prove after.study.entries.has(moved)
+  prove every entry in lane.entries { after.study.entries.has(entry) }
+  prove every entry: Entry {
+    joined.entries.has(entry) == (lane.entries.has(entry) or entry == moved)
+  }
+
+  prove every entry in lane.entries { joined.records.has(entry.record) }
+  prove every entry in joined.entries { lane.records.has(entry.record) or entry == moved }
+  prove clashes.is_joined(joined.records, lane.records, stray.record)
+  prove every member: Entry {
+    after.objects(member, stray, index) == before.objects(member, stray, index)
+  } by {
+    clashes.suggested_stray_is_in_no_clash(
+      stray.record, member.record, lane.records, joined.records, criteria,
+    )
+  }
+
+  prove after.is_opposed(stray, index) == before.is_opposed(stray, index)
+  suggested_exactly_when_unopposed(before, stray, index)
+  prove every a: Entry {
+    every b: Entry {
+      if after.objects(a, b, index) { before.objects(a, b, index) }
+    }
+  } by {
+    clashes.stray_makes_no_clash_between_others(
+      stray.record, a.record, b.record, lane.records, joined.records, criteria,
+    )
+  }
 }

@@ -9,6 +9,15 @@ import ./clashes { Criteria, Reason }
 import ./names
 import ./records { Record }
 
+pub spec fn clash(a: Record, b: Record, lane: [Record], criteria: Criteria) -> Bool {
+  opaque
+  any reason: Reason { holds(reason, a, b, lane, criteria) }
+}
+
+pub proof fn order_makes_no_difference(a: Record, b: Record, lane: [Record], criteria: Criteria) {
+  claim clash(a, b, lane, criteria) == clash(b, a, lane, criteria)
+}
+
 // Whether, for this reason, these two records can't both be about the person in this lane.
 pub spec fn holds(
   reason: Reason,

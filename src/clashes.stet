@@ -89,11 +89,13 @@ pub fn reasons(a: Record, b: Record, lane: [Record], criteria: Criteria) -> List
     result.has(reason) == clash_rules.holds(reason, a, b, lane, criteria)
   }
 
+  claim result.is_empty() != clash_rules.clash(a, b, lane, criteria)
+
   Reason.all.filter(reason => reason.applies(a, b, lane, criteria))
 }
 
 pub fn contradict(a: Record, b: Record, lane: [Record], criteria: Criteria) -> Bool {
-  claim result == any reason: Reason { clash_rules.holds(reason, a, b, lane, criteria) }
+  claim result == clash_rules.clash(a, b, lane, criteria)
   claim result or births.share_a_birthday(a, b, criteria.tolerance)
 
   Reason.all.any(reason => reason.applies(a, b, lane, criteria))
@@ -107,23 +109,27 @@ spec fn is_covered(
   criteria: Criteria,
 ) -> Bool {
   found.has(Clash { first, second })
-    or (not contradict(lane[first], lane[second], lane, criteria)
+    or (not clash_rules.clash(lane[first], lane[second], lane, criteria)
       and births.share_a_birthday(lane[first], lane[second], criteria.tolerance))
 }
 
-pub fn in_lane(lane: [Record], criteria: Criteria) -> List<Clash> {
-  claim every clash in result {
+// Whether these are all of the lane's clashing pairs, and no others.
+pub spec fn are_all(found: [Clash], lane: [Record], criteria: Criteria) -> Bool {
+  (every clash in found {
     clash.first < clash.second < lane.size
-      and contradict(lane[clash.first], lane[clash.second], lane, criteria)
-  }
-
-  claim every second in 0..lane.size {
-    every first in 0..second {
-      if contradict(lane[first], lane[second], lane, criteria) {
-        result.has(Clash { first, second })
+      and clash_rules.clash(lane[clash.first], lane[clash.second], lane, criteria)
+  })
+    and every second in 0..lane.size {
+      every first in 0..second {
+        if clash_rules.clash(lane[first], lane[second], lane, criteria) {
+          found.has(Clash { first, second })
+        }
       }
     }
-  }
+}
+
+pub fn in_lane(lane: [Record], criteria: Criteria) -> List<Clash> {
+  claim are_all(result, lane, criteria)
 
   // Records are only compared in pairs, but a lane with no flag always has a possible birthday.
   claim if result.is_empty() and births.allowed_by_all(lane, criteria.tolerance) is some(range) {
@@ -159,7 +165,7 @@ pub fn in_lane(lane: [Record], criteria: Criteria) -> List<Clash> {
 
 // Whether to suggest this stray for this lane.
 pub fn fits(stray: Record, lane: [Record], criteria: Criteria) -> Bool {
-  claim result == every member in lane { not contradict(member, stray, lane, criteria) }
+  claim result == every member in lane { not clash_rules.clash(member, stray, lane, criteria) }
 
   lane.all(member => not contradict(member, stray, lane, criteria))
 }
@@ -175,8 +181,10 @@ pub proof fn suggested_stray_is_in_no_clash(
 ) {
   require is_joined(joined, lane, stray)
 
-  claim contradict(member, stray, joined, criteria) == contradict(member, stray, lane, criteria)
-  claim contradict(stray, member, joined, criteria) == contradict(member, stray, lane, criteria)
+  claim clash_rules.clash(member, stray, joined, criteria)
+    == clash_rules.clash(member, stray, lane, criteria)
+  claim clash_rules.clash(stray, member, joined, criteria)
+    == clash_rules.clash(member, stray, lane, criteria)
 
   // A lane is only searched for a remarriage, and the stray is the only new candidate.
   prove every record in lane { joined.has(record) }
@@ -194,7 +202,7 @@ pub proof fn stray_makes_no_clash_between_others(
 ) {
   require is_joined(joined, lane, stray)
 
-  claim if contradict(a, b, joined, criteria) { contradict(a, b, lane, criteria) }
+  claim if clash_rules.clash(a, b, joined, criteria) { clash_rules.clash(a, b, lane, criteria) }
 }
 
 pub spec fn is_joined(joined: [Record], lane: [Record], stray: Record) -> Bool {

@@ -34,13 +34,25 @@ pub fn Study.new(name: Str) -> Study {
   Study { name, tolerance: usual_tolerance, lanes: [], entries: [], next_number: 1 }
 }
 
-pub fn Study.criteria(self) -> Criteria { Criteria { shared_name: @name, tolerance: @tolerance } }
+pub fn Study.criteria(self) -> Criteria {
+  claim result.shared_name == @name and result.tolerance == @tolerance
+
+  Criteria { shared_name: @name, tolerance: @tolerance }
+}
+
+// Whether these are the records in that lane, each listed once.
+pub spec fn Study.has_in(self, lane: Size?, listed: [Entry]) -> Bool {
+  (every entry: Entry {
+    listed.has(entry) == (@entries.has(entry) and entry.lane == lane)
+  })
+    and every j in 0..listed.size {
+      every i in 0..j { listed[i].number != listed[j].number }
+    }
+}
 
 // The records in a lane, or for none the strays, from the earliest to the latest.
 pub fn Study.entries_in(self, lane: Size?) -> List<Entry> {
-  claim every entry: Entry {
-    result.has(entry) == (@entries.has(entry) and entry.lane == lane)
-  }
+  claim @has_in(lane, result)
 
   @entries.filter(entry => entry.lane == lane).sorted_by(entry => entry.record.place_in_time())
 }
