@@ -89,8 +89,23 @@ fn idle_rows(edit app: App, lane: Size?, width: Size, height: Size) {
 }
 
 fn record_row(board: Board, lane: Size?, position: Size, width: Int) {
+  // A placed record's row begins with ! exactly when the record clashes with another in its lane.
+  claim if lane is not none { ui.label called }
+  claim before ui.label(text) {
+    if lane is some(index) {
+      text.starts_with("!") == board.is_opposed(board.lanes[index].entries[position], index)
+    }
+  }
+
+  // A stray's row is given the lanes that are suggested for it.
+  claim if lane is none { stray_row called }
+  claim before stray_row(record, suggestions) {
+    record == board.strays[position].record and suggestions == board.suggestions(record)
+  }
+
   record = board.column(lane)[position].record
   index = lane else return stray_row(record, board.suggestions(record), width)
+  proof boards.flagged_exactly_when_opposed(board, index, position)
   (mark, style) = if board.lanes[index].is_flagged(position) {
     ("!", styles.bad)
   } else {
@@ -136,6 +151,9 @@ pub fn record_details(entry: Entry) {
 // A placed record is judged against its own lane, and a stray against each, with those that it fits
 // first.
 pub fn details(board: Board, entry: Entry) {
+  // A record is never said to fit a lane that it clashes with.
+  claim before wording.fit(_, _, index) { not board.is_opposed(entry, index) }
+
   record_details(entry)
   if entry.lane is some(index) {
     objections = board.objections(entry, index)

@@ -163,6 +163,9 @@ fn comparison(edit app: App, entry: Entry, lane: Size) {
 }
 
 fn verdict(board: Board, entry: Entry, index: Size) {
+  // The record is said to fit exactly when nothing in the lane clashes with it.
+  claim (wording.fit called) != board.is_opposed(entry, index)
+
   name = wording.lane_name(board.study, index)
     + if entry.lane == index { ", where it is now," } else { "" }
   objections = board.objections(entry, index)

@@ -1,6 +1,7 @@
 import ./calendar { Date }
+import ./clashes
 import ./records { Age, Kind, Record }
-import ./studies { Study }
+import ./studies { Entry, Study }
 
 pub fn record(
   kind: Kind,
@@ -34,6 +35,44 @@ pub fn Sketch.to_record(self) -> Record {
     spouse: ["", "Mary", "Mary Cole", "Ann"][@spouse],
     place: ["", "Ashby", "Ashby, Norfolk", "Leeds"][@place],
   )
+}
+
+// A study of three lanes. Each record goes to the lane with that number, or for 0 to the strays.
+pub fn three_men(placed: [(Sketch, Choice)]) -> Study {
+  var study = Study.new("John Hale")
+  for _ in 0..3 { study.add_lane("") }
+  for (sketch, choice) in placed {
+    number = study.add(sketch.to_record())
+    study.move(number, Size.of(choice - 1))
+  }
+
+  study
+}
+
+// The numbers of the other records in this lane that clash with this one. It doesn't use a Board.
+pub fn opponents(study: Study, subject: Entry, lane: Size) -> List<Size> {
+  members = study.entries_in(lane)
+  together = members.map(member => member.record)
+  criteria = clashes.Criteria { shared_name: study.name, tolerance: study.tolerance }
+  members
+    .filter(
+      member => member.number != subject.number
+        and clashes.contradict(member.record, subject.record, together, criteria)
+    )
+    .map(member => member.number)
+}
+
+// One lane of forty children's baptisms, from 1801 to 1840, of which only these two clash.
+pub fn forty_children(one: Size, other: Size) -> Study {
+  var study = Study.new("John Hale")
+  study.add_lane("")
+  for row in 0..40 {
+    birthplace = if row == one { "Ashby" } else if row == other { "Leeds" } else { "" }
+    number = study.add(record(:child, "{1801 + row}", birthplace: birthplace))
+    study.move(number, 0)
+  }
+
+  study
 }
 
 // Records 1 and 2 are the weaver's and 3 is the farmer's. Of the strays, 4 fits only the farmer, 5

@@ -1,0 +1,138 @@
+// These read the marks off a drawn screen, and compare them with the proved rules.
+import ./births
+import ./helpers { Choice, Sketch, forty_children, opponents, record, three_men }
+import ./studies { Study }
+import ./view
+
+const down = "\x1b[B"
+const right = "\x1b[C"
+
+fn screen_after(keys: Str, study: Study, size: (Int, Int)) -> tui.Frame {
+  var state = App.new(study), session = ui.Session.new(size)
+  session.send_keys(keys, uses_alt: false)
+  session.render((edit provider) => with ui.View = edit provider { view.show(edit state) })
+}
+
+// The rows of one column, from its heading down. The strays are column 0.
+fn column(screen: tui.Frame, index: Size) -> List<Text> {
+  screen.text()
+    .lines()
+    .filter(line => line.contains("│"))
+    .map(line => { Text(line.split_text("│").list()[index].trim_end()) })
+}
+
+fn expected_birth(members: [Entry], tolerance: records.Years) -> Text {
+  range =
+    births.allowed_by_all(members.map(member => member.record), tolerance) else return "no records"
+  (first, last) = (range.earliest.year, range.latest.year)
+  if range.is_empty() { return "no birth fits" }
+  if first == last { "born {first}" } else { "born {first}–{last}" }
+}
+
+fn opening(entry: Entry) -> Text { "{entry.record.date.year} {entry.record.kind.abbreviation}" }
+
+test "every lane shows its own records, flags and birth, and every stray its suggestions" (
+  placed: List<(Sketch, Choice)>,
+  tolerance: Choice,
+  cursor: Choice,
+) {
+  var study = three_men(placed.first_items(16))
+  study.tolerance = tolerance
+  screen = screen_after(right.repeat(cursor), study, (100, 32))
+
+  var clashing_pairs = 0
+  for lane in 0..3 {
+    (members, shown) = (study.entries_in(lane), column(screen, lane + 1))
+    expect shown[1] == expected_birth(members, tolerance)
+    expect shown[2..].count(row => not row.is_empty()) == members.size
+    for row, member in members {
+      against = opponents(study, member, lane)
+      expect shown[row + 2].starts_with(
+        "{if against.is_empty() { " " } else { "!" }}{opening(member)}"
+      )
+      clashing_pairs += against.count(number => number > member.number)
+    }
+  }
+
+  expect screen.text().contains(" {clashing_pairs.with_noun("clash", "clashes")} ")
+
+  (strays, shown) = (study.entries_in(none), column(screen, 0))
+  expect shown[1] == "{strays.size} to sort"
+  expect shown[2..].count(row => not row.is_empty()) == strays.size
+  for row, stray in strays {
+    fitting = [1, 2, 3].filter(number => opponents(study, stray, number - 1).is_empty())
+    mark: Text = if fitting.is_empty() {
+      "none"
+    } else {
+      "→{fitting.map(number => "{number}").join(",")}"
+    }
+
+    expect shown[row + 2].starts_with(opening(stray)) and shown[row + 2].ends_with(" {mark}")
+  }
+}
+
+test "the verdicts on the selected record name the lanes and the records that they should" (
+  placed: List<(Sketch, Choice)>,
+  cursor: Choice,
+) {
+  study = three_men(placed.first_items(5))
+  lane = Size.of(cursor - 1)
+  selected = study.entries_in(lane).first() else return
+  below = screen_after(right.repeat(cursor), study, (200, 24)).text()
+  compared = screen_after(right.repeat(cursor) + "\r", study, (80, 60)).text()
+  for index in 0..3 {
+    against = opponents(study, selected, index)
+    expect compared.contains("✓ Lane {index + 1}") == against.is_empty()
+    expect compared.contains("✗ Lane {index + 1}") != against.is_empty()
+    if lane is none {
+      expect below.contains("✓ {index + 1} ") == against.is_empty()
+      expect below.contains("✗ {index + 1} has #{against.first() else 0} ") != against.is_empty()
+    } else if lane == index {
+      expect below.contains("✓ It agrees") == against.is_empty()
+      for entry in study.entries {
+        expect below.contains("✗ #{entry.number} ") == against.has(entry.number)
+      }
+    }
+  }
+}
+
+test "a clash is flagged however far down its lane, with the cursor there or elsewhere" {
+  one = each(0..20)
+  study = forty_children(one, 39 - one)
+  rows = List.filled_by(
+    40,
+    row => "{if row == one or row == 39 - one { "!" } else { " " }}{1801 + row} chd",
+  )
+  expect column(screen_after(each("", right), study, (80, 60)), 1)[2..42] == rows
+
+  // On a small screen, it has to be scrolled to.
+  scrolled = screen_after(right + down.repeat(39 - one), study, (80, 24))
+  expect ui.highlighted_text(scrolled).contains("!{1840 - one} chd")
+  expect scrolled.text().contains("✗ #{one + 1} (")
+}
+
+// Twelve men, baptised ten years apart from 1700, and a stray that suits only the last few.
+fn twelve_men(suited: Size) -> Study {
+  var study = Study.new("John Hale")
+  for lane in 0..12 {
+    study.add_lane("")
+    number = study.add(record(:baptism, "{1700 + 10 * lane}"))
+    study.move(number, lane)
+  }
+
+  _ = study.add(record(:burial, "1850", "40-{30 + 10 * suited}"))
+  study
+}
+
+test "a stray's mark names up to three lanes, even those that are off the screen" {
+  (suited, mark) = each((1, "→12"), (2, "→11,12"), (3, "→10,11,12"), (4, "many"))
+  expect column(screen_after("", twelve_men(suited), (80, 24)), 0)[2].ends_with(" {mark}")
+}
+
+test "a lane that's scrolled into view brings its own birth and flags" {
+  var study = twelve_men(1)
+  study.move(13, 10)
+  screen = screen_after(right.repeat(12), study, (80, 24))
+  expect column(screen, 3)[..3] == ["11", "no birth fits", "!1800 bap"]
+  expect column(screen, 4)[..3] == ["12", "born 1807–1810", " 1810 bap"]
+}
