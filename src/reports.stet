@@ -3,39 +3,110 @@ import unicode
 import unicode/wrapping
 import ./births
 import ./boards { Board, Lane, Objection }
-import ./clashes
+import ./clashes { Criteria }
 import ./records { Record, Years }
 import ./studies { Entry }
 import ./wording { labeled }
 
 pub type Block = heading(Text) | paragraph(Text) | item(Text) | gap
 
+// Whether the story has a paragraph that cites this record, and gives its source as it was typed.
+pub spec fn tells(story: [Block], entry: Entry) -> Bool {
+  (any block in story { block.cites(entry) }) and any block in story { block.is_source_of(entry) }
+}
+
+spec fn Block.cites(self, entry: Entry) -> Bool {
+  opaque
+  self is :paragraph(text) and text.ends_with(" [#{entry.number}]")
+}
+
+spec fn Block.is_source_of(self, entry: Entry) -> Bool {
+  opaque
+  self is :item(text) and text == "[#{entry.number}] {entry.record.source}"
+}
+
 pub fn life_stories(board: Board) -> List<Block> {
+  claim every entry in board.study.entries {
+    if entry.lane is not none { tells(result, entry) }
+  }
+
   if board.lanes.is_empty() { return [:paragraph("There are no lanes yet.")] }
-  List.filled_by(board.lanes.size, index => life_story(board, index)).join([Block.gap, :gap])
+  var stories = List<Block>()
+  for index in 0..board.lanes.size {
+    invariant every entry in board.study.entries {
+      if entry.lane is some(lane) and lane < index { tells(stories, entry) }
+    }
+
+    if index > 0 { stories.extend([:gap, :gap]) }
+    stories.append(life_story(board, index))
+  }
+
+  stories
 }
 
 pub fn life_story(board: Board, index: Size) -> List<Block> {
-  lane = board.lanes[index]
-  title = wording.lane_name(board.study, index) + labeled(": ", board.study.name)
-  var story: List<Block> = [:heading(title), :gap]
+  claim every entry in board.study.entries {
+    if entry.lane == index { tells(result, entry) }
+  }
+
+  story_of(board.lanes[index], wording.lane_name(board.study, index), board.study.criteria())
+}
+
+// Nothing in another lane, or among the strays, can get into a story.
+pub proof fn a_story_tells_no_other_record(one: Board, other: Board, index: Size) {
+  require index < one.lanes.size and index < other.lanes.size
+  require one.lanes[index] == other.lanes[index]
+  require one.study.lanes[index] == other.study.lanes[index]
+  require one.study.criteria() == other.study.criteria()
+
+  claim life_story(one, index) == life_story(other, index)
+}
+
+fn story_of(lane: Lane, lane_name: Str, criteria: Criteria) -> List<Block> {
+  claim every entry in lane.entries { tells(result, entry) }
+
+  var story: List<Block> = [:heading(lane_name + labeled(": ", criteria.shared_name)), :gap]
   if lane.entries.is_empty() {
     return story + [:paragraph("No records are in this lane yet.")]
   }
 
-  story.push(:paragraph(birth(lane, board.study.tolerance)))
-  person = unicode.words(board.study.name).first() else "this person"
-  for entry in lane.entries {
-    story.extend([:gap, :paragraph("{sentence(entry.record, person)} [#{entry.number}]")])
-  }
+  story.push(:paragraph(birth(lane, criteria.tolerance)))
+  person = unicode.words(criteria.shared_name).first() else "this person"
+  story.append(events(lane.entries, person))
 
   if not lane.clashes.is_empty() {
     story.extend([:gap, :paragraph("As they stand, these records can't all describe one life:")])
-    story.append(clash_items(board, lane))
+    story.append(clash_items(lane, criteria))
   }
 
   story.extend([:gap, :paragraph("Sources")])
-  story + lane.entries.map(entry => Block.item("[#{entry.number}] {entry.record.source}"))
+  story + sources(lane.entries)
+}
+
+fn events(entries: [Entry], person: Str) -> List<Block> {
+  claim every entry in entries {
+    any block in result { block.cites(entry) }
+  }
+
+  var blocks = List<Block>()
+  for done, entry in entries {
+    invariant every told in entries[..done] {
+      any block in blocks { block.cites(told) }
+    }
+
+    event = Block.paragraph("{sentence(entry.record, person)} [#{entry.number}]")
+    prove event.cites(entry)
+    blocks.extend([:gap, event])
+  }
+
+  blocks
+}
+
+fn sources(entries: [Entry]) -> List<Block> {
+  claim result.size == entries.size
+  claim every row, entry in entries { result[row].is_source_of(entry) }
+
+  entries.map(entry => Block.item("[#{entry.number}] {entry.record.source}"))
 }
 
 // Each end of the range cites the record that sets it.
@@ -77,8 +148,7 @@ fn sentence(record: Record, person: Str) -> Text {
   "{when} {record.date}, {person}{aside} {event}{labeled(" at ", record.place)}.{labeled(" Note: ", record.note)}"
 }
 
-fn clash_items(board: Board, lane: Lane) -> List<Block> {
-  criteria = board.study.criteria()
+fn clash_items(lane: Lane, criteria: Criteria) -> List<Block> {
   lane.clashes.map(clash => {
     (first, second) = (lane.entries[clash.first], lane.entries[clash.second])
     against = Objection {
@@ -101,7 +171,7 @@ pub fn doubts(board: Board) -> List<Block> {
       :gap,
       :paragraph("Placed in {wording.lane_name(board.study, index)}, but clashing:"),
     ])
-    blocks.append(clash_items(board, lane))
+    blocks.append(clash_items(lane, board.study.criteria()))
   }
 
   if blocks.size == 1 {

@@ -1,4 +1,4 @@
-import ./helpers { Choice, Sketch, record, two_men }
+import ./helpers { Choice, Sketch, record, three_men, two_men }
 import ./studies { Study }
 
 test "a story gives the birth, each event and its source" {
@@ -30,6 +30,56 @@ test "a wedding names the spouse once, and a note is kept" {
   ) == "In 1845, John married again, to Ann at Leeds. Note: by licence"
 }
 
+test "each kind of record is told with all that it says" {
+  (kind, told) = each(
+    (records.Kind.baptism, ", spouse of Mary) was baptised"),
+    (:marriage, ") married Mary"),
+    (:remarriage, ") married again, to Mary"),
+    (:child, ", spouse of Mary) had a child baptised"),
+    (:census, ", spouse of Mary) was counted in the census"),
+    (:burial, ", spouse of Mary) was buried"),
+  )
+  whole = Record { ..record(kind, "May 1845", "40-44", "Mary", "Leeds", "Ashby"), note: "a smith" }
+  expect sentence(whole, "John")
+    == "In May 1845, John (aged 40-44, born at Ashby{told} at Leeds. Note: a smith"
+}
+
+test "the stories follow one another, even with no shared name" {
+  var study = two_men()
+  study.name = ""
+  board = Board.new(study)
+  expect life_stories(board) == life_story(board, 0) + [Block.gap, :gap] + life_story(board, 1)
+  expect to_text(life_stories(board)).contains("this person was baptised")
+}
+
+test "a story's birth is its lane's range, and cites records that set its ends" (
+  placed: List<(Sketch, Choice)>,
+  tolerance: Choice,
+) {
+  var study = three_men(placed.first_items(8))
+  study.tolerance = tolerance
+  members = study.entries_in(0)
+  range = births.allowed_by_all(members.map(member => member.record), tolerance) else return
+  :paragraph(told) = life_story(Board.new(study), 0)[2] else panic("the birth comes first")
+  expect told.starts_with("No date of birth") == range.is_empty()
+  expect range.is_empty()
+    or members.any(
+      lower => members.any(
+        upper => births.allowed_by(lower.record, tolerance).earliest == range.earliest
+          and births.allowed_by(upper.record, tolerance).latest == range.latest
+          and told.starts_with(
+            "Born between {range.earliest} [#{lower.number}] and {range.latest} [#{upper.number}], "
+          )
+      )
+    )
+}
+
+test "wrapping a paragraph or an item loses no word, however long" (lengths: List<u8>) {
+  text = lengths.map(length => "é".repeat(length % 100 + 1)).join(" ")
+  expect to_text([:paragraph(text), :gap, :item(text)]).words().list()
+    == "{text} {text}".words().list()
+}
+
 test "a story with a clash says so" {
   var study = two_men()
   study.move(3, 0)
@@ -50,13 +100,7 @@ test "the doubts say where each stray could go, and why not elsewhere" {
 test "a record is told and sourced in its own story only, and doubted if it strays or clashes" (
   placed: List<(Sketch, Choice)>,
 ) {
-  var study = Study.new("John Hale")
-  for _ in 0..3 { study.add_lane("") }
-  for (sketch, choice) in placed.first_items(10) {
-    number = study.add(sketch.to_record())
-    study.move(number, Size.of(choice - 1))
-  }
-
+  study = three_men(placed.first_items(10))
   board = Board.new(study)
   stories = List.filled_by(3, index => to_text(life_story(board, index)))
   doubted = doubts(board)
