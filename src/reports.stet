@@ -3,7 +3,7 @@ import unicode
 import unicode/wrapping
 import ./births
 import ./boards { Board, Lane, Objection }
-import ./clashes { Criteria }
+import ./clashes { Clash, Criteria }
 import ./records { Record, Years }
 import ./studies { Entry }
 import ./wording { labeled }
@@ -148,7 +148,43 @@ fn sentence(record: Record, person: Str) -> Text {
   "{when} {record.date}, {person}{aside} {event}{labeled(" at ", record.place)}.{labeled(" Note: ", record.note)}"
 }
 
+// Whether each of the lane's clashes has an item that begins by naming both records.
+pub spec fn lists_clashes(blocks: [Block], lane: Lane) -> Bool {
+  every clash in lane.clashes {
+    any block in blocks { block.names(clash, lane) }
+  }
+}
+
+spec fn Block.names(self, clash: Clash, lane: Lane) -> Bool {
+  opaque
+  self is :item(text)
+    and lane.entries.get(clash.first) is some(first)
+    and lane.entries.get(clash.second) is some(second)
+    and text.starts_with(
+      "#{first.number} ({first.record.date.year} {first.record.kind.noun}) and #{second.number} ("
+    )
+}
+
+// Whether a paragraph begins with this record's number, and an item with its source.
+pub spec fn lists_stray(blocks: [Block], stray: Entry) -> Bool {
+  (any block in blocks { block.introduces(stray) })
+    and any block in blocks { block.gives_source_of(stray) }
+}
+
+spec fn Block.introduces(self, stray: Entry) -> Bool {
+  opaque
+  self is :paragraph(text) and text.starts_with("#{stray.number} ")
+}
+
+spec fn Block.gives_source_of(self, stray: Entry) -> Bool {
+  opaque
+  self is :item(text) and text.starts_with("Source: {stray.record.source}")
+}
+
 fn clash_items(lane: Lane, criteria: Criteria) -> List<Block> {
+  claim result.size == lane.clashes.size
+  claim every row, clash in lane.clashes { result[row].names(clash, lane) }
+
   lane.clashes.map(clash => {
     (first, second) = (lane.entries[clash.first], lane.entries[clash.second])
     against = Objection {
@@ -163,9 +199,23 @@ fn clash_items(lane: Lane, criteria: Criteria) -> List<Block> {
 }
 
 pub fn doubts(board: Board) -> List<Block> {
+  claim every entry in board.study.entries {
+    if entry.lane is none { lists_stray(result, entry) }
+  }
+
+  claim every lane in board.lanes { lists_clashes(result, lane) }
+
   var blocks: List<Block> = [:heading("Records still in doubt{labeled(": ", board.study.name)}")]
-  for stray in board.strays { blocks.append(stray_doubt(board, stray)) }
+  for done, stray in board.strays {
+    invariant every listed in board.strays[..done] { lists_stray(blocks, listed) }
+
+    blocks.append(stray_doubt(board, stray))
+  }
+
   for index, lane in board.lanes {
+    invariant every stray in board.strays { lists_stray(blocks, stray) }
+    invariant every listed in board.lanes[..index] { lists_clashes(blocks, listed) }
+
     if lane.clashes.is_empty() { continue }
     blocks.extend([
       :gap,
@@ -182,6 +232,8 @@ pub fn doubts(board: Board) -> List<Block> {
 }
 
 fn stray_doubt(board: Board, stray: Entry) -> List<Block> {
+  claim lists_stray(result, stray)
+
   names = board.suggestions(stray.record).map(index => wording.lane_name(board.study, index))
   var blocks: List<Block> = [
     :gap,
@@ -190,7 +242,10 @@ fn stray_doubt(board: Board, stray: Entry) -> List<Block> {
     :item(if names.is_empty() { "Fits no lane." } else { "Could belong to {names.join(" or ")}." }),
   ]
 
+  prove blocks[1].introduces(stray) and blocks[2].gives_source_of(stray)
   for index in 0..board.lanes.size {
+    invariant lists_stray(blocks, stray)
+
     against = board.objections(stray, index).first() else continue
     blocks.push(
       :item(

@@ -1,4 +1,4 @@
-import ./helpers { Choice, Sketch, record, three_men, two_men }
+import ./helpers { Choice, Sketch, opponents, record, three_men, two_men }
 import ./studies { Study }
 
 test "a story gives the birth, each event and its source" {
@@ -113,12 +113,46 @@ test "a record is told and sourced in its own story only, and doubted if it stra
     }
 
     expect doubted.has(:paragraph(wording.facts(entry))) == (entry.lane is none)
-    is_listed_as_clashing = doubted.any(
-      block => block is :item(text)
-        and text.starts_with("#")
-        and text.contains(wording.mention(entry))
-    )
+    is_listed_as_clashing = doubted.any(block => is_clash_of(block, entry))
     expect is_listed_as_clashing
       == (entry.lane is some(index) and not board.objections(entry, index).is_empty())
   }
+}
+
+test "the doubts offer a stray just the lanes that it fits, and list each clash once" (
+  placed: List<(Sketch, Choice)>,
+) {
+  study = three_men(placed.first_items(10))
+  board = Board.new(study)
+  var doubt_count = 0
+  for stray in study.entries_in(none) {
+    var fitting = List<Text>()
+    text = to_text(stray_doubt(board, stray))
+    for lane in 0..3 {
+      against = opponents(study, stray, lane)
+      if against.is_empty() { fitting.push("Lane {lane + 1}") }
+      expect text.contains("Not lane {lane + 1}, for #{against.first() else 0} ")
+        != against.is_empty()
+    }
+
+    expect text.contains(
+      if fitting.is_empty() { "Fits no lane." } else { "Could belong to {fitting.join(" or ")}." }
+    )
+    doubt_count += 1
+  }
+
+  doubted = doubts(board)
+  for entry in study.entries {
+    lane = entry.lane else continue
+    against = opponents(study, entry, lane)
+    expect doubted.count(block => is_clash_of(block, entry)) == against.size
+    expect life_story(board, lane).count(block => is_clash_of(block, entry)) == against.size
+    doubt_count += against.size
+  }
+
+  expect doubted.has(:paragraph("There are no strays and no clashes.")) == (doubt_count == 0)
+}
+
+fn is_clash_of(block: Block, entry: Entry) -> Bool {
+  block is :item(text) and text.starts_with("#") and text.contains(wording.mention(entry))
 }

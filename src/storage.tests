@@ -1,5 +1,5 @@
 import system { FakeDisk }
-import ./helpers { two_men }
+import ./helpers { forty_children, two_men }
 
 test "a study reads back as it was saved" (study: Study) {
   expect json.decode_saved<Study>(encode(study)) == study
@@ -18,4 +18,22 @@ test "a power cut during a save leaves the old study or the new"
   Disk.restart(each(0..10))
   found = load("hale")
   expect found == changed or (not is_saved and found == two_men())
+}
+
+test "the saved reports reach the end of a long lane"
+    with Fs, Disk, FileInfo, FileControl = FakeDisk.new() {
+  var study = forty_children(37, 39)
+  study.move(39, none)
+  io.make_folders("hale")
+  save("hale", Board.new(study))
+
+  stories = io.read_text("hale/life-stories.txt")
+  for number in 1..=40 {
+    expect stories.count("[#{number}]\n") == if number == 39 { 0 } else { 1 }
+    expect stories.contains("[#{number}] the child's baptism register\n") == (number != 39)
+  }
+
+  doubts = io.read_text("hale/in-doubt.txt")
+  expect doubts.contains("\n#39 child's baptism, 1839\n")
+  expect doubts.contains("#38 (1838 child's baptism) and #40 (1840 child's baptism)")
 }
