@@ -37,8 +37,24 @@ pub type App {
   pub dialog: Dialog? = none,
   past: List<Snapshot> = [],
 }
+  // Whatever changes the study keeps the old one for undo, on top of all that was kept before.
+  claim every method except [undo] {
+    if @board.study == old @board.study {
+      @past == old @past
+    } else {
+      @past.size == old @past.size + 1
+        and (old @past).is_prefix_of(@past)
+        and @past[@past.size - 1].study.value == old @board.study
+    }
+  }
+  // A change is saved when the revision moves, so none may leave it where it was.
+  claim every method {
+    @revision >= old @revision and (@revision > old @revision or @board.study == old @board.study)
+  }
 
 pub fn App.new(take study: Study) -> App {
+  claim result.board.study == study and result.past.is_empty()
+
   var app = App { board: Frozen.of(Board.new(study)) }
   if app.board.study.name.is_empty() { app.ask_name(:study) }
   app
@@ -77,6 +93,12 @@ fn App.change(edit self, notice: Str, apply: fn(edit Study)) {
 }
 
 pub fn App.undo(edit self) {
+  claim if (old @past).last() is some(latest) {
+    @board.study == latest.study.value and @past == (old @past)[..old @past.size - 1]
+  } else {
+    @board.study == old @board.study and @past.is_empty()
+  }
+
   snapshot = @past.pop() else {
     @notice = "There is nothing to undo."
     return

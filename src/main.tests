@@ -43,6 +43,15 @@ test "--example fills a new folder, and never replaces a study" {
   expect main() == 0 and saved().entries.size == 59
 }
 
+test "an undo is saved like any other change" {
+  run_as_written()
+  Stdin.after(1s, "John Hale\rnweaver\r")
+  Stdin.after(2s, "u")
+  Stdin.after(3s, "q")
+  expect main() == 0 and saved() == Study.new("John Hale")
+  expect not io.read_text("hale/life-stories.txt").contains("weaver")
+}
+
 test "Ctrl-C isn't a success" {
   run_as_written()
   Stdin.after(1s, "John Hale\r\x03")

@@ -1,6 +1,6 @@
 // A Session runs the view with no terminal.
 import ./example
-import ./helpers { record, two_baptisms, two_men }
+import ./helpers { Choice, record, two_baptisms, two_men }
 import ./studies { Study }
 import ./wording
 
@@ -185,4 +185,67 @@ test "any keys and clicks, on a screen of any size, can be undone" (
 
   for _ in choices { state.undo() }
   expect state.board.study == two_men()
+}
+
+type Step =
+  | go_right
+  | go_left
+  | go_down
+  | move(Choice)
+  | add
+  | correct
+  | delete
+  | add_lane
+  | rename_lane
+  | remove_lane
+  | rename_study
+  | widen
+  | undo
+
+fn Step.keys(self) -> Text {
+  match self {
+    :go_right => right
+    :go_left => left
+    :go_down => down
+    :move(digit) => "{digit}"
+    :add => "a\r1845\r\r\r\r\rregister{ctrl_s}"
+    :correct => "e\r\r, Norfolk{ctrl_s}"
+    :delete => "xy"
+    :add_lane => "nsmith\r"
+    :rename_lane => "r?\r"
+    :remove_lane => "Xy"
+    :rename_study => "ts\r"
+    :widen => "+"
+    :undo => "u"
+  }
+}
+
+test "u goes back through each study in turn, whatever was done in between" (steps: List<Step>) {
+  var state = App.new(two_men()), session = ui.Session.new((80, 24))
+  var history: List<Study> = [two_men()]
+  for step in steps.first_items(16) {
+    // With no record or lane to act on, the rest of these keys would be taken for commands.
+    if step is :correct and state.selected() is none { continue }
+    if step is :rename_lane and state.cursor.lane is none { continue }
+
+    session.send_keys(step.keys(), uses_alt: false)
+    study = render(edit session, edit state).study
+    expect state.dialog is none
+    if step is :undo {
+      if history.size > 1 { _ = history.pop() }
+      expect history.last() == study
+    } else if history.last() != study {
+      history.push(study)
+    }
+  }
+
+  for earlier in reverse history {
+    expect state.board.study == earlier
+    session.send_keys("u")
+    _ = render(edit session, edit state)
+  }
+}
+
+test "undo has no limit" {
+  expect after("+".repeat(150) + "u".repeat(149)).study.tolerance == 3
 }
