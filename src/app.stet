@@ -47,6 +47,17 @@ pub type App {
         and @past[@past.size - 1].study.value == old @board.study
     }
   }
+  // Only the form and the question before a deletion can alter a record, and they say which.
+  claim every method except [change, undo, save_form, delete] {
+    @board.study.keeps_records_of(old @board.study, except: none)
+  }
+  claim every method except [change, undo, give_name] { @board.study.name == old @board.study.name }
+  claim every method except [change, undo, adjust_tolerance] {
+    @board.study.tolerance == old @board.study.tolerance
+  }
+  claim every method except [change, undo, give_name, remove_lane] {
+    @board.study.lanes == old @board.study.lanes
+  }
   // A change is saved when the revision moves, so none may leave it where it was.
   claim every method {
     @revision >= old @revision and (@revision > old @revision or @board.study == old @board.study)
@@ -153,6 +164,19 @@ pub fn App.edit_selected(edit self) {
 }
 
 pub fn App.save_form(edit self, form: Form) {
+  claim @board.study.keeps_records_of(old @board.study, except: form.number)
+  claim if fails { @board.study == old @board.study }
+  claim if form.draft.to_record() returns record {
+    succeeds and match form.number {
+      none => @board.study.entries
+        == old @board.study.entries
+          + [Entry { number: old @board.study.next_number, lane: none, record }]
+      some(number) => every entry in @board.study.entries {
+        if entry.number == number { entry.record == record }
+      }
+    }
+  }
+
   record = form.draft.to_record()
   number = form.number else @board.study.next_number
   if form.number is none {
@@ -168,6 +192,8 @@ pub fn App.save_form(edit self, form: Form) {
 }
 
 pub fn App.delete(edit self, entry: Entry) {
+  claim @board.study.keeps_records_of(old @board.study, except: entry.number)
+
   @change("Deleted {wording.mention(entry)}.", study => study.delete(entry.number))
 }
 

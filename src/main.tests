@@ -4,7 +4,8 @@ import sockets { FakeSignals }
 import system { FakeDisk, FakeEnv, FakeLog, FakeStdin, FakeStdout }
 import tasks
 import unix { FakeTerminal }
-import ./helpers { two_men }
+import ./helpers { record, two_men }
+import ./records
 
 with Env = FakeEnv { vars: Map(), arguments: ["hale"] },
   Fs, Disk, FileInfo, FileControl = FakeDisk.new(),
@@ -41,6 +42,22 @@ test "--example fills a new folder, and never replaces a study" {
   expect main() == 0 and saved().entries.size == 59
   Stdin.after(1s, "q")
   expect main() == 0 and saved().entries.size == 59
+}
+
+test "every field is saved as it was typed, and survives being opened in the next run" {
+  run_as_written()
+  typed = each(`Zoë "Z" O’Neil \ {1}`, "two  spaces, 村, 🌳", "a long line ".repeat(40) + "ends")
+  Stdin.after(1s, "John Hale\ra\r1803\rp {typed}\r7\rs {typed}\rb {typed}\rr {typed}\rn {typed}\rq")
+  expect main() == 0
+  Stdin.after(1s, "e\r\r\r\r\r\r\r!\rq")
+  expect main() == 0
+  expect saved().entries.map(entry => entry.record) == [
+    records.Record {
+      ..record(:baptism, "1803", "7", "s {typed}", "p {typed}", "b {typed}"),
+      source: "r {typed}",
+      note: "n {typed}!",
+    },
+  ]
 }
 
 test "an undo is saved like any other change" {

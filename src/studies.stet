@@ -27,6 +27,9 @@ pub type Study {
   claim every entry in @entries {
     if entry.lane is some(lane) { lane < @lanes.size }
   }
+  // So a deleted record's number isn't used again.
+  claim every method { @next_number >= old @next_number }
+  claim every method except [add_lane, rename_lane, remove_lane] { @lanes == old @lanes }
 
 pub Study is Json { is_saved = true }
 
@@ -65,9 +68,18 @@ pub proof fn no_record_has_two_people(study: Study, one: Size?, other: Size?) {
   }
 }
 
+// Whether every record but that one is still there, as it was typed. Its lane may have changed.
+pub spec fn Study.keeps_records_of(self, before: Study, except: Size?) -> Bool {
+  every was in before.entries {
+    was.number == except
+      or any now in @entries { now.number == was.number and now.record == was.record }
+  }
+}
+
 // Adds a stray, and returns its number.
 pub fn Study.add(edit self, record: Record) -> Size {
   claim @entries == old @entries + [Entry { number: result, lane: none, record }]
+  claim result == old @next_number
 
   number = @next_number
   @next_number += 1
@@ -107,10 +119,16 @@ pub fn Study.move(edit self, number: Size, lane: Size?) {
   }
 }
 
-pub fn Study.add_lane(edit self, label: Str) { @lanes.push(label) }
+pub fn Study.add_lane(edit self, label: Str) {
+  claim @lanes == old @lanes + [Text(label)] and @entries == old @entries
+
+  @lanes.push(label)
+}
 
 pub fn Study.rename_lane(edit self, lane: Size, label: Str) {
   require lane < @lanes.size
+
+  claim @lanes == (old @lanes).with_item_at(lane, label) and @entries == old @entries
 
   @lanes[lane] = label
 }
@@ -119,6 +137,7 @@ pub fn Study.rename_lane(edit self, lane: Size, label: Str) {
 pub fn Study.remove_lane(edit self, removed: Size) {
   require removed < @lanes.size
 
+  claim @lanes == (old @lanes).without(removed)
   claim @entries.size == old @entries.size
   claim every i, before in old @entries {
     @entries[i].number == before.number and @entries[i].record == before.record
