@@ -30,6 +30,11 @@ type Failure { message: LogLine }
 type State { app: App, saved_revision: Size, save_problem: Text? = none }
 
 fn save_changes(folder: Path, edit state: State) {
+  // A change counts as saved only once the current board has been written.
+  claim before storage.save(_, board) { board == (old state).app.board.value }
+  claim if succeeds { state.saved_revision == state.app.revision }
+  claim state.saved_revision == old state.saved_revision or storage.save returned _
+
   if state.saved_revision == state.app.revision { return }
   storage.save(folder, state.app.board.value)
   state.saved_revision = state.app.revision

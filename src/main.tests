@@ -88,6 +88,12 @@ test "it says so if there's no terminal" {
   expect main() == 1 and has_logged("can't use the terminal")
 }
 
+test "a folder that can't be written is refused before anything is typed" {
+  run_as_written()
+  Fs.free_bytes = 0
+  expect main() == 1 and has_logged("can't save") and not Stdout.out.contains("Strays")
+}
+
 test "a damaged file is refused and left alone" {
   run_as_written()
   (good, bad) = each(

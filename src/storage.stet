@@ -26,6 +26,12 @@ pub fn encode(study: Study) -> Text { json.pretty(json.encode(study)) + "\n" }
 
 // The records go first, since the reports are made again from them at every start.
 pub fn save(folder: Path, board: Board) {
+  claim before save_report(_, _) {
+    any io.save(_, contents) returned _ { contents == encode(board.study).bytes }
+  }
+
+  claim if succeeds { save_report.calls.size == 2 and io.save never failed }
+
   io.save("{folder}/{records_file}", encode(board.study))
   save_report("{folder}/{stories_file}", reports.life_stories(board))
   save_report("{folder}/{doubts_file}", reports.doubts(board))
