@@ -23,7 +23,7 @@
 - A record shows a spouse or a parent if it's a marriage, a remarriage or a child's baptism, or if it names a spouse, whatever its kind. Anything typed as the spouse counts as a name, even `?`.
 - If such a record gives no age, `minor` or `full`, the person was at least 12 on its date. On any record that gives no age, `minor` or `full`, apart from an infant's baptism, the person was at most 110. The tolerance doesn't widen those limits, and a stated number or band overrides them.
 - Birth ranges are worked out in days. The board shows their years, and the story their days.
-- Two spouses agree if one name has all the words of the other, ignoring case, punctuation and a final word that is the shared surname. Places agree likewise, by the parts between commas. A blank agrees with anything, and another spelling doesn't.
+- Two spouses agree if one name has all the words of the other, ignoring case, punctuation and a final word that is the shared surname, unless that is the whole name. Places agree likewise, by the parts between commas. A blank agrees with anything, and another spelling doesn't.
 - Every stray fits an empty lane, and may fit a lane that already has clashes.
 - A record keeps its number, and a deleted record's isn't reused. Lanes are numbered again when one is removed.
 - Undo goes back to the start of the run.
