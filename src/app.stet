@@ -2,7 +2,7 @@
 import unicode
 import ./boards { Board }
 import ./drafts { Draft, Mistake }
-import ./records { Years }
+import ./records { Record, Years }
 import ./reports { Block }
 import ./studies { Entry, Study }
 import ./wording
@@ -49,7 +49,11 @@ pub type App {
   }
   // Only the form and the question before a deletion can alter a record, and they say which.
   claim every method except [change, undo, save_form, delete] {
-    @board.study.keeps_records_of(old @board.study, except: none)
+    @board.study.keeps_records_of(old @board.study)
+  }
+  // Nor does a record change lanes unless it's moved, or its lane is removed.
+  claim every method except [change, undo, save_form, delete, move_selected, remove_lane] {
+    @board.study.entries == old @board.study.entries
   }
   claim every method except [change, undo, give_name] { @board.study.name == old @board.study.name }
   claim every method except [change, undo, adjust_tolerance] {
@@ -123,6 +127,18 @@ pub fn App.undo(edit self) {
 
 // The cursor stays in its column, so that the strays can be dealt out one after another.
 pub fn App.move_selected(edit self, lane: Size?) {
+  spec is_real_lane = if lane is some(index) { index < old @board.lanes.size }
+  claim @board.study.entries
+    == if (old self).selected() is some(moved) and is_real_lane {
+      (old @board.study.entries).map(entry => if entry.number == moved.number {
+        Entry { ..entry, lane }
+      } else {
+        entry
+      })
+    } else {
+      old @board.study.entries
+    }
+
   entry = @selected() else return
   index = lane else return @change(
     "#{entry.number} is a stray again.",
@@ -163,18 +179,24 @@ pub fn App.edit_selected(edit self) {
   @dialog = Dialog.record(Form { number: entry.number, draft: Draft.of(entry.record) })
 }
 
+// Whether the record was added as a stray, or else replaced the one with that number, and no more.
+spec fn is_saved(record: Record, number: Size?, before: Study, after: Study) -> Bool {
+  opaque
+  corrected = number
+    else return after.entries
+      == before.entries + [Entry { number: before.next_number, lane: none, record }]
+  after.entries == before.entries.map(entry => if entry.number == corrected {
+    Entry { ..entry, record }
+  } else {
+    entry
+  })
+}
+
 pub fn App.save_form(edit self, form: Form) {
-  claim @board.study.keeps_records_of(old @board.study, except: form.number)
-  claim if fails { @board.study == old @board.study }
+  spec before = old @board.study
+  claim if fails { @board.study == before }
   claim if form.draft.to_record() returns record {
-    succeeds and match form.number {
-      none => @board.study.entries
-        == old @board.study.entries
-          + [Entry { number: old @board.study.next_number, lane: none, record }]
-      some(number) => every entry in @board.study.entries {
-        if entry.number == number { entry.record == record }
-      }
-    }
+    succeeds and is_saved(record, form.number, before, @board.study)
   }
 
   record = form.draft.to_record()
@@ -185,6 +207,7 @@ pub fn App.save_form(edit self, form: Form) {
     @change("Corrected #{number}.", study => study.correct(number, record))
   }
 
+  prove is_saved(record, form.number, before, @board.study)
   lane = if form.number is none { none } else { @cursor.lane }
   row = @board.column(lane).find_where(entry => entry.number == number)
     else panic("a new record is a stray, and a corrected one keeps its lane")
@@ -192,7 +215,8 @@ pub fn App.save_form(edit self, form: Form) {
 }
 
 pub fn App.delete(edit self, entry: Entry) {
-  claim @board.study.keeps_records_of(old @board.study, except: entry.number)
+  claim @board.study.entries
+    == (old @board.study.entries).filter(kept => kept.number != entry.number)
 
   @change("Deleted {wording.mention(entry)}.", study => study.delete(entry.number))
 }

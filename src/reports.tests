@@ -44,6 +44,19 @@ test "each kind of record is told with all that it says" {
     == "In May 1845, John (aged 40-44, born at Ashby{told} at Leeds. Note: a smith"
 }
 
+test "a long source or note is given whole, in a story and in the doubts" {
+  long = "as the clerk wrote it, ".repeat(30)
+  var study = two_men()
+  for number in [1, 4] {
+    noted = Record { ..study.entries[number - 1].record, source: "{long}p. 1", note: "{long}twice" }
+    study.correct(number, noted)
+  }
+
+  board = Board.new(study)
+  text = to_text(each(life_stories(board), doubts(board))).words().list().join(" ")
+  expect text.contains(" {long}p. 1") and text.contains("Note: {long}twice")
+}
+
 test "the stories follow one another, even with no shared name" {
   var study = two_men()
   study.name = ""

@@ -68,11 +68,10 @@ pub proof fn no_record_has_two_people(study: Study, one: Size?, other: Size?) {
   }
 }
 
-// Whether every record but that one is still there, as it was typed. Its lane may have changed.
-pub spec fn Study.keeps_records_of(self, before: Study, except: Size?) -> Bool {
+// Whether every record is still there, as it was typed. Its lane may have changed.
+pub spec fn Study.keeps_records_of(self, before: Study) -> Bool {
   every was in before.entries {
-    was.number == except
-      or any now in @entries { now.number == was.number and now.record == was.record }
+    any now in @entries { now.number == was.number and now.record == was.record }
   }
 }
 
