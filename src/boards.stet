@@ -148,7 +148,6 @@ pub proof fn flagged_exactly_when_opposed(board: Board, index: Size, position: S
   claim lane.is_flagged(position) == board.is_opposed(lane.entries[position], index)
 
   spec criteria = board.study.criteria()
-  prove lane.follows_from(board.study, index)
   prove every other, member in lane.entries {
     board.objects(member, lane.entries[position], index)
       == (lane.clashes.has(Clash { first: other, second: position })
@@ -169,7 +168,6 @@ pub proof fn suggested_exactly_when_unopposed(board: Board, stray: Entry, index:
   claim board.suggestions(stray.record).has(index) != board.is_opposed(stray, index)
 
   spec lane = board.lanes[index]
-  prove lane.follows_from(board.study, index)
   prove every member in lane.entries { member.number != stray.number }
 }
 
@@ -199,10 +197,8 @@ pub proof fn a_suggestion_foretells_the_move(
   spec (lane, joined) = (before.lanes[index], after.lanes[index])
   spec criteria = before.study.criteria()
   spec moved = Entry { ..stray, lane: index }
-  prove lane.follows_from(before.study, index) and joined.follows_from(after.study, index)
-  prove every entry in before.study.entries { (entry.number == stray.number) == (entry == stray) }
-  prove after.study.entries.has(moved)
-  prove every entry in lane.entries { after.study.entries.has(entry) }
+
+  // The lane gains the stray and nothing else, so the two lemmas in clashes.stet apply.
   prove every entry: Entry {
     joined.entries.has(entry) == (lane.entries.has(entry) or entry == moved)
   }
@@ -218,7 +214,6 @@ pub proof fn a_suggestion_foretells_the_move(
     )
   }
 
-  prove after.is_opposed(stray, index) == before.is_opposed(stray, index)
   suggested_exactly_when_unopposed(before, stray, index)
   prove every a: Entry {
     every b: Entry {

@@ -159,6 +159,7 @@ pub fn in_lane(lane: [Record], criteria: Criteria) -> List<Clash> {
     }
   }
 
+  // Birth ranges are intervals, so if every two of them overlap, they all do.
   proof births.pairs_are_enough(lane, criteria.tolerance)
   found
 }

@@ -89,14 +89,8 @@ fn events(entries: [Entry], person: Str) -> List<Block> {
   }
 
   var blocks = List<Block>()
-  for done, entry in entries {
-    invariant every told in entries[..done] {
-      any block in blocks { block.cites(told) }
-    }
-
-    event = Block.paragraph("{sentence(entry.record, person)} [#{entry.number}]")
-    prove event.cites(entry)
-    blocks.extend([:gap, event])
+  for entry in entries {
+    blocks.extend([:gap, :paragraph("{sentence(entry.record, person)} [#{entry.number}]")])
   }
 
   blocks
@@ -206,14 +200,9 @@ pub fn doubts(board: Board) -> List<Block> {
   claim every lane in board.lanes { lists_clashes(result, lane) }
 
   var blocks: List<Block> = [:heading("Records still in doubt{labeled(": ", board.study.name)}")]
-  for done, stray in board.strays {
-    invariant every listed in board.strays[..done] { lists_stray(blocks, listed) }
-
-    blocks.append(stray_doubt(board, stray))
-  }
+  for stray in board.strays { blocks.append(stray_doubt(board, stray)) }
 
   for index, lane in board.lanes {
-    invariant every stray in board.strays { lists_stray(blocks, stray) }
     invariant every listed in board.lanes[..index] { lists_clashes(blocks, listed) }
 
     if lane.clashes.is_empty() { continue }
@@ -242,10 +231,7 @@ fn stray_doubt(board: Board, stray: Entry) -> List<Block> {
     :item(if names.is_empty() { "Fits no lane." } else { "Could belong to {names.join(" or ")}." }),
   ]
 
-  prove blocks[1].introduces(stray) and blocks[2].gives_source_of(stray)
   for index in 0..board.lanes.size {
-    invariant lists_stray(blocks, stray)
-
     against = board.objections(stray, index).first() else continue
     blocks.push(
       :item(
