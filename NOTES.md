@@ -26,7 +26,7 @@
 - Two spouses agree if one name has all the words of the other, ignoring case, punctuation and a final word that is the shared surname, unless that is the whole name. Places agree likewise, by the parts between commas. A blank agrees with anything, and another spelling doesn't.
 - Every stray fits an empty lane, and may fit a lane that already has clashes.
 - A record keeps its number, and a deleted record's isn't reused. Lanes are numbered again when one is removed.
-- Undo goes back to the start of the run.
+- Undo goes back to the start of the run. Undoing the adding of a record frees its number.
 - Ctrl-C quits, except while a record is being typed.
 - A folder can be open in one window at a time. One that has reports but no records.json is refused.
 - A failed save is shown and tried again. If it still fails on quitting, the records are printed.

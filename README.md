@@ -43,15 +43,19 @@ Two records in one lane clash if they have:
 
 ## What's proved, and what's tested
 
-Proved, for every input:
+Each proof is for every input, provided that the program doesn't crash or run out of memory. Beside it is where it stops.
 
-- No record is in two lanes, or both in a lane and among the strays.
-- A lane's birth range holds exactly the days that every one of its records allows at your tolerance. Raising the tolerance never rules a day out.
-- No birth range makes a spouse or a parent younger than 12 on a record's date, at any tolerance, unless that record states a number or a band. That covers marriages, remarriages, children's baptisms and any record that names a spouse. A vague date, such as 1790, counts as its last day.
-- A stray is suggested for a lane exactly when it would clash with nothing there, and moving it makes no new clash between the others.
-- A lane's list of clashes has every pair that the checks above reject, and no other. A lane with no clash has a possible birthday, and nothing but a child's baptism can follow a burial without one.
-- Adding, moving, correcting or deleting a record leaves the other records as they were, and removing a lane loses none.
-
-Only tested: the rest of what those checks reject, the matching of names and places, reading typed dates and ages, the screen and its keys, undo, the stories and the list of doubts, and saving, which is tried with a full disk, a power cut and a second window.
+| | Proved | Only tested |
+|-|-|-|
+| Lanes | No record is in two lanes, or both in a lane and among the strays. | That they're in order of date. |
+| Births | A lane's birth range holds exactly the days that every one of its records allows at your tolerance. What a number, a band, `full`, `minor` and no age allow is each proved separately. Raising the tolerance never rules a day out. | Reading typed dates and ages, and the lengths of the months. |
+| Limits | No birth range makes a spouse or a parent younger than 12 on a record's date, unless that record states a number or a band. Nor does one make anyone older than 110, with the same exception, where an infant's baptism states 0. A vague date has the benefit of the doubt. | |
+| Clashes | A lane's clashes are exactly the pairs that "What gets flagged" describes, and each is given exactly the reasons that apply. A lane with no clash has a possible birthday. A vaguer date on one of two records, or more tolerance, never makes them clash. | Whether two spouses' names, or two places, agree. The proofs take that answer as given. |
+| Suggestions | A stray is suggested for a lane exactly when it won't be flagged once it's moved there. Moving it makes no new clash between the others, and a suggested one never takes away a lane's last possible birthday. | |
+| The screen | A record's row is given a `!` exactly when it clashes with another in its lane. The lists behind the flags, the suggestions and the reasons against a record all agree. | Which rows are drawn and where, the birth years, a stray's `→`, the `✓` and `✗` lines, and all wording. |
+| Your work | Saving the form, deleting and moving change just the one record, as asked. No other command but undo loses or alters a record. Each change can be undone, latest first, back to the start of the run. | Which key gives which command, and that the form's fields get into the record as typed. |
+| Stories | Each record in a lane is cited in a paragraph of that lane's story, which gives its whole source. Nothing in another lane or among the strays affects a story. | What each paragraph says, and its wrapping on the screen and in the file. |
+| Doubts | Every stray is listed with its source, and every clashing pair by its numbers. | That nothing else is listed, the lanes offered, and the wrapping. |
+| Saving | Every change or undo is marked to be saved, and counts as saved only once all three files are written, `records.json` first. | That the save is made at once, and reads back the same. It's tried with a full disk, a power cut and a second window. |
 
 Checked at each start: a damaged `records.json`, such as one that lists a record's number twice, is refused and left as it is.
