@@ -19,6 +19,8 @@ pub type Lane {
   claim if @born is some(range) {
     every record in @records { not range.makes_too_young(record) }
   }
+  // A lane with no flag has a possible birthday.
+  claim if @clashes.is_empty() and @born is some(range) { not range.is_empty() }
 
 // Whether this is the study's lane, with exactly the birth range and the clashes of its records.
 pub spec fn Lane.follows_from(self, study: Study, index: Size) -> Bool {
@@ -35,6 +37,7 @@ pub spec fn Lane.follows_from(self, study: Study, index: Size) -> Bool {
 
 fn Lane.new(study: Study, index: Size) -> Lane {
   claim result.entries == study.entries_in(index)
+  claim result.clashes == clashes.in_lane(result.records, study.criteria())
   claim result.follows_from(study, index)
 
   entries = study.entries_in(index)
