@@ -124,6 +124,16 @@ test "Ctrl-C doesn't lose a record that's being typed" {
   expect main() == 0 and saved().entries.size == 1
 }
 
+test "Option-Left goes back a word in a record that's being typed" {
+  run_as_written()
+  Stdin.after(1s, "John Hale\ra\r1803\r\r\r\r\rAshby register")
+  Stdin.after(2s, "\x1bb")  // This is what a Mac's terminal sends.
+  Stdin.after(3s, "parish \r\r")
+  Signals.after(4s, :term)
+  _ = main()
+  expect saved().entries.map(entry => entry.record.source) == ["Ashby parish register"]
+}
+
 // Runs main while the disk is full for a time, starting after a second.
 fn main_with_full_disk(duration: Duration) -> u8 {
   (code, _) = tasks.all(
