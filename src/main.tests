@@ -134,6 +134,47 @@ test "Option-Left goes back a word in a record that's being typed" {
   expect saved().entries.map(entry => entry.record.source) == ["Ashby parish register"]
 }
 
+// The keys other than Esc, as terminals send them, alone and with Alt.
+fn keys_but_escape() -> List<Text> {
+  var keys: List<Text> = ["é", "\x1bOP", "\x1b[Z", "\x1b[3~", "\x1b[5~", "\x1b[6~"]
+  for code in 0..128 {
+    if code != 0x1b { keys.push("{Char(u8(code))}") }
+  }
+
+  for arrow in "ABCDHF".chars {
+    for mods in ["", "1;2", "1;3", "1;5", "1;9"] { keys.push("\x1b[{mods}{arrow}") }
+  }
+
+  keys + keys.map(key => "\x1b{key}")
+}
+
+// The cursor is in the note, which is all that the key may change.
+test "no key but Esc loses the record that's being typed, or changes anything else" {
+  run_as_written()
+  Stdin.after(1s, "J\ra\r1851\rp\r7\rs\rb\rr\rn")
+  Stdin.after(2s, each(keys_but_escape()))
+  Stdin.after(3s, "\x13")  // Ctrl-S
+  Signals.after(4s, :term)
+  _ = main()
+
+  note = saved().entries.first()?.record.note else ""
+  var expected = Study.new("J")
+  _ = expected.add(records.Record {
+    ..record(:baptism, "1851", "7", "s", "p", "b"),
+    source: "r",
+    note,
+  })
+
+  expect saved() == expected
+}
+
+test "Esc by itself cancels the record" {
+  run_as_written()
+  Stdin.after(1s, "John Hale\ra\r1803\r\r\r\r\rregister\x1b")
+  Stdin.after(2s, "\x13q")
+  expect main() == 0 and saved() == Study.new("John Hale")
+}
+
 // Runs main while the disk is full for a time, starting after a second.
 fn main_with_full_disk(duration: Duration) -> u8 {
   (code, _) = tasks.all(
