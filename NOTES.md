@@ -27,6 +27,6 @@
 - Every stray fits an empty lane, and may fit a lane that already has clashes.
 - A record keeps its number, and a deleted record's isn't reused. Lanes are numbered again when one is removed.
 - Undo goes back to the start of the run. Undoing the adding of a record frees its number.
-- Ctrl-C quits, except while a record is being typed.
+- Ctrl-C quits, except while a record is being typed. Esc is the only key that cancels a record, and a key pressed with Alt or Option isn't taken for it.
 - A folder can be open in one window at a time. One that has reports but no records.json is refused.
 - A failed save is shown and tried again. If it still fails on quitting, the records are printed.

@@ -55,14 +55,10 @@ fn autosave(folder: Path, edit state: State) {
 // Takes over the terminal, runs the view until it ends, and then puts the terminal back.
 fn run_on_screen(folder: Path, edit state: State) -> ui.Ending {
   (ending, received) = terminal.full_screen(time_to_stop, screen => with ScreenIo = screen.io() {
-    ui.run(
-      edit state,
-      ui.Options { uses_alt: false },
-      (edit draft, edit provider) => with ui.View = edit provider {
-        view.show(edit draft.app)
-        autosave(folder, edit draft)
-      },
-    )
+    ui.run(edit state, (edit draft, edit provider) => with ui.View = edit provider {
+      view.show(edit draft.app)
+      autosave(folder, edit draft)
+    })
   })
 
   // If a signal stopped the program, it exits by that signal once main has returned.

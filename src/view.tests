@@ -1,4 +1,5 @@
-// A Session runs the view with no terminal.
+// A Session runs the view with no terminal. Its keys arrive all at once, so `uses_alt: false` keeps
+// Esc apart from the next key. main.tests has the keys that are pressed with Alt.
 import ./example
 import ./helpers { Choice, record, two_baptisms, two_men }
 import ./studies { Study }
