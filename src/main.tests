@@ -205,3 +205,39 @@ test "work that still can't be saved at the end is printed" {
   Stdin.after(1m, "q")
   expect main_with_full_disk(1h) == 1 and Stdout.out.contains(`"name": "John Hale"`)
 }
+
+// Runs main on the two men, does `meanwhile` once it has started, and then quits.
+fn main_while(meanwhile: concurrent fn() fails io.Error) -> u8 {
+  io.make_folders("hale")
+  io.save("hale/records.json", storage.encode(two_men()))
+  (code, _) = tasks.all(
+    () => main(),
+    () => {
+      _ = tasks.sleep(1s)
+      meanwhile()
+      press("q")
+    },
+  )
+
+  code
+}
+
+// Also waits long enough for a failed save to be tried again.
+fn press(keys: Str) {
+  Stdin.after(1s, keys)
+  _ = tasks.sleep(retry_interval + 2s)
+}
+
+test "a forgotten window doesn't save over a new study that has taken its folder's name" {
+  run_as_written()
+  newer = storage.encode(Study.new("Ann Roe"))
+  code = main_while(() => {
+    io.rename("hale", "old hale")
+    io.make_folders("hale")
+    io.save("hale/records.json", newer)
+    press("+")
+  })
+
+  expect io.read_text("hale/records.json") == newer
+  expect code == 1 and Stdout.out.contains("NOT SAVED") and Stdout.out.contains(`"tolerance": 3`)
+}
