@@ -206,38 +206,85 @@ test "work that still can't be saved at the end is printed" {
   expect main_with_full_disk(1h) == 1 and Stdout.out.contains(`"name": "John Hale"`)
 }
 
-// Runs main on the two men, does `meanwhile` once it has started, and then quits.
-fn main_while(meanwhile: concurrent fn() fails io.Error) -> u8 {
+// This is long enough for a failed save to be tried again.
+const turn = retry_interval + 2s
+
+// Runs main on the two men, types the keys for each turn a second into it, and then quits.
+// `meanwhile` begins with the first turn.
+fn main_while(turns: [Text], meanwhile: concurrent fn() fails io.Error) -> u8 {
   io.make_folders("hale")
   io.save("hale/records.json", storage.encode(two_men()))
+  for index, keys in turns { Stdin.after(turn * (index + 1) + 1s, keys) }
+  Stdin.after(turn * (turns.size + 1) + 1s, "q")
   (code, _) = tasks.all(
     () => main(),
     () => {
-      _ = tasks.sleep(1s)
+      _ = tasks.sleep(turn)
       meanwhile()
-      press("q")
     },
   )
 
   code
 }
 
-// Also waits long enough for a failed save to be tried again.
-fn press(keys: Str) {
-  Stdin.after(1s, keys)
-  _ = tasks.sleep(retry_interval + 2s)
-}
-
 test "a forgotten window doesn't save over a new study that has taken its folder's name" {
   run_as_written()
   newer = storage.encode(Study.new("Ann Roe"))
-  code = main_while(() => {
+  code = main_while(["+"], () => {
     io.rename("hale", "old hale")
     io.make_folders("hale")
     io.save("hale/records.json", newer)
-    press("+")
   })
 
   expect io.read_text("hale/records.json") == newer
   expect code == 1 and Stdout.out.contains("NOT SAVED") and Stdout.out.contains(`"tolerance": 3`)
+}
+
+table Event        | keys: Str {
+  change           | "+"
+  undo             | "u"
+  put_other_study  | " "
+  put_damaged_file | " "
+  remove_file      | " "
+}
+
+test "whatever else is put in records.json stays there, and otherwise each change is saved" {
+  run_as_written()
+  events = [each(Event.all), each(Event.all), each(Event.all)]
+  _ = main_while(events.map(event => Text(event.keys)), () => {
+    var study = two_men(), on_disk: Text? = storage.encode(study)
+    var is_foreign = false, is_due = false
+    for index, event in events {
+      match event {
+        :change => (study.tolerance, is_due) = (study.tolerance + 1, true)
+        :undo => if study.tolerance > 2 { (study.tolerance, is_due) = (study.tolerance - 1, true) }
+        :put_other_study | :put_damaged_file => {
+          other = storage.encode(Study.new("{index} Roe"))
+          contents: Text = if event is :put_damaged_file { other.first_bytes(20) } else { other }
+          io.save("hale/records.json", contents)
+          (on_disk, is_foreign) = (contents, true)
+        }
+        :remove_file => {
+          io.remove("hale/records.json")
+          (on_disk, is_foreign) = (none, false)
+        }
+      }
+
+      _ = tasks.sleep(turn)
+      if is_due and not is_foreign { (on_disk, is_due) = (storage.encode(study), false) }
+      expect Fs.files.get("hale/records.json")?.utf8_lossy() == on_disk
+    }
+  })
+}
+
+// A save that fails may still have replaced the file, which mustn't then be taken for another's.
+test "saving recovers from a failure at any step, even if the study has changed again" {
+  run_as_written()
+  (keys, tolerance) = each(("+", 3), ("++", 4))
+  failing_call = each(0..60)
+  var expected = two_men()
+  expected.tolerance = tolerance
+  expect main_while([keys], () => Fs.failing_calls = [failing_call]) == 0
+  Fs.failing_calls = []  // A fault that's left over would hit the test's own reading.
+  expect saved() == expected
 }
