@@ -30,3 +30,4 @@
 - Ctrl-C quits, except while a record is being typed. Esc is the only key that cancels a record, and a key pressed with Alt or Option isn't taken for it.
 - A folder can be open in one window at a time. One that has reports but no records.json is refused.
 - A failed save is shown and tried again. If it still fails on quitting, the records are printed.
+- A records.json that's changed or replaced from outside while the program runs isn't saved over. Saves fail until it's moved aside, and the next start reads it if it isn't.

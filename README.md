@@ -25,7 +25,7 @@ A full-screen terminal program for sorting old records among ancestors who share
 | `s`, `d` | Read the life stories, or the records in doubt |
 | `t`, `u`, `?`, `q` | Change the shared name, undo, get help, quit |
 
-Every change is saved at once. The folder holds `records.json`, which is your work, `life-stories.txt`, with a sourced story for each lane, and `in-doubt.txt`. The last two are rewritten each time, so copy them before you edit them.
+Every change is saved at once. The folder holds `records.json`, which is your work, `life-stories.txt`, with a sourced story for each lane, and `in-doubt.txt`. The last two are rewritten each time, so copy them before you edit them. If something else changes `records.json` while the program is open, it says NOT SAVED and leaves that file alone. Move the file aside to keep what's on the screen, or quit and start again to use the file.
 
 A change takes about 0.01 s with sixty records, half a second with a thousand, and six seconds with five thousand.
 
@@ -56,6 +56,6 @@ Each proof is for every input, provided that the program doesn't crash or run ou
 | Your work | Saving the form, deleting and moving change just the one record, as asked. No other command but undo loses or alters a record. Each change can be undone, latest first, back to the start of the run. | Which key gives which command, and that the form's fields get into the record as typed. |
 | Stories | Each record in a lane is cited in a paragraph of that lane's story, which gives its whole source. Nothing in another lane or among the strays affects a story. | What each paragraph says, and its wrapping on the screen and in the file. |
 | Doubts | Every stray is listed with its source, and every clashing pair by its numbers. | That nothing else is listed, the lanes offered, and the wrapping. |
-| Saving | Every change or undo is marked to be saved, and counts as saved only once the records, and then the two reports, have been written. | That the save is made at once, to the right files, and reads back the same. It's tried with a full disk, a power cut and a second window. |
+| Saving | Every change or undo is marked to be saved, and counts as saved only once the records, and then the two reports, have been written. | That the save is made at once, to the right files, and reads back the same. It's tried with a full disk, a power cut, a second window and a file that's replaced while in use. |
 
 Checked at each start: a damaged `records.json`, such as one that lists a record's number twice, is refused and left as it is.

@@ -27,16 +27,21 @@ const retry_interval = 2s
 
 type Failure { message: LogLine }
 
-type State { app: App, saved_revision: Size, save_problem: Text? = none }
+type State {
+  app: App,
+  saved_revision: Size,
+  own_versions: storage.OwnVersions,
+  save_problem: Text? = none,
+}
 
 fn save_changes(folder: Path, edit state: State) {
   // A change counts as saved only once the current board has been written.
-  claim before storage.save(_, board) { board == (old state).app.board.value }
+  claim before storage.save(_, board, _) { board == (old state).app.board.value }
   claim if succeeds { state.saved_revision == state.app.revision }
   claim state.saved_revision == old state.saved_revision or storage.save returned _
 
   if state.saved_revision == state.app.revision { return }
-  storage.save(folder, state.app.board.value)
+  storage.save(folder, state.app.board.value, edit state.own_versions)
   state.saved_revision = state.app.revision
   state.save_problem = none
 }
@@ -77,12 +82,15 @@ fn run(options: Options) -> ui.Ending {
   }
 
   saved = storage.load(folder) catch e { fail Failure { message: "can't read records.json: {e}" } }
+  var own_versions = storage.OwnVersions.new(saved)
   app = App.new(saved else if options.example { example.four_john_hales() } else { Study.new("") })
 
   // It's better to learn that the folder can't be written before typing anything.
-  storage.save(folder, app.board.value) catch e { fail Failure { message: "can't save: {e}" } }
+  storage.save(folder, app.board.value, edit own_versions) catch e {
+    fail Failure { message: "can't save: {e}" }
+  }
 
-  var state = State { saved_revision: app.revision, app }
+  var state = State { saved_revision: app.revision, app, own_versions }
   ending = run_on_screen(folder, edit state) catch e {
     fail Failure { message: "can't use the terminal: {e}" }
   }

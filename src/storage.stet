@@ -24,15 +24,42 @@ pub fn load(folder: Path) -> Study? {
 
 pub fn encode(study: Study) -> Text { json.pretty(json.encode(study)) + "\n" }
 
+// What this run has read from records.json or may have written there, which is all that it may save
+// over. The lock doesn't keep out an editor or a sync, and stays with a folder that's renamed.
+pub type OwnVersions { studies: List<Frozen<Study>> }
+
+pub fn OwnVersions.new(loaded: Study?) -> OwnVersions {
+  OwnVersions { studies: if loaded is some(study) { [Frozen.of(study)] } else { [] } }
+}
+
+pub type Replaced {}
+
+pub Replaced is Shown {
+  fn text(self) -> LogLine { "records.json was changed outside this window" }
+}
+
+fn require_own_records(folder: Path, own: OwnVersions) {
+  contents = io.read("{folder}/{records_file}") catch io.Error { reason: :missing, .. } { return }
+  found = json.decode_saved<Study>(contents) catch _ { fail Replaced {} }
+  if not own.studies.any(study => study.value == found) { fail Replaced {} }
+}
+
 // The records go first, since the reports are made again from them at every start.
-pub fn save(folder: Path, board: Board) {
+pub fn save(folder: Path, board: Board, edit own: OwnVersions) {
   claim before save_report(_, _) {
     any io.save(_, contents) returned _ { contents == encode(board.study).bytes }
   }
 
   claim if succeeds { save_report.calls.size == 2 and io.save never failed }
 
+  require_own_records(folder, own)
+
+  // A save that fails may have left either the old records or the new.
+  study = Frozen.of(board.study)
+  own.studies.push_unique(study)
   io.save("{folder}/{records_file}", encode(board.study))
+  own.studies = [study]
+
   save_report("{folder}/{stories_file}", reports.life_stories(board))
   save_report("{folder}/{doubts_file}", reports.doubts(board))
 }
