@@ -56,6 +56,6 @@ Each proof is for every input, provided that the program doesn't crash or run ou
 | Your work | Saving the form, deleting and moving change just the one record, as asked. No other command but undo loses or alters a record. Each change can be undone, latest first, back to the start of the run. | Which key gives which command, and that the form's fields get into the record as typed. |
 | Stories | Each record in a lane is cited in a paragraph of that lane's story, which gives its whole source. Nothing in another lane or among the strays affects a story. | What each paragraph says, and its wrapping on the screen and in the file. |
 | Doubts | Every stray is listed with its source, and every clashing pair by its numbers. | That nothing else is listed, the lanes offered, and the wrapping. |
-| Saving | Every change or undo is marked to be saved, and counts as saved only once the records, and then the two reports, have been written. | That the save is made at once, to the right files, and reads back the same. It's tried with a full disk, a power cut, a second window and a file that's replaced while in use. |
+| Saving | Every change or undo is marked to be saved, and counts as saved only once the records, and then the whole of both reports, have been written. | That the save is made at once, to the right files, and reads back the same. It's tried with a full disk, a power cut, a second window and a file that's replaced while in use. |
 
 Checked at each start: a damaged `records.json`, such as one that lists a record's number twice, is refused and left as it is.

@@ -51,6 +51,10 @@ pub fn save(folder: Path, board: Board, edit own: OwnVersions) {
   }
 
   claim if succeeds { save_report.calls.size == 2 and io.save never failed }
+  claim if succeeds {
+    (any save_report(_, blocks) returned _ { blocks == reports.life_stories(board) })
+      and any save_report(_, blocks) returned _ { blocks == reports.doubts(board) }
+  }
 
   require_own_records(folder, own)
 
@@ -65,6 +69,10 @@ pub fn save(folder: Path, board: Board, edit own: OwnVersions) {
 }
 
 fn save_report(path: Path, blocks: [reports.Block]) {
+  claim if succeeds {
+    any io.save(_, contents) returned _ { contents.starts_with(reports.to_text(blocks)) }
+  }
+
   io.save(
     path,
     "{reports.to_text(blocks)}\n(This file is rewritten after every change. Copy it before you edit it.)\n",
