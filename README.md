@@ -41,6 +41,8 @@ Two records in one lane clash if they have:
 - different spouses, with no remarriage to the later one in between
 - different birthplaces, or different places on the same day
 
+A vague date such as `1851` gets the benefit of the doubt in each of these separately. So a lane with a vague date can have no flag, though no one day would suit all of its records.
+
 ## What's proved, and what's tested
 
 Each proof is for every input, provided that the program doesn't crash or run out of memory. Beside it is where it stops.
@@ -53,7 +55,7 @@ Each proof is for every input, provided that the program doesn't crash or run ou
 | Clashes | A lane's clashes are exactly the pairs that "What gets flagged" describes, and each is given exactly the reasons that apply. A lane with no clash has a possible birthday. A vaguer date on one of two records, or more tolerance, never makes them clash. | Whether two spouses' names, or two places, agree. The proofs take that answer as given. |
 | Suggestions | A stray is suggested for a lane exactly when it won't be flagged once it's moved there. Moving it makes no new clash between the others, and a suggested one never takes away a lane's last possible birthday. | |
 | The screen | A record's row is given a `!` exactly when it clashes with another in its lane. The lists behind the flags, the suggestions and the reasons against a record all agree. | Which rows are drawn and where, the birth years, a stray's `→`, the `✓` and `✗` lines, and all wording. |
-| Your work | Saving the form, deleting and moving change just the one record, as asked. No other command but undo loses or alters a record. Each change can be undone, latest first, back to the start of the run. | Which key gives which command, and that the form's fields get into the record as typed. |
+| Your work | Saving the form, deleting and moving change just the one record, as asked. No other command but undo loses or alters a record. Each change can be undone, latest first, back to the start of the run. | Which key gives which command, that it acts on the highlighted record, and that the form's fields get into the record as typed. |
 | Stories | Each record in a lane is cited in a paragraph of that lane's story, which gives its whole source. Nothing in another lane or among the strays affects a story. | What each paragraph says, and its wrapping on the screen and in the file. |
 | Doubts | Every stray is listed with its source, and every clashing pair by its numbers. | That nothing else is listed, the lanes offered, and the wrapping. |
 | Saving | Every change or undo is marked to be saved, and counts as saved only once the records, and then the whole of both reports, have been written. | That the save is made at once, to the right files, and reads back the same. It's tried with a full disk, a power cut, a second window and a file that's replaced while in use. |
