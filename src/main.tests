@@ -69,6 +69,16 @@ test "an undo is saved like any other change" {
   expect not io.read_text("hale/life-stories.txt").contains("weaver")
 }
 
+test "typing a word on the board doesn't lose the record that was just added" {
+  run_as_written()
+  Env.arguments = ["--example", "hale"]
+  Stdin.after(1s, "a\r1851\r\r\r\r\rregister\r\r")
+  Stdin.after(2s, "burial\r")
+  Signals.after(3s, :term)
+  _ = main()
+  expect saved().entries.size == 61
+}
+
 test "Ctrl-C isn't a success" {
   run_as_written()
   Stdin.after(1s, "John Hale\r\x03")
