@@ -57,9 +57,14 @@ fn details(app: App) {
 }
 
 fn board_keys(edit app: App) {
+  // No single key on the board loses or alters a record.
+  claim app.board.study.keeps_records_of((old app).board.study)
+
   if ui.is_pressed(:left) { app.go_left() }
   if ui.is_pressed(:right) { app.go_right() }
   for index, digit in "123456789".char_list() {
+    invariant app.board.study.keeps_records_of((old app).board.study)
+
     if ui.is_pressed(:char(digit)) { app.move_selected(index) }
   }
 

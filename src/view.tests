@@ -221,14 +221,20 @@ fn Step.keys(self) -> Text {
   }
 }
 
+// With no record or lane to act on, the rest of a step's keys would be taken for commands.
+fn Step.is_possible(self, state: App) -> Bool {
+  match self {
+    :correct => state.selected() is not none
+    :rename_lane => state.cursor.lane is not none
+    else => true
+  }
+}
+
 test "u goes back through each study in turn, whatever was done in between" (steps: List<Step>) {
   var state = App.new(two_men()), session = ui.Session.new((80, 24))
   var history: List<Study> = [two_men()]
   for step in steps.first_items(16) {
-    // With no record or lane to act on, the rest of these keys would be taken for commands.
-    if step is :correct and state.selected() is none { continue }
-    if step is :rename_lane and state.cursor.lane is none { continue }
-
+    if not step.is_possible(state) { continue }
     session.send_keys(step.keys(), uses_alt: false)
     study = render(edit session, edit state).study
     expect state.dialog is none
@@ -245,6 +251,28 @@ test "u goes back through each study in turn, whatever was done in between" (ste
     session.send_keys("u")
     _ = render(edit session, edit state)
   }
+}
+
+const some_steps: List<Step> = [:go_right, :move(1), :add, :correct, :delete, :remove_lane, :undo]
+
+test "whatever was done before, no single key on the board loses or alters a record" {
+  var state = App.new(two_men()), session = ui.Session.new((80, 24))
+  for step in [each(some_steps), each(some_steps)] {
+    if not step.is_possible(state) { continue }
+    session.send_keys(step.keys(), uses_alt: false)
+    _ = render(edit session, edit state)
+  }
+
+  _ = render(edit session, edit state)
+  for event in session.active_events() {
+    var tried = copy state, fresh = ui.Session.new((80, 24))
+    fresh.send_event(event)
+    expect typed_work(render(edit fresh, edit tried).study).has_all(typed_work(state.board.study))
+  }
+}
+
+fn typed_work(study: Study) -> Set<Text> {
+  Set.of(study.entries.map(entry => wording.facts(entry) + wording.source_and_note(entry.record)))
 }
 
 test "undo has no limit" {
