@@ -13,12 +13,16 @@ pub data Cursor { lane: Size? = none, row: Size = 0 }
 // `number` is none for a new record.
 pub data Form { number: Size?, draft: Draft, mistake: Mistake? = none }
 
+// A record as the latest change left it, which either added or corrected it.
+pub data Typed { entry: Entry, is_new: Bool }
+
 // What a name is being asked for.
 pub type Named = study | new_lane | lane(Size)
 
 pub type Dialog =
   | record(Form)
   | delete(Entry)
+  | undo(Typed)
   | name(Named, Text)
   | remove_lane(Size)
   | compare(entry: Entry, lane: Size)
@@ -107,6 +111,19 @@ fn App.change(edit self, notice: Str, apply: fn(edit Study)) {
   @select(if is_lane_gone { none } else { @cursor.lane }, @cursor.row)
 }
 
+// There's no redo, so this would be gone for good.
+pub fn App.lost_by_undo(self) -> Typed? {
+  claim (result is none)
+    == if @past.last() is some(latest) { latest.study.value.keeps_records_of(@board.study) }
+
+  earlier = (try @past.last()).study.value
+  entry = try @board.study.entries.first_where(
+    now => not earlier.entries.any(was => was.number == now.number and was.record == now.record)
+  )
+
+  Typed { entry, is_new: entry.number >= earlier.next_number }
+}
+
 pub fn App.undo(edit self) {
   claim if (old @past).last() is some(latest) {
     @board.study == latest.study.value and @past == (old @past)[..old @past.size - 1]
@@ -114,6 +131,7 @@ pub fn App.undo(edit self) {
     @board.study == old @board.study and @past.is_empty()
   }
 
+  @dialog = none
   snapshot = @past.pop() else {
     @notice = "There is nothing to undo."
     return

@@ -1,6 +1,6 @@
 // The boxes that open over the board.
 import extra/term_ui as ui
-import ./app { App, Dialog, Form, Named }
+import ./app { App, Dialog, Form, Named, Typed }
 import ./board_view
 import ./boards { Board }
 import ./records { Kind }
@@ -17,6 +17,7 @@ pub fn show(edit app: App) {
     none => {}
     some(:record(form)) => record_form(edit app, form)
     some(:delete(entry)) => confirm_deletion(edit app, entry)
+    some(:undo(typed)) => confirm_undo(edit app, typed)
     some(:name(named, typed)) => name_prompt(edit app, named, typed)
     some(:remove_lane(index)) => confirm_lane_removal(edit app, index)
     some(:compare(entry, lane)) => comparison(edit app, entry, lane)
@@ -122,6 +123,15 @@ fn confirm_deletion(edit app: App, entry: Entry) {
   ui.dialog("delete", "Delete this record?", width: wide, () => {
     board_view.record_details(entry)
     if ui.is_pressed(:char('y'), help: "delete it") { app.delete(entry) }
+    close_on_escape(edit app, "keep it")
+  })
+}
+
+fn confirm_undo(edit app: App, typed: Typed) {
+  title = "Undo {if typed.is_new { "adding" } else { "correcting" }} this record?"
+  ui.dialog("undo", title, width: wide, () => {
+    board_view.record_details(typed.entry)
+    if ui.is_pressed(:char('y'), help: "undo it for good") { app.undo() }
     close_on_escape(edit app, "keep it")
   })
 }

@@ -178,6 +178,21 @@ test "no key but Esc loses the record that's being typed, or changes anything el
   expect saved() == expected
 }
 
+// If a key had closed the question, the y that follows it would do nothing.
+test "only y and Esc answer the question before an undo" {
+  run_as_written()
+  key = each(keys_but_escape().filter(key => key != "y"))
+  is_confirmed = each(false, true)
+  Stdin.after(1s, "J\ra\r1851\r\r\r\r\rr\r\ru")
+  Stdin.after(2s, key)
+  if is_confirmed { Stdin.after(3s, "y") }
+  Signals.after(4s, :term)
+  _ = main()
+
+  // Ctrl-C quits, as it does at the question before a deletion.
+  expect saved().entries.is_empty() == (is_confirmed and key != "\x03")
+}
+
 test "Esc by itself cancels the record" {
   run_as_written()
   Stdin.after(1s, "John Hale\ra\r1803\r\r\r\r\rregister\x1b")

@@ -91,6 +91,9 @@ fn board_keys(edit app: App) {
   }
 
   if ui.is_pressed(:char('?')) { app.open_page("Help", help.page) }
-  if ui.is_pressed(:char('u')) { app.undo() }
+  if ui.is_pressed(:char('u')) {
+    if app.lost_by_undo() is some(typed) { app.dialog = Dialog.undo(typed) } else { app.undo() }
+  }
+
   if ui.is_pressed(:char('q')) { ui.quit() }
 }

@@ -92,6 +92,36 @@ test "undo goes back one change at a time" {
   expect outcome.study == two_men() and outcome.screen.contains("nothing to undo")
 }
 
+test "u shows a record and asks, before it takes back the adding of it" {
+  sixty = example.four_john_hales()
+  added = Step.add.keys()
+  asked = after("{added}burial\r", sixty)
+  expect asked.screen.contains("Undo adding this record?") and asked.study.entries.size == 61
+  expect asked.screen.contains("│ #61 ")
+  expect after("{added}burial\r{escape}", sixty).screen == after("{added} ", sixty).screen
+  expect after("{added}burial\r{escape}uy", sixty).study == sixty
+}
+
+test "u asks about a correction, wherever the cursor has gone, but not about a move" {
+  sixty = example.four_john_hales()
+  tenth = sixty.entries[9]
+  row = sixty.entries_in(tenth.lane).find(tenth) else panic("it's in its own column")
+  chosen = right.repeat((tenth.lane else -1) + 1) + down.repeat(row)
+  corrected = "{chosen}e\r\r\r\r\r\r, verso{ctrl_s}"
+  asked = after("{corrected}{down}u", sixty)
+  expect asked.screen.contains("Undo correcting this record?") and asked.screen.contains("│ #10 ")
+  expect asked.study.entries[9].record.source == "{tenth.record.source}, verso"
+  expect after("{corrected}uy", sixty).study == sixty
+
+  moved = "{corrected}u{escape}2"
+  expect after(moved, sixty).study.entries[9].lane == 1 and tenth.lane != 1
+  expect after("{moved}u", sixty).study == asked.study
+}
+
+test "a form that's saved unchanged doesn't hide the record before it from the question" {
+  expect after("{Step.add.keys()}e{ctrl_s}u").screen.contains("Undo adding this record?")
+}
+
 test "a record is typed a line at a time, and is then the selected stray" {
   outcome = after("a{left}\r2 apr 1871\rLeeds\r68\rMary\rAshby\rRG 10/1\rquarryman\r")
   entry = outcome.study.entries[6]
@@ -217,7 +247,7 @@ fn Step.keys(self) -> Text {
     :remove_lane => "Xy"
     :rename_study => "ts\r"
     :widen => "+"
-    :undo => "u"
+    :undo => "uy"
   }
 }
 
@@ -230,27 +260,42 @@ fn Step.is_possible(self, state: App) -> Bool {
   }
 }
 
+// A study, and whether the form made it.
+data Stage { study: Study, was_typed: Bool }
+
+// Presses u, and y if it asks, which it must do exactly when the form made the latest study.
+fn go_back(edit session: ui.Session, edit state: App, edit history: List<Stage>) {
+  latest = history[history.size - 1]
+  session.send_keys("u")
+  outcome = render(edit session, edit state)
+  expect (state.dialog is some(:undo(_))) == latest.was_typed
+  if latest.was_typed {
+    expect outcome.study == latest.study
+    session.send_keys("y")
+    _ = render(edit session, edit state)
+  }
+
+  if history.size > 1 { _ = history.pop() }
+  expect history.last()?.study == state.board.study and state.dialog is none
+}
+
 test "u goes back through each study in turn, whatever was done in between" (steps: List<Step>) {
   var state = App.new(two_men()), session = ui.Session.new((80, 24))
-  var history: List<Study> = [two_men()]
+  var history: List<Stage> = [Stage { study: two_men(), was_typed: false }]
   for step in steps.first_items(16) {
-    if not step.is_possible(state) { continue }
-    session.send_keys(step.keys(), uses_alt: false)
-    study = render(edit session, edit state).study
-    expect state.dialog is none
     if step is :undo {
-      if history.size > 1 { _ = history.pop() }
-      expect history.last() == study
-    } else if history.last() != study {
-      history.push(study)
+      go_back(edit session, edit state, edit history)
+    } else if step.is_possible(state) {
+      session.send_keys(step.keys(), uses_alt: false)
+      study = render(edit session, edit state).study
+      expect state.dialog is none
+      if history.last()?.study != study {
+        history.push(Stage { study, was_typed: step is :add | :correct })
+      }
     }
   }
 
-  for earlier in reverse history {
-    expect state.board.study == earlier
-    session.send_keys("u")
-    _ = render(edit session, edit state)
-  }
+  for _ in 0..history.size { go_back(edit session, edit state, edit history) }
 }
 
 const some_steps: List<Step> = [:go_right, :move(1), :add, :correct, :delete, :remove_lane, :undo]
