@@ -134,6 +134,17 @@ test "Ctrl-C doesn't lose a record that's being typed" {
   expect main() == 0 and saved().entries.size == 1
 }
 
+test "a stray Esc doesn't lose a record that's being typed" {
+  run_as_written()
+  Stdin.after(1s, "John Hale\ra\r1851\rAsh")
+  for index, key in ["\x1b", "q", "\x03", "\x1b", "by\r\r\r\rregister\r\r"] {
+    Stdin.after(2s + 1s * index, key)
+  }
+
+  Stdin.after(10s, "q")
+  expect main() == 0 and saved().entries.map(entry => entry.record.place) == ["Ashby"]
+}
+
 test "Option-Left goes back a word in a record that's being typed" {
   run_as_written()
   Stdin.after(1s, "John Hale\ra\r1803\r\r\r\r\rAshby register")
