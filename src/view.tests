@@ -298,6 +298,10 @@ test "u goes back through each study in turn, whatever was done in between" (ste
   for _ in 0..history.size { go_back(edit session, edit state, edit history) }
 }
 
+fn typed_work(study: Study) -> Set<Text> {
+  Set.of(study.entries.map(entry => wording.facts(entry) + wording.source_and_note(entry.record)))
+}
+
 const some_steps: List<Step> = [:go_right, :move(1), :add, :correct, :delete, :remove_lane, :undo]
 
 test "whatever was done before, no single key on the board loses or alters a record" {
@@ -316,8 +320,19 @@ test "whatever was done before, no single key on the board loses or alters a rec
   }
 }
 
-fn typed_work(study: Study) -> Set<Text> {
-  Set.of(study.entries.map(entry => wording.facts(entry) + wording.source_and_note(entry.record)))
+test "whichever line of a form is changed, no single key or click closes it without saving" {
+  line = each(0..8)
+  keys = each("a", "e") + down.repeat(line) + if line == 0 { left } else { "x" }
+  var state = App.new(two_men()), session = ui.Session.new((80, 24))
+  session.send_keys(keys)
+  _ = render(edit session, edit state)
+  for event in session.active_events() {
+    var tried = App.new(two_men()), fresh = ui.Session.new((80, 24))
+    fresh.send_keys(keys)
+    fresh.send_event(event)
+    is_saved = render(edit fresh, edit tried).study != two_men()
+    expect not fresh.has_quit() and (tried.dialog is some(:record(_))) != is_saved
+  }
 }
 
 test "undo has no limit" {
