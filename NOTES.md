@@ -6,8 +6,7 @@ Each says what the program does for now. The first two can let a contradiction t
 1. **Must a vague date stand for one day throughout?** It needn't. A census of 30 March 1851 at age 51 and a burial in "1851" at age 46 aren't flagged, and one is suggested for the other's lane. Yet the ages fit only if the burial came before the census, so any exact day would be flagged. Insisting on one day would flag that, but records could then clash in threes, and not only in pairs.
 2. **Does a remarriage that names no spouse explain a new one?** It does, whatever her name. If it's dated "1840", it explains both Jane in March 1840 and Ann in 1842, so a man married to Mary in 1830 has three wives from two weddings and no flag. The other choice is to flag each new spouse until the remarriage names her.
 3. **Should the shared surname be ignored in more places?** It's ignored only as the last word of a longer name, and is taken to be the last word of the shared name. So "Hale", "? Hale" and "Mrs Hale" clash with "Mary Hale", and "Hale, Mary" clashes with "Mary Cole" and "Mary Ann Hale". "Mary van Dam" clashes with "Mary Cole" in a study of Jan van Dam. Matching more loosely would miss real clashes where the surname is also a forename, as Thomas is.
-4. **Should a slip of the finger be able to lose a record?** Esc drops a half-typed record without asking. The other choice is a question before Esc.
-5. **Should 1800 and 1900 have a 29 February?** They do, so that Julian dates such as 29 February 1700 can be typed. A baptism of 28 February 1903 is then told as "born between 29 February 1900 and …". The other choice needs the year in which her country changed calendars.
+4. **Should 1800 and 1900 have a 29 February?** They do, so that Julian dates such as 29 February 1700 can be typed. A baptism of 28 February 1903 is then told as "born between 29 February 1900 and …". The other choice needs the year in which her country changed calendars.
 
 ## Rules that must always hold
 1. A record belongs to at most one person.
@@ -17,6 +16,7 @@ Each says what the program does for now. The first two can let a contradiction t
 5. Nothing that I typed is lost or altered, unless I change or delete it myself.
 6. A life story tells every record in its lane and no other, each with its source, and every stray or clashing record is listed as in doubt.
 7. No birth range makes a spouse or a parent younger than 12, unless that record states a number or a band.
+8. No single key loses anything that I typed into a record.
 
 ## Other rules
 - A second spouse is a contradiction until the lane has a record entered as a *remarriage* to that spouse, dated between the two. So a widower whose second wedding was never found stays flagged.
@@ -36,7 +36,8 @@ Each says what the program does for now. The first two can let a contradiction t
 - Every stray fits an empty lane, and may fit a lane that already has clashes.
 - A record keeps its number, and a deleted record's isn't reused. Lanes are numbered again when one is removed.
 - Undo goes back to the start of the run, and there's no redo. Before it takes back the adding or the correcting of a record, it shows that record and asks. Only `y` and Esc answer. Undoing the adding of a record frees its number.
-- Ctrl-C quits, except while a record is being typed. Esc is the only key that cancels a record, and a key pressed with Alt or Option isn't taken for it.
+- Esc is the only key that cancels a record, and a key pressed with Alt or Option isn't taken for it. It asks first if the form differs at all from how it opened, even by its kind or a space. Only `y` and Esc answer, and Esc goes back to the same place in the form.
+- Ctrl-C quits, except in the form and at its question.
 - A folder can be open in one window at a time. One that has reports but no records.json is refused.
 - A failed save is shown and tried again. If it still fails on quitting, the records are printed.
 - A records.json that's changed or replaced from outside while the program runs isn't saved over. Saves fail until it's moved aside, and the next start reads it if it isn't.

@@ -25,6 +25,8 @@ A full-screen terminal program for sorting old records among ancestors who share
 | `s`, `d` | Read the life stories, or the records in doubt |
 | `t`, `u`, `?`, `q` | Change the shared name, undo, get help, quit |
 
+`u` asks before it takes back the adding or the correcting of a record, since there's no redo. Esc asks before it drops a form that you've changed. Press `y` to go ahead, or Esc to keep your work.
+
 Every change is saved at once. The folder holds `records.json`, which is your work, `life-stories.txt`, with a sourced story for each lane, and `in-doubt.txt`. The last two are rewritten each time, so copy them before you edit them. If something else changes `records.json` while the program is open, it says NOT SAVED and leaves that file alone. Move the file aside to keep what's on the screen, or quit and start again to use the file.
 
 A change takes about 0.01 s with sixty records, half a second with a thousand, and six seconds with five thousand.
@@ -55,7 +57,7 @@ Each proof is for every input, provided that the program doesn't crash or run ou
 | Clashes | A lane's clashes are exactly the pairs that "What gets flagged" describes, and each is given exactly the reasons that apply. A lane with no clash has a possible birthday. A vaguer date on one of two records, or more tolerance, never makes them clash. | Whether two spouses' names, or two places, agree. The proofs take that answer as given. |
 | Suggestions | A stray is suggested for a lane exactly when it won't be flagged once it's moved there. Moving it makes no new clash between the others, and a suggested one never takes away a lane's last possible birthday. | |
 | The screen | A record's row is given a `!` exactly when it clashes with another in its lane. The lists behind the flags, the suggestions and the reasons against a record all agree. | Which rows are drawn and where, the birth years, a stray's `→`, the `✓` and `✗` lines, and all wording. |
-| Your work | Saving the form, deleting and moving change just the one record, as asked. No other command but undo loses or alters a record. Each change can be undone, latest first, back to the start of the run. | Which key gives which command, that it acts on the highlighted record, and that the form's fields get into the record as typed. |
+| Your work | Saving the form, deleting and moving change just the one record, as asked. No other command but undo loses or alters a record, and no single key on the board does. Each change can be undone, latest first, back to the start of the run. | Which key gives which command, that it acts on the highlighted record, and that the form's fields get into the record as typed. That Esc asks before dropping a changed form, and which keys answer a question. |
 | Stories | Each record in a lane is cited in a paragraph of that lane's story, which gives its whole source. Nothing in another lane or among the strays affects a story. | What each paragraph says, and its wrapping on the screen and in the file. |
 | Doubts | Every stray is listed with its source, and every clashing pair by its numbers. | That nothing else is listed, the lanes offered, and the wrapping. |
 | Saving | Every change or undo is marked to be saved, and counts as saved only once the records, and then the whole of both reports, have been written. | That the save is made at once, to the right files, and reads back the same. It's tried with a full disk, a power cut, a second window and a file that's replaced while in use. |

@@ -10,8 +10,15 @@ import ./wording
 // `lane` is none among the strays.
 pub data Cursor { lane: Size? = none, row: Size = 0 }
 
-// `number` is none for a new record.
-pub data Form { number: Size?, draft: Draft, mistake: Mistake? = none }
+pub data Form {
+  number: Size?,  // This is none for a new record.
+  as_opened: Draft,
+  draft: Draft,
+  mistake: Mistake? = none,
+  is_asking_to_drop: Bool = false,
+}
+
+fn Form.new(number: Size?, draft: Draft) -> Form { Form { number, as_opened: draft, draft } }
 
 // A record as the latest change left it, which either added or corrected it.
 pub data Typed { entry: Entry, is_new: Bool }
@@ -189,12 +196,12 @@ pub fn App.adjust_tolerance(edit self, step: Int) {
 // last.
 pub fn App.start_record(edit self) {
   kind = @board.study.entries.last()?.record.kind else :baptism
-  @dialog = Dialog.record(Form { number: none, draft: Draft { kind } })
+  @dialog = Dialog.record(Form.new(none, Draft { kind }))
 }
 
 pub fn App.edit_selected(edit self) {
   entry = @selected() else return
-  @dialog = Dialog.record(Form { number: entry.number, draft: Draft.of(entry.record) })
+  @dialog = Dialog.record(Form.new(entry.number, Draft.of(entry.record)))
 }
 
 // Whether the record was added as a stray, or else replaced the one with that number, and no more.

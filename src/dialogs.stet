@@ -52,12 +52,37 @@ fn record_form(edit app: App, take form: Form) {
       }
     }
 
-    // Someone who is typing means "copy" by Ctrl-C, and quitting would lose the record.
-    _ = ui.is_pressed(:char('c'), mods: :ctrl)
-    if ui.is_pressed(:escape) { app.dialog = none }
+    ignore_ctrl_c()
+    if ui.is_pressed(:escape) {
+      app.dialog = if form.draft == form.as_opened {
+        none
+      } else {
+        Dialog.record(Form { ..form, is_asking_to_drop: true })
+      }
+    }
+
     ui.label("Enter next line, and save after the last   Ctrl-S save now   Esc cancel")
   })
+
+  // The form is still drawn underneath, so it keeps its line and its cursor.
+  if form.is_asking_to_drop { confirm_drop(edit app, form) }
 }
+
+fn confirm_drop(edit app: App, form: Form) {
+  ui.dialog("drop", "Drop what you typed?", () => {
+    ui.text("It hasn't been saved, and can't be brought back.")
+    ignore_ctrl_c()
+    if ui.is_pressed(:char('y'), help: "drop it") { app.dialog = none }
+    if ui.is_pressed(:escape, help: "go back to it") {
+      app.dialog = Dialog.record(Form { ..form, is_asking_to_drop: false })
+    }
+
+    ui.key_help()
+  })
+}
+
+// Someone who is typing means "copy" by Ctrl-C, and quitting would lose the record.
+fn ignore_ctrl_c() { _ = ui.is_pressed(:char('c'), mods: :ctrl) }
 
 const field_names: List<Text> = [
   "Kind", "Date", "Place", "Age", "Spouse", "Birthplace", "Source", "Note",

@@ -204,10 +204,23 @@ test "only y and Esc answer the question before an undo" {
   expect saved().entries.is_empty() == (is_confirmed and key != "\x03")
 }
 
-test "Esc by itself cancels the record" {
+// If a key had gone back to the form, the Esc that follows it would ask again.
+test "only y and Esc answer the form's question, and no key reaches the form behind it" {
+  run_as_written()
+  Stdin.after(1s, "J\ra\r1851\r\r\r\r\rr\x1b")
+  Stdin.after(2s, each(keys_but_escape().filter(key => key != "y") + ["\x1b[200~y\x1b[201~"]))
+  Stdin.after(3s, "\x1b")
+  Stdin.after(4s, "egister\x13")
+  Signals.after(5s, :term)
+  _ = main()
+  expect saved().entries.map(entry => entry.record)
+    == [records.Record { ..record(:baptism, "1851"), source: "register" }]
+}
+
+test "Esc by itself and then y cancels the record" {
   run_as_written()
   Stdin.after(1s, "John Hale\ra\r1803\r\r\r\r\rregister\x1b")
-  Stdin.after(2s, "\x13q")
+  Stdin.after(2s, "y\x13q")
   expect main() == 0 and saved() == Study.new("John Hale")
 }
 

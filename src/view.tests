@@ -142,7 +142,27 @@ test "a corrected record keeps its lane, which is judged again" {
   keys = "{right}{down}e\r\r\r{ctrl_u}27"
   outcome = after("{keys}{ctrl_s}")
   expect outcome.study.entries[1].lane == 0 and outcome.screen.contains("no birth fits")
-  expect after("{keys}{escape}").study == two_men()
+  expect after("{keys}{escape}y").screen == after("{right}{down}").screen
+  expect after("{keys}{escape}y").study == two_men()
+}
+
+test "Esc closes an unchanged form at once" {
+  keys = each("a", "e", "a{left}{right}", "e{down}{down}x\x7f", "a{ctrl_s}")
+  expect after("{keys}{escape}").screen == after("").screen
+}
+
+test "Esc asks about any change to a form, even its kind or a space, and y drops it" {
+  keys = each("a\r1851\rAsh", "a{left}", "e{left}", "a\r ", "e\r\r\r{ctrl_u}", "a\rx{ctrl_s}")
+  expect after("{keys}{escape}").screen.contains("Drop what you typed?")
+  expect after("{keys}{escape}{escape}").screen == after(keys).screen
+  expect after("{keys}{escape}{escape}{escape}").screen.contains("Drop what you typed?")
+  dropped = after("{keys}{escape}y")
+  expect dropped.study == two_men() and dropped.screen == after("").screen
+}
+
+test "going back to the form finds the cursor where it was" {
+  keys = "a\r1851\rAsy{left}{escape}{escape}hb\r\r\r\rregister{ctrl_s}"
+  expect after(keys).study.entries[6].record.place == "Ashby"
 }
 
 test "a record is deleted only after y, and can be brought back" {
