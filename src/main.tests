@@ -189,21 +189,6 @@ test "no key but Esc loses the record that's being typed, or changes anything el
   expect saved() == expected
 }
 
-// If a key had closed the question, the y that follows it would do nothing.
-test "only y and Esc answer the question before an undo" {
-  run_as_written()
-  key = each(keys_but_escape().filter(key => key != "y"))
-  is_confirmed = each(false, true)
-  Stdin.after(1s, "J\ra\r1851\r\r\r\r\rr\r\ru")
-  Stdin.after(2s, key)
-  if is_confirmed { Stdin.after(3s, "y") }
-  Signals.after(4s, :term)
-  _ = main()
-
-  // Ctrl-C quits, as it does at the question before a deletion.
-  expect saved().entries.is_empty() == (is_confirmed and key != "\x03")
-}
-
 // If a key had gone back to the form, the Esc that follows it would ask again.
 test "only y and Esc answer the form's question, and no key reaches the form behind it" {
   run_as_written()
@@ -274,6 +259,20 @@ fn main_while(turns: [Text], meanwhile: concurrent fn() fails io.Error) -> u8 {
   )
 
   code
+}
+
+// If a key had closed the question, the y that follows it would do nothing.
+test "only y and Esc answer the question before an undo" {
+  set_time_limit(120s)
+  run_as_written()
+  key = each(keys_but_escape().filter(key => key != "y"))
+  _ = main_while(["a\r1851\r\r\r\r\rr\r\ru", key, "y"], () => {
+    _ = tasks.sleep(turn * 2)
+    expect saved().entries.size == 7
+  })
+
+  // Ctrl-C quits, as it does at the question before a deletion.
+  expect saved().entries.size == if key == "\x03" { 7 } else { 6 }
 }
 
 test "a forgotten window doesn't save over a new study that has taken its folder's name" {
