@@ -74,6 +74,26 @@ test "a married man's burial clashes in the lane of a boy of two" {
   expect after("2d", man_and_boy()).screen.contains("#2 (1788 baptism) and #3 (1790 burial)")
 }
 
+// The lane has a census, and the stray is a burial of that year, five years younger.
+fn census_and_burial() -> Study {
+  var study = Study.new("John Hale")
+  study.add_lane("")
+  number = study.add(record(:census, "30 Mar 1851", "51"))
+  study.move(number, 0)
+  _ = study.add(record(:burial, "1851", "46"))
+  study
+}
+
+test "a burial whose age fits only before the census isn't suggested, and is flagged once moved" {
+  screen = after("", census_and_burial()).screen
+  expect screen.contains("none") and not screen.contains("→1")
+  moved = after("1", census_and_burial()).screen
+  expect moved.contains("!1851 cen") and moved.contains("!1851 bur")
+  expect after("1d", census_and_burial()).screen.contains("#1 (1851 census) and #2 (1851 burial)")
+  expect after("1s", census_and_burial()).screen
+    .contains("between 2 January 1802 [#2] and 30 March 1802 [#1]")
+}
+
 test "a lane that doesn't exist takes nothing" {
   outcome = after("3")
   expect outcome.study == two_men() and outcome.screen.contains("There is no lane 3.")
