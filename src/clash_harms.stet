@@ -30,6 +30,28 @@ pub proof fn once_means_once(first: Record, second: Record, lane: [Record], crit
   claim contradict(first, second, lane, criteria)
 }
 
+// Nobody grows younger without a flag, however vague the dates are.
+pub proof fn nobody_grows_younger(
+  older: Record,
+  younger: Record,
+  lane: [Record],
+  criteria: Criteria,
+) {
+  require older.age is some(:years(more))
+    and younger.age is some(:years(fewer))
+    and more - criteria.tolerance > fewer + criteria.tolerance
+
+  spec is_flagged =
+    contradict(older, younger, lane, criteria) and contradict(younger, older, lane, criteria)
+
+  claim if younger.kind is :burial and older.kind is not :child { is_flagged }
+  claim if younger.kind is :baptism | :marriage and older.kind == younger.kind { is_flagged }
+  claim if older.kind is :marriage and younger.kind is :remarriage { is_flagged }
+  claim if older.kind is :marriage and younger.kind is :census and younger.spouse != "" {
+    is_flagged
+  }
+}
+
 // Nobody has two spouses without a flag, unless a record is entered as a remarriage.
 pub proof fn two_spouses_need_a_remarriage(
   a: Record,

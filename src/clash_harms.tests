@@ -1,5 +1,5 @@
 import ./calendar { Month }
-import ./helpers { Choice }
+import ./helpers { Choice, record }
 import ./records { Kind }
 
 // How a clerk wrote down one event. `error` is how far out the age is, from -2 to 1 years.
@@ -53,4 +53,32 @@ test "the records of one real life never clash, however they were written" (cler
   expect clashes.in_lane(lane, criteria) == []
   born = births.allowed_by_all(lane, criteria.tolerance) else panic("the remarriage is there")
   expect born.earliest.rank() <= 1800_06_15 <= born.latest.rank()
+}
+
+fn exact_days(date: Date) -> List<Date> {
+  var days = List<Date>(), day = date.first_day()
+  while day.rank() <= date.last_day().rank() {
+    days.push(Date { year: date.year, month: day.month, day: day.day })
+    day = day.next()
+  }
+
+  days
+}
+
+// 29 February 1852 is the 52nd birthday of someone who was only 50 on 28 February 1851.
+test "a vague date's age clashes exactly when it would on each of its days" {
+  criteria = Criteria { shared_name: "John Hale", tolerance: 0 }
+  (kind, other_kind, spouse) = (each(Kind.all), each(Kind.all), each("", "Mary"))
+  for date in ["1851", "Feb 1852"] {
+    for other_date in ["28 Feb 1851", "30 Mar 1851", "1851", "29 Feb 1852", "1852"] {
+      for age in 50..=53 {
+        for other_age in 50..=53 {
+          vague = record(kind, date, "{age}", spouse)
+          other = record(other_kind, other_date, "{other_age}", spouse)
+          expect contradict(vague, other, [], criteria) == exact_days(vague.date)
+            .all(day => contradict(Record { ..vague, date: day }, other, [], criteria))
+        }
+      }
+    }
+  }
 }
