@@ -1,12 +1,11 @@
 # Notes
 
 ## Open questions
-Each says what the program does for now. The first two can let a contradiction through, and the third raises a false flag.
+Each says what the program does for now. The first can let a contradiction through, and the second raises a false flag.
 
-1. **Must a vague date stand for one day throughout?** It needn't. A census of 30 March 1851 at age 51 and a burial in "1851" at age 46 aren't flagged, and one is suggested for the other's lane. Yet the ages fit only if the burial came before the census, so any exact day would be flagged. Insisting on one day would flag that, but records could then clash in threes, and not only in pairs.
-2. **Does a remarriage that names no spouse explain a new one?** It does, whatever her name. If it's dated "1840", it explains both Jane in March 1840 and Ann in 1842, so a man married to Mary in 1830 has three wives from two weddings and no flag. The other choice is to flag each new spouse until the remarriage names her.
-3. **Should the shared surname be ignored in more places?** It's ignored only as the last word of a longer name, and is taken to be the last word of the shared name. So "Hale", "? Hale" and "Mrs Hale" clash with "Mary Hale", and "Hale, Mary" clashes with "Mary Cole" and "Mary Ann Hale". "Mary van Dam" clashes with "Mary Cole" in a study of Jan van Dam. Matching more loosely would miss real clashes where the surname is also a forename, as Thomas is.
-4. **Should 1800 and 1900 have a 29 February?** They do, so that Julian dates such as 29 February 1700 can be typed. A baptism of 28 February 1903 is then told as "born between 29 February 1900 and …". The other choice needs the year in which her country changed calendars.
+1. **Does a remarriage that names no spouse explain a new one?** It does, whatever her name. If it's dated "1840", it explains both Jane in March 1840 and Ann in 1842, so a man married to Mary in 1830 has three wives from two weddings and no flag. The other choice is to flag each new spouse until the remarriage names her.
+2. **Should the shared surname be ignored in more places?** It's ignored only as the last word of a longer name, and is taken to be the last word of the shared name. So "Hale", "? Hale" and "Mrs Hale" clash with "Mary Hale", and "Hale, Mary" clashes with "Mary Cole" and "Mary Ann Hale". "Mary van Dam" clashes with "Mary Cole" in a study of Jan van Dam. Matching more loosely would miss real clashes where the surname is also a forename, as Thomas is.
+3. **Should 1800 and 1900 have a 29 February?** They do, so that Julian dates such as 29 February 1700 can be typed. A baptism of 28 February 1903 is then told as "born between 29 February 1900 and …". The other choice needs the year in which her country changed calendars.
 
 ## Rules that must always hold
 1. A record belongs to at most one person.
@@ -17,6 +16,8 @@ Each says what the program does for now. The first two can let a contradiction t
 6. A life story tells every record in its lane and no other, each with its source, and every stray or clashing record is listed as in doubt.
 7. No birth range makes a spouse or a parent younger than 12, unless that record states a number or a band.
 8. No single key loses anything that I typed into a record.
+9. A stray is never suggested for a lane where its age and another record's fit only in an impossible order.
+10. A vaguer date on one of two records, or more tolerance, never makes them clash.
 
 ## Other rules
 - A second spouse is a contradiction until the lane has a record entered as a *remarriage* to that spouse, dated between the two. So a widower whose second wedding was never found stays flagged.
@@ -24,7 +25,8 @@ Each says what the program does for now. The first two can let a contradiction t
 - The baptism of an ancestor's child is a kind of record of its own, since it names a parent and a spouse.
 - A record may be put where it clashes. It's then flagged, and listed as in doubt.
 - A record needs a source, and a date with at least a four-digit year. `3/4/1851` is refused as ambiguous.
-- A vague date, such as `1851`, may mean any of its days. It gets the benefit of the doubt against each other record, and for each kind of clash, separately.
+- A vague date, such as `1851`, may mean any of its days. It gets the benefit of the doubt against each other record, and for each kind of clash, separately, except that the ages and the order must fit on the same days.
+- Ages that fit only out of order aren't given as a reason if the pair already clashes by its ages or its order. They are if it clashes by anything else, such as its places. They don't narrow a birth range. The limits for a record with no age count as its age here too.
 - Years begin on 1 January, so an Old Style date such as 12 Feb 1731/2 is typed as 1732. Every fourth year has a 29 February.
 - An age is completed years, a band (`40-44`, as for the rounded ages of the 1841 census), `full` (21 or more) or `minor`. Ages and the tolerance go up to 200.
 - The tolerance starts at 2 years. It widens a stated age both ways, but never puts a birth after its record.

@@ -40,10 +40,18 @@ Two records in one lane clash if they have:
 - two entries in the same year's census
 - anything after a burial, except a child's baptism within a year
 - a first marriage after a remarriage, or after a census that names a spouse
+- ages that suit one birthday only on days that would break one of the orders above, such as 51 at a census in 1851 and 46 at a burial in "1851"
 - different spouses, with no remarriage to the later one in between
 - different birthplaces, or different places on the same day
 
-A vague date such as `1851` gets the benefit of the doubt in each of these separately. So a lane with a vague date can have no flag, though no one day would suit all of its records.
+## Limits
+
+Records clash only in pairs, and a vague date such as `1851` may mean a different day for each pair. So it can still hide:
+
+- **A clash among three records.** At tolerance 0, a baptism of 1 Feb 1804 and a burial in "1851" at 46 put the burial in January. A census of 30 Mar 1851 with no age still agrees with each of them.
+- **A clash of places or spouses on the only days that are left.** A burial at Ashby in "1851" isn't flagged against a census at Leeds on 31 Dec 1851, though both would have to be on that day.
+
+A birth range takes each record by itself, so it can include days that only an impossible order would allow.
 
 ## What's proved, and what's tested
 
@@ -55,7 +63,7 @@ Each proof is for every input, provided that the program doesn't crash or run ou
 | Births | A lane's birth range holds exactly the days that every one of its records allows at your tolerance. What a number, a band, `full`, `minor` and no age allow is each proved separately. Raising the tolerance never rules a day out. | Reading typed dates and ages, and the lengths of the months. |
 | Limits | No birth range makes a spouse or a parent younger than 12 on a record's date, unless that record states a number or a band. Nor does one make anyone older than 110, with the same exception, where an infant's baptism states 0. A vague date has the benefit of the doubt. | |
 | Clashes | A lane's clashes are exactly the pairs that "What gets flagged" describes, and each is given exactly the reasons that apply. A lane with no clash has a possible birthday. A vaguer date on one of two records, or more tolerance, never makes them clash. | Whether two spouses' names, or two places, agree. The proofs take that answer as given. |
-| Suggestions | A stray is suggested for a lane exactly when it won't be flagged once it's moved there. Moving it makes no new clash between the others, and a suggested one never takes away a lane's last possible birthday. | |
+| Suggestions | A stray is suggested for a lane exactly when it won't be flagged once it's moved there. Moving it makes no new clash between the others, and a suggested one never takes away a lane's last possible birthday. Its age and each other record's suit one birthday, on days in a possible order. | |
 | The screen | A record's row is given a `!` exactly when it clashes with another in its lane. The lists behind the flags, the suggestions and the reasons against a record all agree. | Which rows are drawn and where, the birth years, a stray's `→`, the `✓` and `✗` lines, and all wording. |
 | Your work | Saving the form, deleting and moving change just the one record, as asked. No other command but undo loses or alters a record, and no single key on the board does. Each change can be undone, latest first, back to the start of the run. | Which key gives which command, that it acts on the highlighted record, and that the form's fields get into the record as typed. That Esc asks before dropping a changed form, and which keys answer a question. |
 | Stories | Each record in a lane is cited in a paragraph of that lane's story, which gives its whole source. Nothing in another lane or among the strays affects a story. | What each paragraph says, and its wrapping on the screen and in the file. |

@@ -45,6 +45,13 @@ pub proof fn a_band_is_any_of_its_numbers(
     band.least <= stated <= band.most
       and allowed_by(Record { ..record, age: :years(stated) }, tolerance).has(born)
   }
+
+  // If any of its numbers will do, so will the one that's nearest to the true age.
+  years = record.date.year - born.year
+  age = if has_turned(born, years, record.date.last_day()) { years } else { years - 1 }
+  nearest: Years = min(max(age, band.least), band.most)
+  prove allowed_by(record, tolerance).has(born)
+    == allowed_by(Record { ..record, age: :years(nearest) }, tolerance).has(born)
 }
 
 pub proof fn an_infant_baptism_states_zero(record: Record, tolerance: Years) {

@@ -52,9 +52,12 @@ spec fn is_old_enough(age: Int, record: Record) -> Bool {
 
 // Whether this record could be about someone who was born on that day.
 pub spec fn allows(record: Record, tolerance: Years, born: Day) -> Bool {
-  any day: Day {
-    record.date.covers(day) and is_credible(age_on(day, born), record, tolerance)
-  }
+  any day: Day { allows_on(day, record, tolerance, born) }
+}
+
+// The same, if the record's date means this day.
+pub spec fn allows_on(day: Day, record: Record, tolerance: Years, born: Day) -> Bool {
+  record.date.covers(day) and is_credible(age_on(day, born), record, tolerance)
 }
 
 spec fn is_spouse_or_parent(record: Record) -> Bool {
@@ -70,7 +73,7 @@ pub spec fn Range.makes_too_young(self, record: Record) -> Bool {
 }
 
 // The youngest and the oldest that the person in this record can have been.
-fn true_ages(record: Record, tolerance: Years) -> (Int, Int) {
+pub fn true_ages(record: Record, tolerance: Years) -> (Int, Int) {
   least_unstated = if record.shows_spouse_or_parent() { youngest_spouse_or_parent } else { 0 }
   match record.age {
     some(:years(stated)) => (max(stated - tolerance, 0), stated + tolerance)

@@ -2,6 +2,7 @@
 // turned away for saying too little.
 import ./births
 import ./calendar { Date, Day }
+import ./clash_rules
 import ./clashes { Criteria, contradict }
 import ./names
 import ./records { Record, Years }
@@ -103,4 +104,22 @@ pub proof fn a_suggestion_leaves_a_birthday(stray: Record, lane: [Record], crite
   claim if births.allowed_by_all(lane, criteria.tolerance) is some(range) and not range.is_empty() {
     not range.overlap(births.allowed_by(stray, criteria.tolerance)).is_empty()
   }
+}
+
+// A stray is never suggested where its age and another record's fit only in an impossible order.
+pub proof fn a_suggestion_keeps_ages_in_order(
+  stray: Record,
+  member: Record,
+  lane: [Record],
+  criteria: Criteria,
+) {
+  require clashes.fits(stray, lane, criteria) and lane.has(member)
+  claim clash_rules.ages_fit_in_order(member, stray, criteria.tolerance)
+
+  prove not clash_rules.holds(:ages, member, stray, lane, criteria)
+  prove not clash_rules.holds(:repeated, member, stray, lane, criteria)
+  prove not clash_rules.holds(:after_burial, member, stray, lane, criteria)
+  prove not clash_rules.holds(:already_married, member, stray, lane, criteria)
+  prove not clash_rules.holds(:ages_out_of_order, member, stray, lane, criteria)
+  prove clash_rules.dates_fit(member, stray)
 }

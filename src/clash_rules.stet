@@ -7,7 +7,7 @@ import ./births
 import ./calendar { Date, Day }
 import ./clashes { Criteria, Reason }
 import ./names
-import ./records { Record }
+import ./records { Record, Years }
 
 pub spec fn clash(a: Record, b: Record, lane: [Record], criteria: Criteria) -> Bool {
   opaque
@@ -26,22 +26,70 @@ pub spec fn holds(
   lane: [Record],
   criteria: Criteria,
 ) -> Bool {
+  opaque
   match reason {
-    :ages => not any born: Day {
-      births.allows(a, criteria.tolerance, born) and births.allows(b, criteria.tolerance, born)
-    }
+    :ages => not ages_fit(a, b, criteria.tolerance)
     :repeated => a.kind is :baptism | :marriage | :burial
       and b.kind == a.kind
       and not (share_a_day(a.date, b.date) and names.places_agree(a.place, b.place))
     :counted_twice => a.kind is :census and b.kind is :census and a.date.year == b.date.year
     :after_burial => follows_burial(a, b) or follows_burial(b, a)
     :already_married => follows_being_married(a, b) or follows_being_married(b, a)
+    :ages_out_of_order => ages_fit_only_out_of_order(a, b, criteria.tolerance)
     :spouses => not names.spouses_agree(a.spouse, b.spouse, criteria.shared_name)
       and not explains_spouses(a, a, b, criteria)
       and not explains_spouses(b, a, b, criteria)
       and not any wedding in lane { explains_spouses(wedding, a, b, criteria) }
     :birthplaces => not names.places_agree(a.birthplace, b.birthplace)
     :two_places => is_one_day(a.date, b.date) and not names.places_agree(a.place, b.place)
+  }
+}
+
+// A pair that already clashes by its ages, or by its order, gets no extra reason.
+pub spec fn ages_fit_only_out_of_order(a: Record, b: Record, tolerance: Years) -> Bool {
+  opaque
+  ages_fit(a, b, tolerance) and dates_fit(a, b) and not ages_fit_in_order(a, b, tolerance)
+}
+
+pub spec fn ages_fit(a: Record, b: Record, tolerance: Years) -> Bool {
+  any born: Day {
+    births.allows(a, tolerance, born) and births.allows(b, tolerance, born)
+  }
+}
+
+pub spec fn dates_fit(a: Record, b: Record) -> Bool {
+  any day: Day {
+    any other_day: Day {
+      a.date.covers(day) and b.date.covers(other_day) and keep_order(a, day, b, other_day)
+    }
+  }
+}
+
+// Whether the ages suit one birthday, on days that keep the order of the two records.
+pub spec fn ages_fit_in_order(a: Record, b: Record, tolerance: Years) -> Bool {
+  any born: Day {
+    any day: Day {
+      any other_day: Day {
+        births.allows_on(day, a, tolerance, born)
+          and births.allows_on(other_day, b, tolerance, born)
+          and keep_order(a, day, b, other_day)
+      }
+    }
+  }
+}
+
+pub spec fn keep_order(a: Record, day: Day, b: Record, other_day: Day) -> Bool {
+  not is_too_late(a, day, b, other_day) and not is_too_late(b, other_day, a, day)
+}
+
+// Two records of what happens once are on the same day, since neither may be the later.
+pub spec fn is_too_late(record: Record, day: Day, other: Record, other_day: Day) -> Bool {
+  is_later = day.rank() > other_day.rank()
+  match (record.kind, other.kind) {
+    (:child, :burial) => is_over_a_year_after(day, other_day)
+    (_, :burial) | (:baptism, :baptism) | (:marriage, :marriage | :remarriage) => is_later
+    (:marriage, :census) => is_later and other.spouse != ""
+    else => false
   }
 }
 

@@ -1,5 +1,8 @@
 // Whether the records in a lane could describe a single life.
+part clash_proofs
+
 import ./births
+import ./calendar { Date }
 import ./clash_rules
 import ./names
 import ./records { Record, Years }
@@ -12,7 +15,8 @@ pub type Reason =
   | repeated       // Two different baptisms, first marriages or burials.
   | counted_twice  // Two entries in one year's census.
   | after_burial
-  | already_married  // A first marriage, after a record of being married.
+  | already_married    // A first marriage, after a record of being married.
+  | ages_out_of_order  // The ages and the order each fit, but not on the same days.
   | spouses
   | birthplaces
   | two_places  // Different places on the same day.
@@ -30,6 +34,7 @@ fn Reason.applies(self, a: Record, b: Record, lane: [Record], criteria: Criteria
     :counted_twice => a.kind is :census and b.kind is :census and a.date.year == b.date.year
     :after_burial => is_after_burial(a, b) or is_after_burial(b, a)
     :already_married => is_already_married(a, b) or is_already_married(b, a)
+    :ages_out_of_order => are_ages_out_of_order(a, b, criteria.tolerance)
     :spouses => not names.spouses_agree(a.spouse, b.spouse, criteria.shared_name)
       and not has_remarried(a, b, lane, criteria)
       and not has_remarried(b, a, lane, criteria)
@@ -52,13 +57,60 @@ fn is_after_burial(burial: Record, later: Record) -> Bool {
   burial.date.last_day().rank() < later.date.first_day().years_earlier(grace_years).rank()
 }
 
-// A child's baptism doesn't count, since parents sometimes married afterwards.
 fn is_already_married(earlier: Record, marriage: Record) -> Bool {
   claim result == clash_rules.follows_being_married(marriage, earlier)
 
-  was_married =
-    earlier.kind is :remarriage or (earlier.kind is :census and not earlier.spouse.is_empty())
-  was_married and marriage.kind is :marriage and earlier.date.is_before(marriage.date)
+  shows_being_married(earlier)
+    and marriage.kind is :marriage
+    and earlier.date.is_before(marriage.date)
+}
+
+// A child's baptism doesn't count, since parents sometimes married afterwards.
+fn shows_being_married(record: Record) -> Bool {
+  record.kind is :remarriage or (record.kind is :census and not record.spouse.is_empty())
+}
+
+fn are_ages_out_of_order(a: Record, b: Record, tolerance: Years) -> Bool {
+  claim result == clash_rules.ages_fit_only_out_of_order(a, b, tolerance)
+
+  proof too_old_is_out_of_order(a, b, tolerance)
+  proof too_old_is_out_of_order(b, a, tolerance)
+  proof otherwise_ages_fit_in_order(a, b, tolerance)
+  (is_too_old_for(a, b, tolerance) or is_too_old_for(b, a, tolerance))
+    and births.share_a_birthday(a, b, tolerance)
+}
+
+// Whether `limit` sets the latest day for this record, and their dates allow that, but the person
+// would have to grow younger, or age too fast after being buried.
+fn is_too_old_for(record: Record, limit: Record, tolerance: Years) -> Bool {
+  if not is_within_limit(record, limit) { return false }
+
+  (youngest, _) = births.true_ages(record, tolerance)
+  (_, oldest) = births.true_ages(limit, tolerance)
+  if record.kind is not :child { return youngest > oldest }
+  youngest > oldest + if may_turn_twice(youngest, limit.date, record.date) { 2 } else { 1 }
+}
+
+fn is_within_limit(record: Record, limit: Record) -> Bool {
+  if record.kind == limit.kind {
+    record.kind.happens_once and record.date.may_equal(limit.date)
+  } else if limit.kind is :burial {
+    not is_after_burial(limit, record)
+  } else {
+    record.kind is :marriage
+      and shows_being_married(limit)
+      and not is_already_married(limit, record)
+  }
+}
+
+// The year after a burial has one birthday in it, unless it runs from 28 February to a leap day.
+// Someone who was born on a leap day then has two, and reaches a multiple of four.
+fn may_turn_twice(age: Int, burial: Date, baptism: Date) -> Bool {
+  age % 4 == 0
+    and baptism.year % 4 == 0
+    and baptism.year == burial.year + 1
+    and burial.may_equal(Date { year: burial.year, month: 2, day: 28 })
+    and baptism.may_equal(Date { year: baptism.year, month: 2, day: 29 })
 }
 
 // Either record may be a stray that isn't in the lane yet.

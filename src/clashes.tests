@@ -70,6 +70,78 @@ test "a vague first marriage may have come before a census of that year" {
   expect why(census, record(:marriage, each("Apr 1851", "31 Mar 1851"))) == [:already_married]
 }
 
+fn why_at(tolerance: Years, a: Record, b: Record) -> List<Reason> {
+  criteria = Criteria { ..usual, tolerance }
+  expect reasons(a, b, [], criteria) == reasons(b, a, [], criteria)
+  reasons(a, b, [], criteria)
+}
+
+test "ages clash if they fit only with a census after the burial" {
+  date = each("30 Mar 1851", "1851")
+  census = record(:census, date, "51")
+  expect why(census, record(:burial, "1851", "46")) == [:ages_out_of_order]
+  expect why_at(3, census, record(:burial, "1851", "46")) == []
+  expect why(census, record(:burial, "1851", "47")) == []
+  expect why(record(:census, date, "46"), record(:burial, "1851", "51")) == []
+}
+
+test "two records of one event give one age" {
+  kind = each(records.Kind.burial, :baptism, :marriage)
+  exact = record(kind, "30 Mar 1851", "51")
+  expect why_at(0, exact, record(kind, "1851", each("50", "52"))) == [:ages_out_of_order]
+  expect why_at(0, exact, record(kind, "1851", "51")) == []
+}
+
+test "nobody is older at a first marriage than when already married" {
+  marriage = record(:marriage, "1851", "31", "Mary")
+  expect why_at(0, marriage, record(each(:census, :remarriage), "30 Mar 1851", "30", "Mary"))
+    == [:ages_out_of_order]
+  expect why_at(0, marriage, record(each(:census, :child), "30 Mar 1851", "30")) == []
+}
+
+test "a parent is at most a year older at a child's baptism than at burial" {
+  burial = record(:burial, "30 Mar 1851", "40")
+  expect why_at(0, burial, record(:child, "1852", "42")) == [:ages_out_of_order]
+  expect why_at(0, burial, record(:child, "1852", "41")) == []
+}
+
+test "a parent who was born on a leap day may be two years older" {
+  (buried, baptised) = (each("28 Feb 1851", "1851"), each("29 Feb 1852", "1852"))
+  expect why_at(0, record(:burial, buried, "50"), record(:child, baptised, "52")) == []
+  expect why_at(0, record(:burial, "1851", "51"), record(:child, "1852", "53"))
+    == [:ages_out_of_order]
+}
+
+test "an age that isn't a number keeps the order too" {
+  expect why_at(0, record(:census, "1851", "full"), record(:burial, "1851", "minor"))
+    == [:ages_out_of_order]
+  expect why_at(0, record(:marriage, "1851"), record(:burial, "1851", "11")) == [:ages_out_of_order]
+}
+
+test "a pair that clashes by its ages or its order gets no extra reason" {
+  census = record(:census, "30 Mar 1851", "51")
+  expect why(census, record(:burial, "1851", "40")) == [:ages]
+  expect why(census, record(:burial, "Feb 1851", "46")) == [:after_burial]
+  expect why(record(:burial, "30 Mar 1851", "51"), record(:burial, "Feb 1851", "46")) == [:repeated]
+  expect why(record(:marriage, "Apr 1851", "51"), record(:remarriage, "Feb 1851", "46"))
+    == [:already_married]
+}
+
+// README.md gives these as limits.
+test "a vague date can still hide a clash among three records, or of two kinds" {
+  lane = [
+    record(:baptism, "1 Feb 1804"),
+    record(:census, "30 Mar 1851"),
+    record(:burial, "1851", "46"),
+  ]
+
+  expect in_lane(lane, Criteria { ..usual, tolerance: 0 }) == []
+  expect why(
+    record(:census, "31 Dec 1851", place: "Leeds"),
+    record(:burial, "1851", place: "Ashby"),
+  ) == []
+}
+
 test "a new spouse needs a remarriage to that spouse in between" {
   mary = record(:census, "1841", spouse: "Mary")
   ann = record(:census, "1851", spouse: "Ann Hale")

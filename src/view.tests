@@ -89,6 +89,8 @@ test "a burial whose age fits only before the census isn't suggested, and is fla
   expect screen.contains("none") and not screen.contains("→1")
   moved = after("1", census_and_burial()).screen
   expect moved.contains("!1851 cen") and moved.contains("!1851 bur")
+  expect after("1{right}", census_and_burial()).screen
+    .contains("✗ #2 (1851 burial): the ages fit only on days that the other record rules out")
   expect after("1d", census_and_burial()).screen.contains("#1 (1851 census) and #2 (1851 burial)")
   expect after("1s", census_and_burial()).screen
     .contains("between 2 January 1802 [#2] and 30 March 1802 [#1]")

@@ -76,6 +76,7 @@ fn explain(reason: Reason, a: Record, b: Record, tolerance: Years) -> Text {
     :after_burial =>
       "a {if a.kind is :burial { b.kind.noun } else { a.kind.noun }} after the burial"
     :already_married => "already married before the first marriage"
+    :ages_out_of_order => "the ages fit only on days that the other record rules out"
     :spouses => "spouse {a.spouse} against {b.spouse}"
     :birthplaces => "born at {a.birthplace} against {b.birthplace}"
     :two_places => "at {a.place} and at {b.place} on one day"

@@ -1,0 +1,156 @@
+// Why comparing two ages is enough, where clash_rules.stet searches every birthday and two days.
+part of clashes
+
+import ./calendar { Day }
+import ./clash_rules { ages_fit, ages_fit_in_order, dates_fit, is_too_late, keep_order }
+
+proof fn too_old_is_out_of_order(record: Record, limit: Record, tolerance: Years) {
+  claim if is_too_old_for(record, limit, tolerance) {
+    dates_fit(record, limit)
+      and dates_fit(limit, record)
+      and not ages_fit_in_order(record, limit, tolerance)
+      and not ages_fit_in_order(limit, record, tolerance)
+  }
+
+  limit_is_kept(record, limit)
+  prove every born: Day {
+    every day: Day {
+      every last: Day {
+        if is_life(born, record, day, limit, last, tolerance) {
+          not is_too_old_for(record, limit, tolerance)
+        }
+      }
+    }
+  } by {
+    no_life_is_too_old(born, record, day, limit, last, tolerance)
+  }
+}
+
+spec fn is_life(
+  born: Day,
+  a: Record,
+  day: Day,
+  b: Record,
+  other_day: Day,
+  tolerance: Years,
+) -> Bool {
+  births.allows_on(day, a, tolerance, born)
+    and births.allows_on(other_day, b, tolerance, born)
+    and keep_order(a, day, b, other_day)
+}
+
+proof fn no_life_is_too_old(
+  born: Day,
+  record: Record,
+  day: Day,
+  limit: Record,
+  last: Day,
+  tolerance: Years,
+) {
+  require is_life(born, record, day, limit, last, tolerance)
+  claim not is_too_old_for(record, limit, tolerance)
+}
+
+proof fn limit_is_kept(record: Record, limit: Record) {
+  claim if is_within_limit(record, limit) { dates_fit(record, limit) and dates_fit(limit, record) }
+
+  if is_within_limit(record, limit) {
+    if record.kind == limit.kind {
+      day = later_start(record.date, limit.date)
+      dates_fit_on(record, day, limit, day)
+    } else {
+      dates_fit_on(record, record.date.first_day(), limit, limit.date.last_day())
+    }
+  }
+}
+
+// If two dates share a day, this is the first.
+spec fn later_start(a: Date, b: Date) -> Day {
+  if a.first_day().rank() < b.first_day().rank() { b.first_day() } else { a.first_day() }
+}
+
+proof fn dates_fit_on(a: Record, day: Day, b: Record, other_day: Day) {
+  require a.date.covers(day) and b.date.covers(other_day) and keep_order(a, day, b, other_day)
+  claim dates_fit(a, b) and dates_fit(b, a)
+}
+
+proof fn ages_fit_on(born: Day, a: Record, day: Day, b: Record, other_day: Day, tolerance: Years) {
+  require is_life(born, a, day, b, other_day, tolerance)
+  claim ages_fit_in_order(a, b, tolerance) and ages_fit_in_order(b, a, tolerance)
+}
+
+proof fn otherwise_ages_fit_in_order(a: Record, b: Record, tolerance: Years) {
+  spec is_plausible =
+    dates_fit(a, b) and not is_too_old_for(a, b, tolerance) and not is_too_old_for(b, a, tolerance)
+  claim if is_plausible and ages_fit(a, b, tolerance) { ages_fit_in_order(a, b, tolerance) }
+
+  prove dates_fit(a, b) == dates_fit(b, a)
+  prove every born: Day {
+    every day: Day {
+      every other_day: Day {
+        if is_plausible
+            and births.allows_on(day, a, tolerance, born)
+            and births.allows_on(other_day, b, tolerance, born) {
+          ages_fit_in_order(a, b, tolerance)
+        }
+      }
+    }
+  } by {
+    if is_too_late(a, day, b, other_day) {
+      days_can_be_put_in_order(born, a, day, b, other_day, tolerance)
+    } else if is_too_late(b, other_day, a, day) {
+      days_can_be_put_in_order(born, b, other_day, a, day, tolerance)
+    } else {
+      ages_fit_on(born, a, day, b, other_day, tolerance)
+    }
+  }
+}
+
+// From a birthday that suits the ages on days in the wrong order, this finds one that keeps it.
+proof fn days_can_be_put_in_order(
+  born: Day,
+  record: Record,
+  day: Day,
+  limit: Record,
+  last: Day,
+  tolerance: Years,
+) {
+  require births.allows_on(day, record, tolerance, born)
+    and births.allows_on(last, limit, tolerance, born)
+  require is_too_late(record, day, limit, last)
+  require dates_fit(record, limit) and not is_too_old_for(record, limit, tolerance)
+  claim ages_fit_in_order(record, limit, tolerance) and ages_fit_in_order(limit, record, tolerance)
+
+  (youngest, _) = births.true_ages(record, tolerance)
+  (youngest_at_limit, oldest) = births.true_ages(limit, tolerance)
+  prove is_within_limit(record, limit)
+  if record.kind is not :child {
+    // Both are on one day, which is a birthday.
+    both = later_start(record.date, limit.date)
+    prove record.date.covers(both) and limit.date.covers(both)
+    ages_fit_on(
+      both.years_earlier(max(youngest, youngest_at_limit)),
+      record,
+      both,
+      limit,
+      both,
+      tolerance,
+    )
+  } else if youngest <= oldest + 1 {
+    // The baptism is as early as it can be, on the first birthday after the latest burial.
+    baptised = record.date.first_day()
+    prove record.date.year == limit.date.year + 1
+    birthday = baptised.years_earlier(1).years_earlier(max(youngest - 1, youngest_at_limit))
+    ages_fit_on(birthday, record, baptised, limit, limit.date.last_day(), tolerance)
+  } else {
+    baptised = Day { year: record.date.year, month: 2, day: 29 }
+    ages_fit_on(
+      baptised.years_earlier(youngest),
+      record,
+      baptised,
+      limit,
+      baptised.years_earlier(1),
+      tolerance,
+    )
+  }
+}
