@@ -52,3 +52,22 @@ test "a letter or an accent makes another name, but an apostrophe doesn't" {
   expect not spouses_agree(a, b, "John Hale") and not places_agree(a, b)
   expect spouses_agree("O'Neil", each("ONeil", "O’Neil"), "") and places_agree("Émile", "ÉMILE")
 }
+
+test "a wife is the same wife as a register or an index writes her" {
+  expect spouses_agree(each("Mrs Hale", "? Hale"), each("Mary Hale", "Ann Pratt"), "John Hale")
+  expect spouses_agree("Hale, Mary", each("Mary Cole", "Mary Ann Hale"), "John Hale")
+  expect spouses_agree(each("Mrs. Mary Hale", "Mrs Cole"), "Mary Cole", "John Hale")
+}
+
+test "a title or a turned name doesn't hide another wife" {
+  expect not spouses_agree("Hale, Mary", "Ann Hale", "John Hale")
+  expect not spouses_agree("Mrs. Mary Hale", "Ann", "John Hale")
+  expect not spouses_agree("Mrs Cole", "Mary Pratt", "John Hale")
+}
+
+test "the shared surname alone is a forename, but not after a title" {
+  expect not spouses_agree("Thomas", "William Thomas", "Mary Thomas")
+  expect spouses_agree("Thomas, Thomas", "Thomas Cole", "Mary Thomas")
+  expect not spouses_agree("Thomas, Thomas", "William Cole", "Mary Thomas")
+  expect spouses_agree("Mr Thomas", "William Cole", "Mary Thomas")
+}
