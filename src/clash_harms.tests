@@ -2,8 +2,17 @@ import ./calendar { Month }
 import ./helpers { Choice, record }
 import ./records { Kind }
 
+type Naming = Int where 0 <= it <= 6
+
 // How a clerk wrote down one event. `error` is how far out the age is, from -2 to 1 years.
-data Clerk { month: Month, vagueness: Choice, error: Choice, detail: Choice, is_lost: Bool }
+data Clerk {
+  month: Month,
+  vagueness: Choice,
+  error: Choice,
+  detail: Choice,
+  naming: Naming,
+  is_lost: Bool,
+}
 
 // John Hale was born at Ashby on 15 June 1800. He married Mary Cole and then Ann Pratt.
 const life: List<(Int, Kind, Text, Text)> = [
@@ -31,7 +40,15 @@ fn Clerk.write(self, year: Int, kind: Kind, spouse: Str, place: Str) -> Record {
     spouse: if spouse.is_empty() {
       ""
     } else {
-      [Text(spouse), Text(forename), "{forename} HALE", Text(spouse)][@detail]
+      [
+        Text(spouse),
+        Text(forename),
+        "{forename} HALE",
+        "Hale, {forename}",
+        "Mrs {spouse}",
+        "Mrs. Hale",
+        "? Hale",
+      ][@naming]
     },
     place: [Text(), Text(place), "{place}, Norfolk", Text(place)][@detail],
     birthplace: ["", "Ashby", "Norfolk, Ashby", "ashby"][@detail],

@@ -20,7 +20,8 @@ fn either_has_all<T: Key + Copy>(a: [T], b: [T]) -> Bool {
 }
 
 // A name of one word is a forename.
-fn telling(name: [Word]) -> [Word] {
+fn telling(name: [Word], style: Style) -> [Word] {
+  if style is :commas and name is [:hale, _, ..] { return name[1..] }
   if name is [_, .., :hale] { name[..name.size - 1] } else { name }
 }
 
@@ -33,7 +34,45 @@ test "spouses agree when one has all the words of the other, however they're wri
     styles.0.write(a, " "),
     styles.1.write(b, " "),
     each("John Hale", "J. T. HALE"),
-  ) == either_has_all(telling(a), telling(b))
+  ) == either_has_all(telling(a, styles.0), telling(b, styles.1))
+}
+
+table Piece     | typed: Str | word: Word? {
+  forename      | "Mary"     | :mary
+  own_surname   | "Cole,"    | :cole
+  surname       | "Hale"     | :hale
+  index_heading | "HALE,"    | :hale
+  mr            | "mr"       | none
+  mrs           | "Mrs."     | none
+  unknown       | "?"        | none
+}
+
+// The words that count, by the rules in NOTES.md.
+fn meant(pieces: [Piece]) -> List<Word> {
+  first = pieces.find_where(piece => piece.word is not none) else return []
+  turned = if pieces[first] is :index_heading {
+    pieces[first + 1..] + pieces[..first + 1]
+  } else {
+    copy pieces
+  }
+
+  var kept = turned.filter_map(piece => piece.word)
+  last = turned.find_last_where(piece => piece.word is not none) else panic("it has a word")
+  follows_title = last > 0 and turned[last - 1] is :mr | :mrs | :unknown
+  if kept.last() == :hale and (kept.size > 1 or follows_title) { _ = kept.pop() }
+  kept
+}
+
+test "titles, question marks and commas count as the rules say, in any order" {
+  pieces = [each(Piece.all), each(Piece.all), each(Piece.all), each(Piece.all)]
+  others: List<List<Word>> = [[:mary], [:ann], [:hale], [:mary, :cole, :ann], [:mary, :hale, :ann]]
+  for size in 1..=4 {
+    name = pieces[..size].map(piece => Text(piece.typed)).join(" ")
+    for other in others {
+      expect spouses_agree(name, Style.plain.write(other, " "), "John Hale")
+        == either_has_all(meant(pieces[..size]), other)
+    }
+  }
 }
 
 type Parts = List<Words> where it.size <= 2
