@@ -44,6 +44,8 @@ Two records in one lane clash if they have:
 - different spouses, with no remarriage to the later one in between
 - different birthplaces, or different places on the same day
 
+When spouses are compared, "Hale, Mary" counts as "Mary Hale" in a study of John Hale. Mr, Mrs and a final shared surname are ignored, so "Mary Hale" agrees with "Mary Cole", and "Mrs Hale" with anyone.
+
 ## Limits
 
 Records clash only in pairs, and a vague date such as `1851` may mean a different day for each pair. So it can still hide:
@@ -51,7 +53,13 @@ Records clash only in pairs, and a vague date such as `1851` may mean a differen
 - **A clash among three records.** At tolerance 0, a baptism of 1 Feb 1804 and a burial in "1851" at 46 put the burial in January. A census of 30 Mar 1851 with no age still agrees with each of them.
 - **A clash of places or spouses on the only days that are left.** A burial at Ashby in "1851" isn't flagged against a census at Leeds on 31 Dec 1851, though both would have to be on that day.
 
-A birth range takes each record by itself, so it can include days that only an impossible order would allow.
+There are other limits too:
+
+- A birth range takes each record by itself, so it can include days that only an impossible order would allow.
+- The shared surname typed alone counts as a forename, since it may be one, as Thomas is. So "Hale" clashes with "Mary Hale". For an unknown forename, type "? Hale".
+- The shared surname is just the last word of the shared name. In a study of Jan van Dam, "Mary van Dam" clashes with "Mary Cole".
+- A remarriage that names no spouse explains any new one, since marriage indexes often give no name. So does a remarriage to "Mrs Hale" or "? Hale". If its date is vague, it can explain two.
+- Every fourth year has a 29 February, even 1800 and 1900, so that Julian dates can be typed. A birth range can begin or end on such a day.
 
 ## What's proved, and what's tested
 

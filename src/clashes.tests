@@ -154,6 +154,13 @@ test "a new spouse needs a remarriage to that spouse in between" {
   expect why(wedding, record(:census, "1861", spouse: "Mary"), [mary, wedding]) == [:spouses]
 }
 
+test "Mrs Hale agrees with any wife, but still shows a spouse" {
+  census = record(:census, "30 Mar 1851", spouse: "Mrs Hale")
+  expect "{births.allowed_by(census, 2).latest}" == "30 March 1839"
+  expect why(census, record(:marriage, "1845", spouse: "Ann Pratt")) == []
+  expect why(census, record(:marriage, "1855", spouse: "Ann Pratt")) == [:already_married]
+}
+
 test "no other kind of record explains a new spouse" {
   mary = record(:child, "1841", spouse: "Mary")
   ann = record(:child, "1851", spouse: "Ann")

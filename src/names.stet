@@ -15,18 +15,34 @@ fn one_includes_the_other(a: [Text], b: [Text]) -> Bool {
   a.all(part => b.has(part)) or b.all(part => a.has(part))
 }
 
+fn is_title(word: Str) -> Bool { word is "mr" | "mrs" }
+
+// An index writes "Hale, Mary" for "Mary Hale".
+fn with_surname_last(spouse: Str, surname: Str) -> Text {
+  (heading, some(rest)) = spouse.cut(',') else return spouse
+  is_turned = words(heading).filter(word => not is_title(word)) is [only] and only == surname
+  if is_turned { "{rest} {heading}" } else { spouse }
+}
+
 // A census gives the shared surname to a wife whose marriage record has her own. The same word may
-// also be a forename, as Thomas is, and then it counts.
-fn without_surname(spouse: Str, surname: Str) -> List<Text> {
-  var kept = words(spouse)
-  if kept.size > 1 and kept.last() == surname { _ = kept.pop() }
+// also be a forename, as Thomas is, so it counts unless something comes before it.
+fn telling_words(spouse: Str, surname: Str) -> List<Text> {
+  // A question mark stands in for a forename just as a title does.
+  var kept = words(with_surname_last(spouse, surname).replace("?", " mr "))
+  if kept.find_last_where(word => not is_title(word)) is some(last)
+      and last > 0
+      and kept[last] == surname {
+    kept.truncate(last)
+  }
+
+  kept.retain(word => not is_title(word))
   kept
 }
 
 pub fn spouses_agree(a: Str, b: Str, shared_name: Str) -> Bool {
   if a.is_empty() or b.is_empty() or a == b { return true }
   surname = words(shared_name).last() else ""
-  one_includes_the_other(without_surname(a, surname), without_surname(b, surname))
+  one_includes_the_other(telling_words(a, surname), telling_words(b, surname))
 }
 
 // Places are compared by the parts between commas, since Great Ashby isn't Ashby.

@@ -98,10 +98,19 @@ test "a wife is the same wife as a register or an index writes her" {
   expect spouses_agree(each("Mrs. Mary Hale", "Mrs Cole"), "Mary Cole", "John Hale")
 }
 
+test "a question mark needs no space, and only hides the surname that follows it" {
+  expect spouses_agree(each("?Hale", "(?) Hale", "Hale,?", "Hale, Mrs"), "Ann Pratt", "John Hale")
+  expect not spouses_agree(each("Hale?", "Hale,", "? Cole"), "Ann Pratt", "John Hale")
+}
+
 test "a title or a turned name doesn't hide another wife" {
   expect not spouses_agree("Hale, Mary", "Ann Hale", "John Hale")
   expect not spouses_agree("Mrs. Mary Hale", "Ann", "John Hale")
   expect not spouses_agree("Mrs Cole", "Mary Pratt", "John Hale")
+}
+
+test "only the last word of the shared name is its surname" {
+  expect not spouses_agree("Mary van Dam", "Mary Cole", "Jan van Dam")
 }
 
 test "the shared surname alone is a forename, but not after a title" {

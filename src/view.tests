@@ -153,6 +153,13 @@ test "a record is typed a line at a time, and is then the selected stray" {
   expect entry.lane is none and outcome.highlighted.contains("1871 cen")
 }
 
+test "a spouse is shown and kept as typed, however it's compared" {
+  typed = each("Hale, Mary", "Mrs. Hale", "? Hale")
+  outcome = after("a\r1871\r\r\r{typed}\r\rregister{ctrl_s}")
+  expect outcome.study.entries[6].record.spouse == typed
+  expect outcome.screen.contains("spouse {typed}") and outcome.screen.contains("✓ 1 fits")
+}
+
 test "a mistake keeps what was typed, and goes to its line" {
   keys = "a{down}31 Feb 1871\rLeeds{ctrl_s}"
   expect after(keys).study == two_men() and after(keys).screen.contains("Write a real date")
