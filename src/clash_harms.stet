@@ -3,7 +3,7 @@
 import ./births
 import ./calendar { Date, Day }
 import ./clash_rules
-import ./clashes { Criteria, contradict }
+import ./clashes { Criteria, Reason, contradict }
 import ./names
 import ./records { Record, Years }
 
@@ -80,6 +80,21 @@ pub proof fn a_vaguer_date_makes_no_clash(
 
   claim if contradict(Record { ..a, date: vaguer }, b, lane, criteria) {
     contradict(a, b, lane, criteria)
+  }
+
+  // Whatever days and birthday suited the date still suit the vaguer one.
+  spec vague = Record { ..a, date: vaguer }
+  prove vaguer.covers(a.date.first_day()) and vaguer.covers(a.date.last_day())
+  prove if clash_rules.ages_fit_in_order(a, b, criteria.tolerance) {
+    clash_rules.ages_fit_in_order(vague, b, criteria.tolerance)
+  }
+
+  prove every reason: Reason {
+    if reason is not :ages_out_of_order and clash_rules.holds(reason, vague, b, lane, criteria) {
+      clash_rules.holds(reason, a, b, lane, criteria)
+    }
+  } by {
+    cases reason
   }
 }
 
