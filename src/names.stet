@@ -27,8 +27,13 @@ fn with_surname_last(spouse: Str, surname: Str) -> Text {
 // A census gives the shared surname to a wife whose marriage record has her own. The same word may
 // also be a forename, as Thomas is, so it counts unless something comes before it.
 fn telling_words(spouse: Str, surname: Str) -> List<Text> {
-  // A question mark stands in for a forename just as a title does.
-  var kept = words(with_surname_last(spouse, surname).replace("?", " mr "))
+  var kept = if spouse.has(',') or spouse.has('?') {
+    // A question mark stands in for a forename just as a title does.
+    words(with_surname_last(spouse, surname).replace("?", " mr "))
+  } else {
+    words(spouse)
+  }
+
   if kept.find_last_where(word => not is_title(word)) is some(last)
       and last > 0
       and kept[last] == surname {
