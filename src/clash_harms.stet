@@ -136,5 +136,4 @@ pub proof fn a_suggestion_keeps_ages_in_order(
   prove not clash_rules.holds(:after_burial, member, stray, lane, criteria)
   prove not clash_rules.holds(:already_married, member, stray, lane, criteria)
   prove not clash_rules.holds(:ages_out_of_order, member, stray, lane, criteria)
-  prove clash_rules.dates_fit(member, stray)
 }

@@ -12,7 +12,6 @@ proof fn too_old_is_out_of_order(record: Record, limit: Record, tolerance: Years
       and not ages_fit_in_order(limit, record, tolerance)
   }
 
-  limit_is_kept(record, limit)
   prove every born: Day {
     every day: Day {
       every last: Day {
@@ -51,27 +50,9 @@ proof fn no_life_is_too_old(
   claim not is_too_old_for(record, limit, tolerance)
 }
 
-proof fn limit_is_kept(record: Record, limit: Record) {
-  claim if is_within_limit(record, limit) { dates_fit(record, limit) and dates_fit(limit, record) }
-
-  if is_within_limit(record, limit) {
-    if record.kind == limit.kind {
-      day = later_start(record.date, limit.date)
-      dates_fit_on(record, day, limit, day)
-    } else {
-      dates_fit_on(record, record.date.first_day(), limit, limit.date.last_day())
-    }
-  }
-}
-
 // If two dates share a day, this is the first.
 spec fn later_start(a: Date, b: Date) -> Day {
   if a.first_day().rank() < b.first_day().rank() { b.first_day() } else { a.first_day() }
-}
-
-proof fn dates_fit_on(a: Record, day: Day, b: Record, other_day: Day) {
-  require a.date.covers(day) and b.date.covers(other_day) and keep_order(a, day, b, other_day)
-  claim dates_fit(a, b) and dates_fit(b, a)
 }
 
 proof fn ages_fit_on(born: Day, a: Record, day: Day, b: Record, other_day: Day, tolerance: Years) {
@@ -84,7 +65,6 @@ proof fn otherwise_ages_fit_in_order(a: Record, b: Record, tolerance: Years) {
     dates_fit(a, b) and not is_too_old_for(a, b, tolerance) and not is_too_old_for(b, a, tolerance)
   claim if is_plausible and ages_fit(a, b, tolerance) { ages_fit_in_order(a, b, tolerance) }
 
-  prove dates_fit(a, b) == dates_fit(b, a)
   prove every born: Day {
     every day: Day {
       every other_day: Day {
@@ -101,6 +81,7 @@ proof fn otherwise_ages_fit_in_order(a: Record, b: Record, tolerance: Years) {
     } else if is_too_late(b, other_day, a, day) {
       days_can_be_put_in_order(born, b, other_day, a, day, tolerance)
     } else {
+      // These days are in order already.
       ages_fit_on(born, a, day, b, other_day, tolerance)
     }
   }
@@ -127,7 +108,6 @@ proof fn days_can_be_put_in_order(
   if record.kind is not :child {
     // Both are on one day, which is a birthday.
     both = later_start(record.date, limit.date)
-    prove record.date.covers(both) and limit.date.covers(both)
     ages_fit_on(
       both.years_earlier(max(youngest, youngest_at_limit)),
       record,
@@ -139,7 +119,6 @@ proof fn days_can_be_put_in_order(
   } else if youngest <= oldest + 1 {
     // The baptism is as early as it can be, on the first birthday after the latest burial.
     baptised = record.date.first_day()
-    prove record.date.year == limit.date.year + 1
     birthday = baptised.years_earlier(1).years_earlier(max(youngest - 1, youngest_at_limit))
     ages_fit_on(birthday, record, baptised, limit, limit.date.last_day(), tolerance)
   } else {

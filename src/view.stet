@@ -63,8 +63,6 @@ fn board_keys(edit app: App) {
   if ui.is_pressed(:left) { app.go_left() }
   if ui.is_pressed(:right) { app.go_right() }
   for index, digit in "123456789".char_list() {
-    invariant app.board.study.keeps_records_of((old app).board.study)
-
     if ui.is_pressed(:char(digit)) { app.move_selected(index) }
   }
 
