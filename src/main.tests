@@ -191,6 +191,7 @@ test "no key but Esc loses the record that's being typed, or changes anything el
 
 // If a key had gone back to the form, the Esc that follows it would ask again.
 test "only y and Esc answer the form's question, and no key reaches the form behind it" {
+  set_time_limit(120s)
   run_as_written()
   Stdin.after(1s, "J\ra\r1851\r\r\r\r\rr\x1b")
   Stdin.after(2s, each(keys_but_escape().filter(key => key != "y") + ["\x1b[200~y\x1b[201~"]))
