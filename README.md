@@ -25,7 +25,7 @@ A full-screen terminal program for sorting old records among ancestors who share
 | `s`, `d` | Read the life stories, or the records in doubt |
 | `t`, `u`, `?`, `q` | Change the shared name, undo, get help, quit |
 
-`u` asks before it takes back the adding or the correcting of a record, since there's no redo. Esc asks before it drops a form that you've changed. Press `y` to go ahead, or Esc to keep your work.
+`u` asks before it takes back the adding or the correcting of a record, since there's no redo. Esc asks before it drops a form that you've changed. At every question, press Ctrl-Y to go ahead, or Esc to keep your work.
 
 Every change is saved at once. The folder holds `records.json`, which is your work, `life-stories.txt`, with a sourced story for each lane, and `in-doubt.txt`. The last two are rewritten each time, so copy them before you edit them. If something else changes `records.json` while the program is open, it says NOT SAVED and leaves that file alone. Move the file aside to keep what's on the screen, or quit and start again to use the file.
 

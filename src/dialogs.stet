@@ -25,6 +25,13 @@ pub fn show(edit app: App) {
   }
 }
 
+// Names the two keys that answer a question, and returns true at the one that goes ahead. That
+// isn't a letter, so that no word that's typed on the board can answer.
+fn is_confirmed(yes: Str, no: Str) -> Bool {
+  ui.label("Ctrl-Y {yes}   Esc {no}")
+  ui.is_pressed(:char('y'), mods: :ctrl)
+}
+
 fn close_on_escape(edit app: App, help: Str) {
   if ui.is_pressed(:escape, help: help) { app.dialog = none }
   ui.key_help()
@@ -72,12 +79,10 @@ fn confirm_drop(edit app: App, form: Form) {
   ui.dialog("drop", "Drop what you typed?", () => {
     ui.text("It hasn't been saved, and can't be brought back.")
     ignore_ctrl_c()
-    if ui.is_pressed(:char('y'), help: "drop it") { app.dialog = none }
-    if ui.is_pressed(:escape, help: "go back to it") {
+    if is_confirmed("drop it", "go back to it") { app.dialog = none }
+    if ui.is_pressed(:escape) {
       app.dialog = Dialog.record(Form { ..form, is_asking_to_drop: false })
     }
-
-    ui.key_help()
   })
 }
 
@@ -147,8 +152,8 @@ fn kind_field(edit kind: Kind) {
 fn confirm_deletion(edit app: App, entry: Entry) {
   ui.dialog("delete", "Delete this record?", width: wide, () => {
     board_view.record_details(entry)
-    if ui.is_pressed(:char('y'), help: "delete it") { app.delete(entry) }
-    close_on_escape(edit app, "keep it")
+    if is_confirmed("delete it", "keep it") { app.delete(entry) }
+    if ui.is_pressed(:escape) { app.dialog = none }
   })
 }
 
@@ -156,8 +161,8 @@ fn confirm_undo(edit app: App, typed: Typed) {
   title = "Undo {if typed.is_new { "adding" } else { "correcting" }} this record?"
   ui.dialog("undo", title, width: wide, () => {
     board_view.record_details(typed.entry)
-    if ui.is_pressed(:char('y'), help: "undo it for good") { app.undo() }
-    close_on_escape(edit app, "keep it")
+    if is_confirmed("undo it for good", "keep it") { app.undo() }
+    if ui.is_pressed(:escape) { app.dialog = none }
   })
 }
 
@@ -179,8 +184,8 @@ fn name_prompt(edit app: App, named: Named, take typed: Text) {
 fn confirm_lane_removal(edit app: App, index: Size) {
   ui.dialog("remove lane", "Remove {wording.lane_name(app.board.study, index)}?", () => {
     ui.text("Its records will go back to the strays.")
-    if ui.is_pressed(:char('y'), help: "remove it") { app.remove_lane(index) }
-    close_on_escape(edit app, "keep it")
+    if is_confirmed("remove it", "keep it") { app.remove_lane(index) }
+    if ui.is_pressed(:escape) { app.dialog = none }
   })
 }
 

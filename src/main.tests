@@ -15,6 +15,8 @@ with Env = FakeEnv { vars: Map(), arguments: ["hale"] },
   Stdout, Console = FakeStdout.new(),
   Terminal = FakeTerminal.new()
 
+const ctrl_y = "\x19"
+
 fn saved() -> Study { storage.load("hale") else panic("nothing was saved") }
 
 fn has_logged(text: Str) -> Bool { Log.lines.any(line => line.contains(text)) }
@@ -38,7 +40,7 @@ test "q quits and puts the terminal back, and the next run carries on" {
 test "--example fills a new folder, and never replaces a study" {
   run_as_written()
   Env.arguments = ["--example", "hale"]
-  Stdin.after(1s, "xyq")
+  Stdin.after(1s, "x{ctrl_y}q")
   expect main() == 0 and saved().entries.size == 59
   Stdin.after(1s, "q")
   expect main() == 0 and saved().entries.size == 59
@@ -73,7 +75,7 @@ test "typing a word on the board doesn't lose the record that was just added" {
   run_as_written()
   Env.arguments = ["--example", "hale"]
   Stdin.after(1s, "a\r1851\r\r\r\r\rregister\r\r")
-  Stdin.after(2s, "burial\r")
+  Stdin.after(2s, each("burial\r", "Bury", "July"))
   Signals.after(3s, :term)
   _ = main()
   expect saved().entries.size == 61
@@ -190,11 +192,14 @@ test "no key but Esc loses the record that's being typed, or changes anything el
 }
 
 // If a key had gone back to the form, the Esc that follows it would ask again.
-test "only y and Esc answer the form's question, and no key reaches the form behind it" {
+test "only Ctrl-Y and Esc answer the form's question, and no key reaches the form behind it" {
   set_time_limit(120s)
   run_as_written()
   Stdin.after(1s, "J\ra\r1851\r\r\r\r\rr\x1b")
-  Stdin.after(2s, each(keys_but_escape().filter(key => key != "y") + ["\x1b[200~y\x1b[201~"]))
+  Stdin.after(
+    2s,
+    each(keys_but_escape().filter(key => key != ctrl_y) + ["\x1b[200~{ctrl_y}\x1b[201~"]),
+  )
   Stdin.after(3s, "\x1b")
   Stdin.after(4s, "egister\x13")
   Signals.after(5s, :term)
@@ -203,10 +208,10 @@ test "only y and Esc answer the form's question, and no key reaches the form beh
     == [records.Record { ..record(:baptism, "1851"), source: "register" }]
 }
 
-test "Esc by itself and then y cancels the record" {
+test "Esc by itself and then Ctrl-Y cancels the record" {
   run_as_written()
   Stdin.after(1s, "John Hale\ra\r1803\r\r\r\r\rregister\x1b")
-  Stdin.after(2s, "y\x13q")
+  Stdin.after(2s, "{ctrl_y}\x13q")
   expect main() == 0 and saved() == Study.new("John Hale")
 }
 
@@ -262,12 +267,12 @@ fn main_while(turns: [Text], meanwhile: concurrent fn() fails io.Error) -> u8 {
   code
 }
 
-// If a key had closed the question, the y that follows it would do nothing.
-test "only y and Esc answer the question before an undo" {
+// If a key had closed the question, the Ctrl-Y that follows it would do nothing.
+test "only Ctrl-Y and Esc answer the question before an undo" {
   set_time_limit(120s)
   run_as_written()
-  key = each(keys_but_escape().filter(key => key != "y"))
-  _ = main_while(["a\r1851\r\r\r\r\rr\r\ru", key, "y"], () => {
+  key = each(keys_but_escape().filter(key => key != ctrl_y))
+  _ = main_while(["a\r1851\r\r\r\r\rr\r\ru", key, ctrl_y], () => {
     _ = tasks.sleep(turn * 2)
     expect saved().entries.size == 7
   })

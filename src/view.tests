@@ -8,6 +8,7 @@ import ./wording
 const escape = "\x1b"
 const ctrl_s = "\x13"
 const ctrl_u = "\x15"
+const ctrl_y = "\x19"
 const up = "\x1b[A"
 const down = "\x1b[B"
 const right = "\x1b[C"
@@ -121,7 +122,7 @@ test "u shows a record and asks, before it takes back the adding of it" {
   expect asked.screen.contains("Undo adding this record?") and asked.study.entries.size == 61
   expect asked.screen.contains("│ #61 ")
   expect after("{added}burial\r{escape}", sixty).screen == after("{added} ", sixty).screen
-  expect after("{added}burial\r{escape}uy", sixty).study == sixty
+  expect after("{added}burial\r{escape}u{ctrl_y}", sixty).study == sixty
 }
 
 test "u asks about a correction, wherever the cursor has gone, but not about a move" {
@@ -133,7 +134,7 @@ test "u asks about a correction, wherever the cursor has gone, but not about a m
   asked = after("{corrected}{down}u", sixty)
   expect asked.screen.contains("Undo correcting this record?") and asked.screen.contains("│ #10 ")
   expect asked.study.entries[9].record.source == "{tenth.record.source}, verso"
-  expect after("{corrected}uy", sixty).study == sixty
+  expect after("{corrected}u{ctrl_y}", sixty).study == sixty
 
   moved = "{corrected}u{escape}2"
   expect after(moved, sixty).study.entries[9].lane == 1 and tenth.lane != 1
@@ -171,8 +172,8 @@ test "a corrected record keeps its lane, which is judged again" {
   keys = "{right}{down}e\r\r\r{ctrl_u}27"
   outcome = after("{keys}{ctrl_s}")
   expect outcome.study.entries[1].lane == 0 and outcome.screen.contains("no birth fits")
-  expect after("{keys}{escape}y").screen == after("{right}{down}").screen
-  expect after("{keys}{escape}y").study == two_men()
+  expect after("{keys}{escape}{ctrl_y}").screen == after("{right}{down}").screen
+  expect after("{keys}{escape}{ctrl_y}").study == two_men()
 }
 
 test "Esc closes an unchanged form at once" {
@@ -180,12 +181,12 @@ test "Esc closes an unchanged form at once" {
   expect after("{keys}{escape}").screen == after("").screen
 }
 
-test "Esc asks about any change to a form, even its kind or a space, and y drops it" {
+test "Esc asks about any change to a form, even its kind or a space, and Ctrl-Y drops it" {
   keys = each("a\r1851\rAsh", "a{left}", "e{left}", "a\r ", "e\r\r\r{ctrl_u}", "a\rx{ctrl_s}")
   expect after("{keys}{escape}").screen.contains("Drop what you typed?")
   expect after("{keys}{escape}{escape}").screen == after(keys).screen
   expect after("{keys}{escape}{escape}{escape}").screen.contains("Drop what you typed?")
-  dropped = after("{keys}{escape}y")
+  dropped = after("{keys}{escape}{ctrl_y}")
   expect dropped.study == two_men() and dropped.screen == after("").screen
 }
 
@@ -194,10 +195,29 @@ test "going back to the form finds the cursor where it was" {
   expect after(keys).study.entries[6].record.place == "Ashby"
 }
 
-test "a record is deleted only after y, and can be brought back" {
-  expect after("x{escape}y").study == two_men()
-  expect after("xy").study.entries.map(entry => entry.number) == [1, 2, 3, 5, 6]
-  expect after("xyu").study == two_men()
+test "a record is deleted only after Ctrl-Y, and can be brought back" {
+  expect after("x{escape}{ctrl_y}").study == two_men()
+  expect after("x{ctrl_y}").study.entries.map(entry => entry.number) == [1, 2, 3, 5, 6]
+  expect after("x{ctrl_y}u").study == two_men()
+}
+
+test "each question names Ctrl-Y, which answers it, and y does nothing" {
+  keys = each("x", "{right}X", "a\r1851{escape}", "{Step.add.keys()}u")
+  asked = after(keys)
+  expect asked.screen.contains("Ctrl-Y ")
+  typed = after(keys + each("y", "Y"))
+  expect typed.screen == asked.screen and typed.study == asked.study
+
+  answered = after(keys + ctrl_y)
+  expect not answered.screen.contains("Ctrl-Y ")
+  expect (answered.study == asked.study) == asked.screen.contains("Drop what you typed?")
+}
+
+test "typing Bury on the board leaves undo's question showing" {
+  sixty = example.four_john_hales()
+  typed = after("{Step.add.keys()}Bury", sixty)
+  expect typed.screen.contains("Undo adding this record?") and typed.study.entries.size == 61
+  expect after("{Step.add.keys()}Bury{ctrl_y}", sixty).study == sixty
 }
 
 test "a new study asks for the name, and says how to begin" {
@@ -210,7 +230,7 @@ test "a new study asks for the name, and says how to begin" {
 test "lanes are added, renamed and removed" {
   expect after("nsmith\r{right}r{ctrl_u}tailor\r").study.lanes == ["tailor", "farmer", "smith"]
   expect after("nsmith{escape}{right}X{escape}").study == two_men()
-  study = after("{right}{right}Xy").study
+  study = after("{right}{right}X{ctrl_y}").study
   expect study.lanes == ["weaver"] and study.entries[2].lane is none
 }
 
@@ -290,13 +310,13 @@ fn Step.keys(self) -> Text {
     :move(digit) => "{digit}"
     :add => "a\r1845\r\r\r\r\rregister{ctrl_s}"
     :correct => "e\r\r, Norfolk{ctrl_s}"
-    :delete => "xy"
+    :delete => "x{ctrl_y}"
     :add_lane => "nsmith\r"
     :rename_lane => "r?\r"
-    :remove_lane => "Xy"
+    :remove_lane => "X{ctrl_y}"
     :rename_study => "ts\r"
     :widen => "+"
-    :undo => "uy"
+    :undo => "u{ctrl_y}"
   }
 }
 
@@ -312,7 +332,7 @@ fn Step.is_possible(self, state: App) -> Bool {
 // A study, and whether the form made it.
 data Stage { study: Study, was_typed: Bool }
 
-// Presses u, and y if it asks, which it must do exactly when the form made the latest study.
+// Presses u, and Ctrl-Y if it asks, which it must do exactly when the form made the latest study.
 fn go_back(edit session: ui.Session, edit state: App, edit history: List<Stage>) {
   latest = history[history.size - 1]
   session.send_keys("u")
@@ -320,7 +340,7 @@ fn go_back(edit session: ui.Session, edit state: App, edit history: List<Stage>)
   expect (state.dialog is some(:undo(_))) == latest.was_typed
   if latest.was_typed {
     expect outcome.study == latest.study
-    session.send_keys("y")
+    session.send_keys(ctrl_y)
     _ = render(edit session, edit state)
   }
 
