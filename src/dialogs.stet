@@ -51,6 +51,8 @@ fn record_form(edit app: App, take form: Form) {
   ui.dialog("record", title, width: wide, () => {
     is_finished = form_fields(edit form)
     app.dialog = Dialog.record(form)
+    ui.separator()
+    ui.label("Father and Mother are this person's own parents, even on a child's baptism.")
     ui.label(if form.mistake is some(mistake) { mistake.message } else { "" }, style: styles.bad)
     if ui.is_pressed(:char('s'), mods: :ctrl) or is_finished {
       app.save_form(form) catch mistake {
@@ -90,7 +92,8 @@ fn confirm_drop(edit app: App, form: Form) {
 fn ignore_ctrl_c() { _ = ui.is_pressed(:char('c'), mods: :ctrl) }
 
 const field_names: List<Text> = [
-  "Kind", "Date", "Place", "Age", "Spouse", "Birthplace", "Source", "Note",
+  "Kind", "Date", "Place", "Age", "Spouse", "Birthplace", "Father", "Mother", "Trade", "Children",
+  "Source", "Note",
 ]
 
 // Returns true at Enter in the last field.
@@ -104,8 +107,12 @@ fn form_fields(edit form: Form) -> Bool {
     field("Age", edit draft.age, "if stated: 48, 40-44, full or minor"),
     field("Spouse", edit draft.spouse, "if named"),
     field("Birthplace", edit draft.birthplace, "if stated"),
+    field("Father", edit draft.father, "if named"),
+    field("Mother", edit draft.mother, "if named"),
+    field("Trade", edit draft.trade, "this person's, if stated"),
+    field("Children", edit draft.children, "the child baptised, or those named: James, Jane"),
     field("Source", edit draft.source, "the register or reference"),
-    field("Note", edit draft.note, "trade, witnesses, a child's name"),
+    field("Note", edit draft.note, "witnesses, or the clerk's own spelling"),
   ].has(true)
 
   focused = field_names.find_where(name => ui.has_focus(name)) else return false

@@ -10,6 +10,10 @@ pub data Draft {
   age: Text = "",
   spouse: Text = "",
   birthplace: Text = "",
+  father: Text = "",
+  mother: Text = "",
+  trade: Text = "",
+  children: Text = "",
   source: Text = "",
   note: Text = "",
 }
@@ -28,6 +32,10 @@ pub fn Draft.of(record: Record) -> Draft {
     age: if record.age is some(age) { "{age}" } else { "" },
     spouse: record.spouse,
     birthplace: record.birthplace,
+    father: record.father,
+    mother: record.mother,
+    trade: record.trade,
+    children: record.children,
     source: record.source,
     note: record.note,
   }
@@ -48,6 +56,10 @@ pub fn Draft.to_record(self) -> Record {
     age,
     spouse: unicode.trim(@spouse),
     birthplace: unicode.trim(@birthplace),
+    father: unicode.trim(@father),
+    mother: unicode.trim(@mother),
+    trade: unicode.trim(@trade),
+    children: unicode.trim(@children),
     source,
     note: unicode.trim(@note),
   }
@@ -67,8 +79,12 @@ test "opening a record and saving it changes nothing" (kind: Kind, date: Date, a
     age,
     spouse: "b",
     birthplace: "c",
-    source: "d",
-    note: "e",
+    father: "d",
+    mother: "e",
+    trade: "f",
+    children: "g,h",
+    source: "i",
+    note: "j",
   }
 
   expect Draft.of(record).to_record() == record

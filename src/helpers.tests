@@ -10,6 +10,10 @@ pub fn record(
   spouse: Str = "",
   place: Str = "",
   birthplace: Str = "",
+  father: Str = "",
+  mother: Str = "",
+  trade: Str = "",
+  children: Str = "",
 ) -> Record {
   Record {
     kind,
@@ -18,6 +22,10 @@ pub fn record(
     spouse,
     place,
     birthplace,
+    father,
+    mother,
+    trade,
+    children,
     source: "the {kind.noun} register",
   }
 }

@@ -49,13 +49,18 @@ test "--example fills a new folder, and never replaces a study" {
 test "every field is saved as it was typed, and survives being opened in the next run" {
   run_as_written()
   typed = each(`Zoë "Z" O’Neil \ {1}`, "two  spaces, 村, 🌳", "a long line ".repeat(40) + "ends")
-  Stdin.after(1s, "John Hale\ra\r1803\rp {typed}\r7\rs {typed}\rb {typed}\rr {typed}\rn {typed}\rq")
+  Stdin.after(1s, "John Hale\ra\r1803\rp {typed}\r7\rs {typed}\rb {typed}\r")
+  Stdin.after(2s, "f {typed}\rm {typed}\rt {typed}\rc {typed}\rr {typed}\rn {typed}\rq")
   expect main() == 0
-  Stdin.after(1s, "e\r\r\r\r\r\r\r!\rq")
+  Stdin.after(1s, "e\r\r\r\r\r\r\r\r\r\r\r!\rq")
   expect main() == 0
   expect saved().entries.map(entry => entry.record) == [
     records.Record {
       ..record(:baptism, "1803", "7", "s {typed}", "p {typed}", "b {typed}"),
+      father: "f {typed}",
+      mother: "m {typed}",
+      trade: "t {typed}",
+      children: "c {typed}",
       source: "r {typed}",
       note: "n {typed}!",
     },
@@ -74,7 +79,7 @@ test "an undo is saved like any other change" {
 test "typing a word on the board doesn't lose the record that was just added" {
   run_as_written()
   Env.arguments = ["--example", "hale"]
-  Stdin.after(1s, "a\r1851\r\r\r\r\rregister\r\r")
+  Stdin.after(1s, "a\r1851\r\r\r\r\r\r\r\r\rregister\r\r")
   Stdin.after(2s, each("burial\r", "Bury", "July"))
   Signals.after(3s, :term)
   _ = main()
@@ -132,14 +137,14 @@ test "stories whose records have gone missing aren't saved over" {
 
 test "Ctrl-C doesn't lose a record that's being typed" {
   run_as_written()
-  Stdin.after(1s, "John Hale\ra\r1803\x03\r\r\r\r\rregister\r\rq")
+  Stdin.after(1s, "John Hale\ra\r1803\x03\r\r\r\r\r\r\r\r\rregister\r\rq")
   expect main() == 0 and saved().entries.size == 1
 }
 
 test "a stray Esc doesn't lose a record that's being typed" {
   run_as_written()
   Stdin.after(1s, "John Hale\ra\r1851\rAsh")
-  for index, key in ["\x1b", "q", "\x03", "\x1b", "by\r\r\r\rregister\r\r"] {
+  for index, key in ["\x1b", "q", "\x03", "\x1b", "by\r\r\r\r\r\r\r\rregister\r\r"] {
     Stdin.after(2s + 1s * index, key)
   }
 
@@ -149,7 +154,7 @@ test "a stray Esc doesn't lose a record that's being typed" {
 
 test "Option-Left goes back a word in a record that's being typed" {
   run_as_written()
-  Stdin.after(1s, "John Hale\ra\r1803\r\r\r\r\rAshby register")
+  Stdin.after(1s, "John Hale\ra\r1803\r\r\r\r\r\r\r\r\rAshby register")
   Stdin.after(2s, "\x1bb")  // This is what a Mac's terminal sends.
   Stdin.after(3s, "parish \r\r")
   Signals.after(4s, :term)
@@ -173,8 +178,9 @@ fn keys_but_escape() -> List<Text> {
 
 // The cursor is in the note, which is all that the key may change.
 test "no key but Esc loses the record that's being typed, or changes anything else" {
+  set_time_limit(120s)
   run_as_written()
-  Stdin.after(1s, "J\ra\r1851\rp\r7\rs\rb\rr\rn")
+  Stdin.after(1s, "J\ra\r1851\rp\r7\rs\rb\rf\rm\rt\rc\rr\rn")
   Stdin.after(2s, each(keys_but_escape()))
   Stdin.after(3s, "\x13")  // Ctrl-S
   Signals.after(4s, :term)
@@ -183,7 +189,7 @@ test "no key but Esc loses the record that's being typed, or changes anything el
   note = saved().entries.first()?.record.note else ""
   var expected = Study.new("J")
   _ = expected.add(records.Record {
-    ..record(:baptism, "1851", "7", "s", "p", "b"),
+    ..record(:baptism, "1851", "7", "s", "p", "b", "f", "m", "t", "c"),
     source: "r",
     note,
   })
@@ -195,7 +201,7 @@ test "no key but Esc loses the record that's being typed, or changes anything el
 test "only Ctrl-Y and Esc answer the form's question, and no key reaches the form behind it" {
   set_time_limit(120s)
   run_as_written()
-  Stdin.after(1s, "J\ra\r1851\r\r\r\r\rr\x1b")
+  Stdin.after(1s, "J\ra\r1851\r\r\r\r\r\r\r\r\rr\x1b")
   Stdin.after(
     2s,
     each(keys_but_escape().filter(key => key != ctrl_y) + ["\x1b[200~{ctrl_y}\x1b[201~"]),
@@ -210,7 +216,7 @@ test "only Ctrl-Y and Esc answer the form's question, and no key reaches the for
 
 test "Esc by itself and then Ctrl-Y cancels the record" {
   run_as_written()
-  Stdin.after(1s, "John Hale\ra\r1803\r\r\r\r\rregister\x1b")
+  Stdin.after(1s, "John Hale\ra\r1803\r\r\r\r\r\r\r\r\rregister\x1b")
   Stdin.after(2s, "{ctrl_y}\x13q")
   expect main() == 0 and saved() == Study.new("John Hale")
 }
@@ -272,7 +278,7 @@ test "only Ctrl-Y and Esc answer the question before an undo" {
   set_time_limit(120s)
   run_as_written()
   key = each(keys_but_escape().filter(key => key != ctrl_y))
-  _ = main_while(["a\r1851\r\r\r\r\rr\r\ru", key, ctrl_y], () => {
+  _ = main_while(["a\r1851\r\r\r\r\r\r\r\r\rr\r\ru", key, ctrl_y], () => {
     _ = tasks.sleep(turn * 2)
     expect saved().entries.size == 7
   })

@@ -53,6 +53,11 @@ pub data Record {
   age: Age? = none,
   spouse: Text = "",
   birthplace: Text = "",
+  // These are the person's own parents, even on a child's baptism.
+  father: Text = "",
+  mother: Text = "",
+  trade: Text = "",
+  children: Text = "",  // Commas come between them.
   source: Text,
   note: Text = "",
 }

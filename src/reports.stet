@@ -134,7 +134,11 @@ fn sentence(record: Record, person: Str) -> Text {
   facts = [
     wording.stated_age(record),
     labeled("born at ", record.birthplace),
+    labeled("father ", record.father),
+    labeled("mother ", record.mother),
+    labeled("trade ", record.trade),
     if is_wedding { "" } else { labeled("spouse of ", record.spouse) },
+    labeled("parent of ", record.children),
   ].filter(fact => not fact.is_empty())
 
   when = if record.date.day is none { "In" } else { "On" }

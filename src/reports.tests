@@ -44,6 +44,27 @@ test "each kind of record is told with all that it says" {
     == "In May 1845, John (aged 40-44, born at Ashby{told} at Leeds. Note: a smith"
 }
 
+test "parents, trade and children are told as typed, in a story and in the doubts" {
+  kind = each(records.Kind.all)
+  var study = two_men()
+  for number in [1, 4] {
+    study.correct(
+      number,
+      record(kind, "1851", father: "Hale, T.", mother: "?", trade: "WEAVER", children: "Jo,Ann"),
+    )
+  }
+
+  board = Board.new(study)
+  expect to_text(life_story(board, 0))
+    .words()
+    .list()
+    .join(" ")
+    .contains("John (father Hale, T., mother ?, trade WEAVER, parent of Jo,Ann) ")
+  expect doubts(board).has(
+    :paragraph("#4 {kind.noun}, 1851, father Hale, T., mother ?, trade WEAVER, children Jo,Ann")
+  )
+}
+
 test "a long source or note is given whole, in a story and in the doubts" {
   long = "as the clerk wrote it, ".repeat(30)
   var study = two_men()

@@ -130,7 +130,7 @@ test "u asks about a correction, wherever the cursor has gone, but not about a m
   tenth = sixty.entries[9]
   row = sixty.entries_in(tenth.lane).find(tenth) else panic("it's in its own column")
   chosen = right.repeat((tenth.lane else -1) + 1) + down.repeat(row)
-  corrected = "{chosen}e\r\r\r\r\r\r, verso{ctrl_s}"
+  corrected = "{chosen}e\r\r\r\r\r\r\r\r\r\r, verso{ctrl_s}"
   asked = after("{corrected}{down}u", sixty)
   expect asked.screen.contains("Undo correcting this record?") and asked.screen.contains("│ #10 ")
   expect asked.study.entries[9].record.source == "{tenth.record.source}, verso"
@@ -146,17 +146,31 @@ test "a form that's saved unchanged doesn't hide the record before it from the q
 }
 
 test "a record is typed a line at a time, and is then the selected stray" {
-  outcome = after("a{left}\r2 apr 1871\rLeeds\r68\rMary\rAshby\rRG 10/1\rquarryman\r")
+  outcome = after(
+    "a{left}\r2 apr 1871\rLeeds\r68\rMary\rAshby\rTom\rSarah\rsmith\rAnn,Jo\rRG 10/1\rquarryman\r"
+  )
   entry = outcome.study.entries[6]
   expect wording.facts(entry)
     == "#7 census, 2 April 1871, at Leeds, aged 68, spouse Mary, born at Ashby"
+      + ", father Tom, mother Sarah, trade smith, children Ann,Jo"
+  expect outcome.screen.contains("children Ann,Jo")
   expect entry.record.source == "RG 10/1" and entry.record.note == "quarryman"
   expect entry.lane is none and outcome.highlighted.contains("1871 cen")
 }
 
+test "the whole form fits the screen for every kind, and says whose parents it asks for" {
+  screen = after("a{left.repeat(each(0..6))}{ctrl_s}").screen
+  names = "Kind Date Place Age Spouse Birthplace Father Mother Trade Children Source Note"
+  rows = names.words().map(name => screen.find_bytes("│ {name} ") else panic("{name} is hidden"))
+  expect rows.is_sorted()
+  expect screen.contains("this person's own parents, even on a child's baptism.")
+  expect screen.contains("╭ A new record") and screen.contains("╰")
+  expect screen.contains("Write a real date") and screen.contains("Esc cancel")
+}
+
 test "a spouse is shown and kept as typed, however it's compared" {
   typed = each("Hale, Mary", "Mrs. Hale", "? Hale")
-  outcome = after("a\r1871\r\r\r{typed}\r\rregister{ctrl_s}")
+  outcome = after("a\r1871\r\r\r{typed}\r\r\r\r\r\rregister{ctrl_s}")
   expect outcome.study.entries[6].record.spouse == typed
   expect outcome.screen.contains("spouse {typed}") and outcome.screen.contains("✓ 1 fits")
 }
@@ -164,7 +178,7 @@ test "a spouse is shown and kept as typed, however it's compared" {
 test "a mistake keeps what was typed, and goes to its line" {
   keys = "a{down}31 Feb 1871\rLeeds{ctrl_s}"
   expect after(keys).study == two_men() and after(keys).screen.contains("Write a real date")
-  entry = after("{keys}{ctrl_u}1871{ctrl_s}register{up}Ashby{ctrl_s}").study.entries[6]
+  entry = after("{keys}{ctrl_u}1871{ctrl_s}register{up.repeat(5)}Ashby{ctrl_s}").study.entries[6]
   expect wording.facts(entry) == "#7 burial, 1871, at Leeds, born at Ashby"
 }
 
@@ -191,7 +205,7 @@ test "Esc asks about any change to a form, even its kind or a space, and Ctrl-Y 
 }
 
 test "going back to the form finds the cursor where it was" {
-  keys = "a\r1851\rAsy{left}{escape}{escape}hb\r\r\r\rregister{ctrl_s}"
+  keys = "a\r1851\rAsy{left}{escape}{escape}hb\r\r\r\r\r\r\r\rregister{ctrl_s}"
   expect after(keys).study.entries[6].record.place == "Ashby"
 }
 
@@ -308,7 +322,7 @@ fn Step.keys(self) -> Text {
     :go_left => left
     :go_down => down
     :move(digit) => "{digit}"
-    :add => "a\r1845\r\r\r\r\rregister{ctrl_s}"
+    :add => "a\r1845\r\r\r\r\r\r\r\r\rregister{ctrl_s}"
     :correct => "e\r\r, Norfolk{ctrl_s}"
     :delete => "x{ctrl_y}"
     :add_lane => "nsmith\r"
@@ -390,7 +404,7 @@ test "whatever was done before, no single key on the board loses or alters a rec
 }
 
 test "whichever line of a form is changed, no single key or click closes it without saving" {
-  line = each(0..8)
+  line = each(0..12)
   keys = each("a", "e") + down.repeat(line) + if line == 0 { left } else { "x" }
   var state = App.new(two_men()), session = ui.Session.new((80, 24))
   session.send_keys(keys)

@@ -42,6 +42,10 @@ pub fn facts(entry: Entry) -> Text {
     + labeled(", ", stated_age(record))
     + labeled(", spouse ", record.spouse)
     + labeled(", born at ", record.birthplace)
+    + labeled(", father ", record.father)
+    + labeled(", mother ", record.mother)
+    + labeled(", trade ", record.trade)
+    + labeled(", children ", record.children)
 }
 
 pub fn source_and_note(record: Record) -> Text {

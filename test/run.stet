@@ -31,7 +31,7 @@ fn main() {
   wait_for(terminal, edit screen, "±2 years")
   terminal.add("John Hale\r+".bytes)
   wait_for(terminal, edit screen, "±3 years")
-  terminal.add("nweaver\ra\r3 Feb 1803\rAshby\r\r\r\rparish register\r\r1".bytes)
+  terminal.add("nweaver\ra\r3 Feb 1803\rAshby\r\r\r\r\r\r\r\rparish register\r\r1".bytes)
   wait_for(terminal, edit screen, "born 1799–1803")
   terminal.add("q".bytes)
 
