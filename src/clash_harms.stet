@@ -60,7 +60,7 @@ pub proof fn two_spouses_need_a_remarriage(
   lane: [Record],
   criteria: Criteria,
 ) {
-  require not names.spouses_agree(a.spouse, b.spouse, criteria.shared_name)
+  require not names.people_agree(a.spouse, b.spouse, criteria.shared_name)
   require a.kind is not :remarriage and b.kind is not :remarriage
   require every record in lane { record.kind is not :remarriage }
   claim contradict(a, b, lane, criteria)

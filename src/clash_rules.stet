@@ -36,7 +36,7 @@ pub spec fn holds(
     :after_burial => follows_burial(a, b) or follows_burial(b, a)
     :already_married => follows_being_married(a, b) or follows_being_married(b, a)
     :ages_out_of_order => ages_fit_only_out_of_order(a, b, criteria.tolerance)
-    :spouses => not names.spouses_agree(a.spouse, b.spouse, criteria.shared_name)
+    :spouses => not names.people_agree(a.spouse, b.spouse, criteria.shared_name)
       and not explains_spouses(a, a, b, criteria)
       and not explains_spouses(b, a, b, criteria)
       and not any wedding in lane { explains_spouses(wedding, a, b, criteria) }
@@ -151,7 +151,7 @@ pub spec fn explains_new_spouse(
   criteria: Criteria,
 ) -> Bool {
   wedding.kind is :remarriage
-    and names.spouses_agree(wedding.spouse, later.spouse, criteria.shared_name)
+    and names.people_agree(wedding.spouse, later.spouse, criteria.shared_name)
     and any day: Day {
       wedding.date.covers(day)
         and (any before: Day { earlier.date.covers(before) and before.rank() < day.rank() })

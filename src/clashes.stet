@@ -35,7 +35,7 @@ fn Reason.applies(self, a: Record, b: Record, lane: [Record], criteria: Criteria
     :after_burial => is_after_burial(a, b) or is_after_burial(b, a)
     :already_married => is_already_married(a, b) or is_already_married(b, a)
     :ages_out_of_order => are_ages_out_of_order(a, b, criteria.tolerance)
-    :spouses => not names.spouses_agree(a.spouse, b.spouse, criteria.shared_name)
+    :spouses => not names.people_agree(a.spouse, b.spouse, criteria.shared_name)
       and not has_remarried(a, b, lane, criteria)
       and not has_remarried(b, a, lane, criteria)
     :birthplaces => not names.places_agree(a.birthplace, b.birthplace)
@@ -132,7 +132,7 @@ fn is_remarriage_between(
     and earlier.date.may_be_before(wedding.date)
     and earlier.date.may_be_before(later.date)
     and not later.date.is_before(wedding.date)
-    and names.spouses_agree(wedding.spouse, later.spouse, criteria.shared_name)
+    and names.people_agree(wedding.spouse, later.spouse, criteria.shared_name)
 }
 
 // Every reason why these two records can't both be in this lane.

@@ -1,4 +1,4 @@
-// Whether two records may mean the same spouse or place. One may say less than the other, or
+// Whether two records may mean the same person or place. One may say less than the other, or
 // nothing at all, but a different spelling is a different name.
 import unicode
 
@@ -18,20 +18,20 @@ fn one_includes_the_other(a: [Text], b: [Text]) -> Bool {
 fn is_title(word: Str) -> Bool { word is "mr" | "mrs" }
 
 // An index writes "Hale, Mary" for "Mary Hale".
-fn with_surname_last(spouse: Str, surname: Str) -> Text {
-  (heading, some(rest)) = spouse.cut(',') else return spouse
+fn with_surname_last(name: Str, surname: Str) -> Text {
+  (heading, some(rest)) = name.cut(',') else return name
   is_turned = words(heading).filter(word => not is_title(word)) is [only] and only == surname
-  if is_turned { "{rest} {heading}" } else { spouse }
+  if is_turned { "{rest} {heading}" } else { name }
 }
 
 // A census gives the shared surname to a wife whose marriage record has her own. The same word may
 // also be a forename, as Thomas is, so it counts unless something comes before it.
-fn telling_words(spouse: Str, surname: Str) -> List<Text> {
-  var kept = if spouse.has(',') or spouse.has('?') {
+fn telling_words(name: Str, surname: Str) -> List<Text> {
+  var kept = if name.has(',') or name.has('?') {
     // A question mark stands in for a forename just as a title does.
-    words(with_surname_last(spouse, surname).replace("?", " mr "))
+    words(with_surname_last(name, surname).replace("?", " mr "))
   } else {
-    words(spouse)
+    words(name)
   }
 
   if kept.find_last_where(word => not is_title(word)) is some(last)
@@ -44,7 +44,7 @@ fn telling_words(spouse: Str, surname: Str) -> List<Text> {
   kept
 }
 
-pub fn spouses_agree(a: Str, b: Str, shared_name: Str) -> Bool {
+pub fn people_agree(a: Str, b: Str, shared_name: Str) -> Bool {
   if a.is_empty() or b.is_empty() or a == b { return true }
   surname = words(shared_name).last() else ""
   one_includes_the_other(telling_words(a, surname), telling_words(b, surname))
@@ -60,17 +60,17 @@ pub fn places_agree(a: Str, b: Str) -> Bool {
 }
 
 test "a spouse may be named in part, or by the shared surname" {
-  expect spouses_agree(
+  expect people_agree(
     "Mary Ann Cole",
     each("", "mary", "Mary Hale", "COLE, Mary", "Mary-Ann"),
     "John Hale",
   )
-  expect spouses_agree("Zoë", "ZOE\u{308}", "")
-  expect not spouses_agree("Mary Cole", each("Ann", "Mary Pratt", "Maria", "Ann Hale"), "John Hale")
+  expect people_agree("Zoë", "ZOE\u{308}", "")
+  expect not people_agree("Mary Cole", each("Ann", "Mary Pratt", "Maria", "Ann Hale"), "John Hale")
 }
 
 test "a forename counts even if it's the shared surname" {
-  expect not spouses_agree(
+  expect not people_agree(
     each("Thomas", "Thomas Cole", "Thomas Thomas"),
     "William Cole",
     "Mary Thomas",
@@ -83,6 +83,6 @@ test "a place may be named with or without its county" {
 }
 
 test "agreement goes both ways" (a: Text, b: Text, name: Text) {
-  expect spouses_agree(a, b, name) == spouses_agree(b, a, name)
+  expect people_agree(a, b, name) == people_agree(b, a, name)
   expect places_agree(a, b) == places_agree(b, a)
 }

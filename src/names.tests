@@ -30,7 +30,7 @@ test "spouses agree when one has all the words of the other, however they're wri
   b: Words,
   styles: (Style, Style),
 ) {
-  expect spouses_agree(
+  expect people_agree(
     styles.0.write(a, " "),
     styles.1.write(b, " "),
     each("John Hale", "J. T. HALE"),
@@ -69,7 +69,7 @@ test "titles, question marks and commas count as the rules say, in any order" {
   for size in 1..=4 {
     name = pieces[..size].map(piece => Text(piece.typed)).join(" ")
     for other in others {
-      expect spouses_agree(name, Style.plain.write(other, " "), "John Hale")
+      expect people_agree(name, Style.plain.write(other, " "), "John Hale")
         == either_has_all(meant(pieces[..size]), other)
     }
   }
@@ -88,34 +88,34 @@ test "places agree when one has all the parts of the other" (a: Parts, b: Parts,
 
 test "a letter or an accent makes another name, but an apostrophe doesn't" {
   (a, b) = each(("Ann", "Anne"), ("Zoe", "Zoë"), ("Mary", "Maryann"), ("Ashby 1", "Ashby 2"))
-  expect not spouses_agree(a, b, "John Hale") and not places_agree(a, b)
-  expect spouses_agree("O'Neil", each("ONeil", "O’Neil"), "") and places_agree("Émile", "ÉMILE")
+  expect not people_agree(a, b, "John Hale") and not places_agree(a, b)
+  expect people_agree("O'Neil", each("ONeil", "O’Neil"), "") and places_agree("Émile", "ÉMILE")
 }
 
 test "a wife is the same wife as a register or an index writes her" {
-  expect spouses_agree(each("Mrs Hale", "? Hale"), each("Mary Hale", "Ann Pratt"), "John Hale")
-  expect spouses_agree("Hale, Mary", each("Mary Cole", "Mary Ann Hale"), "John Hale")
-  expect spouses_agree(each("Mrs. Mary Hale", "Mrs Cole"), "Mary Cole", "John Hale")
+  expect people_agree(each("Mrs Hale", "? Hale"), each("Mary Hale", "Ann Pratt"), "John Hale")
+  expect people_agree("Hale, Mary", each("Mary Cole", "Mary Ann Hale"), "John Hale")
+  expect people_agree(each("Mrs. Mary Hale", "Mrs Cole"), "Mary Cole", "John Hale")
 }
 
 test "a question mark needs no space, and only hides the surname that follows it" {
-  expect spouses_agree(each("?Hale", "(?) Hale", "Hale,?", "Hale, Mrs"), "Ann Pratt", "John Hale")
-  expect not spouses_agree(each("Hale?", "Hale,", "? Cole"), "Ann Pratt", "John Hale")
+  expect people_agree(each("?Hale", "(?) Hale", "Hale,?", "Hale, Mrs"), "Ann Pratt", "John Hale")
+  expect not people_agree(each("Hale?", "Hale,", "? Cole"), "Ann Pratt", "John Hale")
 }
 
 test "a title or a turned name doesn't hide another wife" {
-  expect not spouses_agree("Hale, Mary", "Ann Hale", "John Hale")
-  expect not spouses_agree("Mrs. Mary Hale", "Ann", "John Hale")
-  expect not spouses_agree("Mrs Cole", "Mary Pratt", "John Hale")
+  expect not people_agree("Hale, Mary", "Ann Hale", "John Hale")
+  expect not people_agree("Mrs. Mary Hale", "Ann", "John Hale")
+  expect not people_agree("Mrs Cole", "Mary Pratt", "John Hale")
 }
 
 test "only the last word of the shared name is its surname" {
-  expect not spouses_agree("Mary van Dam", "Mary Cole", "Jan van Dam")
+  expect not people_agree("Mary van Dam", "Mary Cole", "Jan van Dam")
 }
 
 test "the shared surname alone is a forename, but not after a title" {
-  expect not spouses_agree("Thomas", "William Thomas", "Mary Thomas")
-  expect spouses_agree("Thomas, Thomas", "Thomas Cole", "Mary Thomas")
-  expect not spouses_agree("Thomas, Thomas", "William Cole", "Mary Thomas")
-  expect spouses_agree("Mr Thomas", "William Cole", "Mary Thomas")
+  expect not people_agree("Thomas", "William Thomas", "Mary Thomas")
+  expect people_agree("Thomas, Thomas", "Thomas Cole", "Mary Thomas")
+  expect not people_agree("Thomas, Thomas", "William Cole", "Mary Thomas")
+  expect people_agree("Mr Thomas", "William Cole", "Mary Thomas")
 }
