@@ -42,9 +42,12 @@ Two records in one lane clash if they have:
 - a first marriage after a remarriage, or after a census that names a spouse
 - ages that suit one birthday only on days that would break one of the orders above, such as 51 at a census in 1851 and 46 at a burial in "1851"
 - different spouses, with no remarriage to the later one in between
+- different fathers, or different mothers, which no remarriage explains
 - different birthplaces, or different places on the same day
 
-When spouses are compared, "Hale, Mary" counts as "Mary Hale" in a study of John Hale. Mr, Mrs and a final shared surname are ignored, so "Mary Hale" agrees with "Mary Cole", and "Mrs Hale" with anyone.
+Father and Mother are the person's own parents, even on a child's baptism. Trades and children never clash, but anything under Children shows a parent.
+
+When spouses, parents or children are compared, "Hale, Mary" counts as "Mary Hale" in a study of John Hale. Mr, Mrs and a final shared surname are ignored, so "Mary Hale" agrees with "Mary Cole", and "Mrs Hale" with anyone.
 
 ## Limits
 

@@ -19,11 +19,11 @@ spec fn allows_ages(record: Record, tolerance: Years, least: Int, most: Int) -> 
 }
 
 spec fn is_unattached(record: Record) -> Bool {
-  record.kind is :baptism | :census | :burial and record.spouse == ""
+  record.kind is :baptism | :census | :burial and record.spouse == "" and record.children == ""
 }
 
 spec fn is_infant_baptism(record: Record) -> Bool {
-  record.kind is :baptism and record.spouse == "" and record.age is none
+  record.kind is :baptism and record.spouse == "" and record.children == "" and record.age is none
 }
 
 // A number is completed years, on any record. The tolerance widens it both ways, as far as birth.

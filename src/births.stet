@@ -61,7 +61,9 @@ pub spec fn allows_on(day: Day, record: Record, tolerance: Years, born: Day) -> 
 }
 
 spec fn is_spouse_or_parent(record: Record) -> Bool {
-  record.kind is :marriage | :remarriage | :child or not record.spouse.is_empty()
+  record.kind is :marriage | :remarriage | :child
+    or not record.spouse.is_empty()
+    or not record.children.is_empty()
 }
 
 // Whether this range would make someone a spouse or a parent before 12, on a record that states no

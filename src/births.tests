@@ -59,6 +59,16 @@ test "a baptism that names a spouse isn't an infant's" {
   expect born([record(:baptism, "1 May 1840")], 2) == "2 May 1837 to 1 May 1840"
 }
 
+test "anything under Children shows a parent, as a spouse does, but parents and a trade don't" {
+  (kind, children) = (each(records.Kind.baptism, :census, :burial), each("Jane", "?", ","))
+  expect born([record(kind, "30 Mar 1851", children: children)], 2)
+    == "31 March 1740 to 30 March 1839"
+  expect born([record(kind, "30 Mar 1851", "10", children: children)], 0)
+    == "31 March 1840 to 30 March 1841"
+  expect born([record(kind, "30 Mar 1851", father: "Thomas", mother: "Sarah", trade: "weaver")], 2)
+    == born([record(kind, "30 Mar 1851")], 2)
+}
+
 test "a spouse is 12 by the last day that a vague date may mean" {
   expect born([record(:burial, "1790", spouse: "Mary")], 2) == "2 January 1679 to 31 December 1778"
 }

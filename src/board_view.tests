@@ -1,6 +1,6 @@
 // These read the marks off a drawn screen, and compare them with the proved rules.
 import ./births
-import ./helpers { Choice, Sketch, forty_children, opponents, record, three_men }
+import ./helpers { Choice, Sketch, forty_children, opponents, record, three_men, two_marys }
 import ./studies { Study }
 import ./view
 
@@ -135,4 +135,33 @@ test "a lane that's scrolled into view brings its own birth and flags" {
   screen = screen_after(right.repeat(12), study, (80, 24))
   expect column(screen, 3)[..3] == ["11", "no birth fits", "!1800 bap"]
   expect column(screen, 4)[..3] == ["12", "born 1807–1810", " 1810 bap"]
+}
+
+fn stray_mark(study: Study) -> Text {
+  column(screen_after("", study, (80, 24)), 0)[2].words().last() else panic("it has a row")
+}
+
+fn shown_after(keys: Str, study: Study) -> Text { screen_after(keys, study, (80, 24)).text() }
+
+fn wedding(father: Str, mother: Str = "") -> Study {
+  two_marys(record(:marriage, "1826", spouse: "Mary", father: father, mother: mother))
+}
+
+test "a marriage fits only the lanes that have its parents" {
+  expect stray_mark(wedding("Thomas Hale")) == "→1"
+  expect shown_after("", wedding("Thomas Hale"))
+    .contains("✗ 2 has #4 (1804 baptism): father Thomas Hale against James")
+  expect stray_mark(wedding("William")) == "none"
+  expect stray_mark(wedding("Thomas", "Lydia")) == "none"
+  expect shown_after("", wedding("Thomas", "Lydia"))
+    .contains("✗ 1 has #1 (1803 baptism): mother Lydia against Sarah")
+  expect stray_mark(wedding("? Hale")) == "→1,2"
+}
+
+test "a burial with another father is flagged, though its trade agrees" {
+  study = two_marys(record(:burial, "1870", father: "James", trade: "weaver"))
+  expect stray_mark(study) == "→2"
+  moved = screen_after("1{right}", study, (80, 24))
+  expect column(moved, 1)[2..6] == ["!1803 bap", " 1845 chd Mary", " 1851 cen 48 Mary", "!1870 bur"]
+  expect moved.text().contains("✗ #6 (1870 burial): father Thomas against James")
 }

@@ -66,6 +66,50 @@ pub proof fn two_spouses_need_a_remarriage(
   claim contradict(a, b, lane, criteria)
 }
 
+// Nobody has two fathers or two mothers without a flag, whatever else is in the lane.
+pub proof fn nobody_changes_parents(a: Record, b: Record, lane: [Record], criteria: Criteria) {
+  require not names.people_agree(a.father, b.father, criteria.shared_name)
+    or not names.people_agree(a.mother, b.mother, criteria.shared_name)
+  claim contradict(a, b, lane, criteria)
+}
+
+// A man may change his trade, and that never counts against him.
+pub proof fn a_trade_changes_no_birth_or_clash(
+  a: Record,
+  trade: Text,
+  b: Record,
+  lane: [Record],
+  criteria: Criteria,
+) {
+  spec changed = Record { ..a, trade }
+  claim births.allowed_by(changed, criteria.tolerance) == births.allowed_by(a, criteria.tolerance)
+  claim contradict(changed, b, lane, criteria) == contradict(a, b, lane, criteria)
+  claim contradict(b, changed, lane, criteria) == contradict(b, a, lane, criteria)
+}
+
+// Nor does a trade affect whether a remarriage explains two other records.
+pub proof fn a_trade_changes_no_clash_between_others(
+  a: Record,
+  b: Record,
+  lane: [Record],
+  criteria: Criteria,
+) {
+  claim contradict(a, b, lane.map(record => Record { ..record, trade: "" }), criteria)
+    == contradict(a, b, lane, criteria)
+}
+
+// Children show a parent, but it makes no difference who they are.
+pub proof fn other_children_make_no_clash(
+  a: Record,
+  children: Text,
+  b: Record,
+  lane: [Record],
+  criteria: Criteria,
+) {
+  require a.children != "" and children != ""
+  claim contradict(Record { ..a, children }, b, lane, criteria) == contradict(a, b, lane, criteria)
+}
+
 // A vague date has the benefit of the doubt: if one of its days would do, so does it.
 pub proof fn a_vaguer_date_makes_no_clash(
   a: Record,

@@ -40,6 +40,8 @@ pub spec fn holds(
       and not explains_spouses(a, a, b, criteria)
       and not explains_spouses(b, a, b, criteria)
       and not any wedding in lane { explains_spouses(wedding, a, b, criteria) }
+    :fathers => not names.people_agree(a.father, b.father, criteria.shared_name)
+    :mothers => not names.people_agree(a.mother, b.mother, criteria.shared_name)
     :birthplaces => not names.places_agree(a.birthplace, b.birthplace)
     :two_places => is_one_day(a.date, b.date) and not names.places_agree(a.place, b.place)
   }

@@ -18,6 +18,8 @@ pub type Reason =
   | already_married    // A first marriage, after a record of being married.
   | ages_out_of_order  // The ages and the order each fit, but not on the same days.
   | spouses
+  | fathers
+  | mothers
   | birthplaces
   | two_places  // Different places on the same day.
 
@@ -38,6 +40,8 @@ fn Reason.applies(self, a: Record, b: Record, lane: [Record], criteria: Criteria
     :spouses => not names.people_agree(a.spouse, b.spouse, criteria.shared_name)
       and not has_remarried(a, b, lane, criteria)
       and not has_remarried(b, a, lane, criteria)
+    :fathers => not names.people_agree(a.father, b.father, criteria.shared_name)
+    :mothers => not names.people_agree(a.mother, b.mother, criteria.shared_name)
     :birthplaces => not names.places_agree(a.birthplace, b.birthplace)
     :two_places => a.date.is_same_day(b.date) and not names.places_agree(a.place, b.place)
   }

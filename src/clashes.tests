@@ -169,6 +169,37 @@ test "no other kind of record explains a new spouse" {
   expect why(mary, between).has(:spouses) == (between.kind is not :remarriage)
 }
 
+test "different fathers clash, and so do different mothers, whatever the kinds of record" {
+  baptism = record(:baptism, "1803", father: "Thomas", mother: "Sarah")
+  kind = each(records.Kind.all)
+  date = if kind is :baptism { "1803" } else { "1845" }
+  wedding = record(:remarriage, "1830", father: "William", mother: "Lydia")
+  expect why(baptism, record(kind, date, father: "William"), [wedding]) == [:fathers]
+  expect why(baptism, record(kind, date, father: "Thomas", mother: "Lydia"), [wedding])
+    == [:mothers]
+  expect why(baptism, record(kind, date, father: "Sarah", mother: "Thomas")) == [:fathers, :mothers]
+}
+
+test "parents' names are compared as spouses' are" {
+  baptism = record(:baptism, "1803", father: "Thomas Hale", mother: "Sarah Cole")
+  father = each("", "?", "? Hale", "Mr Hale", "thomas", "Hale, Thomas")
+  mother = each("", "Mrs Hale", "Sarah Hale")
+  expect why(baptism, record(:marriage, "1826", father: father, mother: mother)) == []
+}
+
+test "trades and children never clash" {
+  expect why(
+    record(:census, "1851", trade: "weaver", children: "James, Jane"),
+    record(each(:census, :child), "1861", trade: "farmer", children: "Lydia"),
+  ) == []
+}
+
+test "children show a parent, but not a marriage" {
+  census = record(:census, "30 Mar 1851", children: "Jane")
+  expect why(census, record(:marriage, "1855", spouse: "Mary")) == []
+  expect why(census, record(:baptism, "1845")) == [:ages]
+}
+
 test "nobody marries two people on one day" {
   first = record(:marriage, "1 May 1845", spouse: "Mary")
   expect why(first, record(:remarriage, "1 May 1845", spouse: "Ann")) == [:spouses]

@@ -28,10 +28,14 @@ pub const page: List<Block> = [
   :gap,
   :heading("When a flag seems wrong"),
   :paragraph(
-    "Ages: the tolerance is how many years a stated age may be out. A baptism with no age and no spouse is taken for an infant's, so give the age of anyone older. A spouse or a parent is at least 12, unless the record gives a number or a band."
+    "Ages: the tolerance is how many years a stated age may be out. A baptism with no age, spouse or children is taken for an infant's, so give the age of anyone older. A spouse or a parent is at least 12, unless the record gives a number or a band."
   ),
   :gap,
   :paragraph("Spouses: enter a later wedding as a remarriage, and it explains the new name."),
+  :gap,
+  :paragraph(
+    "Parents: Father and Mother are this person's own, even on a child's baptism, where the child goes under Children."
+  ),
   :gap,
   :paragraph(
     "Spellings: Mary agrees with Mary Cole, but Ann doesn't agree with Anne. Choose one spelling of each name and place, and keep the clerk's in the note."

@@ -101,6 +101,41 @@ pub fn two_men() -> Study {
   study
 }
 
+// Two Johns who each have a wife Mary. Records 1 to 3 are a weaver's, 4 and 5 are a farmer's, and 6
+// is the stray.
+pub fn two_marys(stray: Record) -> Study {
+  lanes: List<List<Record>> = [
+    [
+      record(:baptism, "3 Feb 1803", father: "Thomas", mother: "Sarah"),
+      record(:child, "2 Nov 1845", spouse: "Mary", trade: "weaver", children: "James"),
+      record(:census, "30 Mar 1851", "48", "Mary", trade: "weaver", children: "James, Jane"),
+    ],
+    [
+      record(:baptism, "11 Mar 1804", father: "James", mother: "Lydia"),
+      record(
+        :census,
+        "30 Mar 1851",
+        "47",
+        "Mary",
+        trade: "farmer of 60 acres",
+        children: "Lydia Hale",
+      ),
+    ],
+  ]
+
+  var study = Study.new("John Hale")
+  for index, members in lanes {
+    study.add_lane("")
+    for member in members {
+      number = study.add(member)
+      study.move(number, index)
+    }
+  }
+
+  _ = study.add(stray)
+  study
+}
+
 // Records 1 and 2 are baptisms on these dates, each in a lane of its own, and 3 is the stray.
 pub fn two_baptisms(first: Str, second: Str, stray: Record) -> Study {
   var study = Study.new("John Hale")

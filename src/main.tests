@@ -4,7 +4,7 @@ import sockets { FakeSignals }
 import system { FakeDisk, FakeEnv, FakeLog, FakeStdin, FakeStdout }
 import tasks
 import unix { FakeTerminal }
-import ./helpers { record, two_men }
+import ./helpers { record, two_marys, two_men }
 import ./records
 
 with Env = FakeEnv { vars: Map(), arguments: ["hale"] },
@@ -65,6 +65,21 @@ test "every field is saved as it was typed, and survives being opened in the nex
       note: "n {typed}!",
     },
   ]
+}
+
+test "a record's new lines are in its story after a restart" {
+  run_as_written()
+  burial = record(:burial, "1870", father: "James", trade: "weaver")
+  io.make_folders("hale")
+  io.save("hale/records.json", storage.encode(two_marys(burial)))
+  Stdin.after(1s, "1q")
+  expect main() == 0
+
+  // This opens the last record of lane 1 in the form, and saves it.
+  Stdin.after(1s, "\x1b[C{"\x1b[B".repeat(3)}e\x13q")
+  expect main() == 0 and saved().entries[5].record == burial
+  expect io.read_text("hale/life-stories.txt")
+    .contains("In 1870, John (father James, trade weaver) was buried. [#6]")
 }
 
 test "an undo is saved like any other change" {

@@ -63,7 +63,7 @@ pub data Record {
 }
 
 pub fn Record.shows_spouse_or_parent(self) -> Bool {
-  @kind is :marriage | :remarriage | :child or not @spouse.is_empty()
+  @kind is :marriage | :remarriage | :child or not @spouse.is_empty() or not @children.is_empty()
 }
 
 // A key for telling a life in order. A vaguely dated burial goes as late as it can, and records of

@@ -82,6 +82,8 @@ fn explain(reason: Reason, a: Record, b: Record, tolerance: Years) -> Text {
     :already_married => "already married before the first marriage"
     :ages_out_of_order => "the ages fit only on days that the other record rules out"
     :spouses => "spouse {a.spouse} against {b.spouse}"
+    :fathers => "father {a.father} against {b.father}"
+    :mothers => "mother {a.mother} against {b.mother}"
     :birthplaces => "born at {a.birthplace} against {b.birthplace}"
     :two_places => "at {a.place} and at {b.place} on one day"
   }
