@@ -15,6 +15,10 @@ data Row {
   age: Text,
   spouse: Text,
   birthplace: Text,
+  father: Text,
+  mother: Text,
+  trade: Text,
+  children: Text,
   source: Text,
   note: Text,
 }
@@ -30,9 +34,22 @@ pub fn four_john_hales() -> Study {
 
 fn add_rows(edit study: Study) {
   for row in csv.decode<Row>(rows, ',') {
-    Row { lane, kind, date, place, age, spouse, birthplace, source, note } = row
-    number =
-      study.add(Draft { kind, date, place, age, spouse, birthplace, source, note }.to_record())
-    if lane is some(shown) { study.move(number, shown - 1) }
+    draft = Draft {
+      kind: row.kind,
+      date: row.date,
+      place: row.place,
+      age: row.age,
+      spouse: row.spouse,
+      birthplace: row.birthplace,
+      father: row.father,
+      mother: row.mother,
+      trade: row.trade,
+      children: row.children,
+      source: row.source,
+      note: row.note,
+    }
+
+    number = study.add(draft.to_record())
+    if row.lane is some(shown) { study.move(number, shown - 1) }
   }
 }
