@@ -49,6 +49,10 @@ Father and Mother are the person's own parents, even on a child's baptism. Trade
 
 When spouses, parents or children are compared, "Hale, Mary" counts as "Mary Hale" in a study of John Hale. Mr, Mrs and a final shared surname are ignored, so "Mary Hale" agrees with "Mary Cole", and "Mrs Hale" with anyone.
 
+## Close baptisms
+
+Two children's baptisms are close if they're 1 to 239 days apart, whichever days their dates mean. That often means two fathers, but a child may be baptised late, so it's a caution and no clash. In a lane, both rows get `?`, unless they have `!`. The pair is listed in that lane's story, and under its own heading in the doubts.
+
 ## Limits
 
 Records clash only in pairs, and a vague date such as `1851` may mean a different day for each pair. So it can still hide:

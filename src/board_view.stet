@@ -4,6 +4,8 @@ import extra/term_ui as ui
 import extra/tui { Style }
 import ./app { App }
 import ./boards { Board, Lane }
+import ./close_baptisms
+import ./hint_rules
 import ./records { Record }
 import ./studies { Entry }
 import ./styles
@@ -97,6 +99,15 @@ fn record_row(board: Board, lane: Size?, position: Size, width: Int) {
     }
   }
 
+  // Otherwise it begins with ? exactly when the record is close to another there.
+  claim before ui.label(text) {
+    if lane is some(index) and not text.starts_with("!") {
+      text.starts_with("?") == any other in board.lanes[index].records {
+        hint_rules.are_close(other, board.lanes[index].records[position])
+      }
+    }
+  }
+
   // A stray's row is given the lanes that are suggested for it.
   claim if lane is none { stray_row called }
   claim before stray_row(record, suggestions) {
@@ -108,6 +119,8 @@ fn record_row(board: Board, lane: Size?, position: Size, width: Int) {
   proof boards.flagged_exactly_when_opposed(board, index, position)
   (mark, style) = if board.lanes[index].is_flagged(position) {
     ("!", styles.bad)
+  } else if board.lanes[index].has_caution(position) {
+    ("?", styles.unsure)
   } else {
     (" ", styles.plain)
   }
@@ -166,6 +179,12 @@ pub fn details(board: Board, entry: Entry) {
         "✗ {wording.objection(entry.record, against, board.study.tolerance)}",
         style: styles.bad,
       )
+    }
+
+    for other in board.lanes[index].entries {
+      if close_baptisms.are_close(other.record, entry.record) {
+        ui.label("? It's close to {wording.dated(other)}.", style: styles.unsure)
+      }
     }
 
     return

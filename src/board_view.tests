@@ -1,5 +1,6 @@
 // These read the marks off a drawn screen, and compare them with the proved rules.
 import ./births
+import ./example
 import ./helpers { Choice, Sketch, forty_children, opponents, record, three_men, two_marys }
 import ./studies { Study }
 import ./view
@@ -164,4 +165,24 @@ test "a burial with another father is flagged, though its trade agrees" {
   moved = screen_after("1{right}", study, (80, 24))
   expect column(moved, 1)[2..6] == ["!1803 bap", " 1845 chd Mary", " 1851 cen 48 Mary", "!1870 bur"]
   expect moved.text().contains("✗ #6 (1870 burial): father Thomas against James")
+}
+
+test "close baptisms are both marked, with no clash, until the move is undone" {
+  study = two_marys(record(:child, "29 Jun 1846", spouse: "Mary"))
+  moved = screen_after("1{right}{down}", study, (80, 24))
+  expect column(moved, 1)[1..6]
+    == ["born 1800–1803", " 1803 bap", "?1845 chd Mary", "?1846 chd Mary", " 1851 cen 48 Mary"]
+  expect moved.text().contains(" 0 clashes ") and moved.text().contains("✓ It agrees")
+  expect moved.text().contains("? It's close to #6 (29 June 1846).")
+  expect not shown_after("1u", study).contains("?1")
+}
+
+test "a clash's mark comes before a caution's, for each row by itself" {
+  study = two_marys(record(:child, "29 Jun 1846", father: "James"))
+  expect column(screen_after("1", study, (80, 24)), 1)[2..5]
+    == ["!1803 bap", "?1845 chd Mary", "!1846 chd"]
+
+  smith = column(screen_after("", example.four_john_hales(), (80, 40)), 3)
+  expect smith.count(row => row.starts_with("!1855 chd")) == 2
+  expect not smith.any(row => row.starts_with("?"))
 }

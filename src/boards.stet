@@ -3,6 +3,8 @@ import ./births
 import ./calendar { Day }
 import ./clash_rules
 import ./clashes { Clash, Reason }
+import ./close_baptisms { Pair }
+import ./hint_rules
 import ./records { Record }
 import ./studies { Entry, Study }
 
@@ -13,6 +15,7 @@ pub type Lane {
   // This is none if the lane is empty.
   pub readonly born: births.Range?,
   pub readonly clashes: List<Clash>,
+  pub readonly close_pairs: List<Pair>,
 }
   // No birth range makes a spouse or a parent younger than 12, unless that record states a number
   // or a band.
@@ -21,6 +24,7 @@ pub type Lane {
   }
   // A lane with no flag has a possible birthday.
   claim if @clashes.is_empty() and @born is some(range) { not range.is_empty() }
+  claim close_baptisms.are_all(@close_pairs, @records)
 
 // Whether this is the study's lane, with exactly the birth range and the clashes of its records.
 pub spec fn Lane.follows_from(self, study: Study, index: Size) -> Bool {
@@ -46,12 +50,21 @@ fn Lane.new(study: Study, index: Size) -> Lane {
     entries,
     born: births.allowed_by_all(members, study.tolerance),
     clashes: clashes.in_lane(members, study.criteria()),
+    close_pairs: close_baptisms.in_lane(members),
     records: members,
   }
 }
 
 pub fn Lane.is_flagged(self, position: Size) -> Bool {
   @clashes.any(clash => clash.first == position or clash.second == position)
+}
+
+pub fn Lane.has_caution(self, position: Size) -> Bool {
+  claim if position < @records.size {
+    result == any other in @records { hint_rules.are_close(other, @records[position]) }
+  }
+
+  @close_pairs.any(pair => pair.first == position or pair.second == position)
 }
 
 // A board is never changed, only made again, so it can't be out of date.

@@ -35,6 +35,32 @@ pub proof fn ranks_are_in_calendar_order(a: Day, b: Day) {
   claim (a.rank() == b.rank()) == (a == b)
 }
 
+table days_before(month: Month) -> Int {
+  1  => 0
+  2  => 31
+  3  => 59
+  4  => 90
+  5  => 120
+  6  => 151
+  7  => 181
+  8  => 212
+  9  => 243
+  10 => 273
+  11 => 304
+  12 => 334
+}
+
+// A number that goes up by one each day, so that two of them give the days in between.
+pub fn Day.serial(self) -> Int {
+  leap_days = (@year + if @month > 2 { 4 } else { 3 }) / 4
+  @year * 365 + days_before(@month) + leap_days + @day
+}
+
+pub proof fn serials_count_the_days(a: Day, b: Day) {
+  claim if a.year < 9999 { a.next().serial() == a.serial() + 1 }
+  claim (a.serial() < b.serial()) == (a.rank() < b.rank())
+}
+
 pub fn Day.next(self) -> Day {
   require @year < 9999
 

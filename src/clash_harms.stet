@@ -4,6 +4,7 @@ import ./births
 import ./calendar { Date, Day }
 import ./clash_rules
 import ./clashes { Criteria, Reason, contradict }
+import ./hint_rules
 import ./names
 import ./records { Record, Years }
 
@@ -96,6 +97,17 @@ pub proof fn a_trade_changes_no_clash_between_others(
 ) {
   claim contradict(a, b, lane.map(record => Record { ..record, trade: "" }), criteria)
     == contradict(a, b, lane, criteria)
+}
+
+// A child may be baptised late, so being close is never a reason for a clash by itself.
+pub proof fn close_baptisms_can_share_a_lane(
+  a: Record,
+  date: Date,
+  lane: [Record],
+  criteria: Criteria,
+) {
+  spec b = Record { ..a, date }
+  claim if a.age is none and hint_rules.are_close(a, b) { not contradict(a, b, lane, criteria) }
 }
 
 // Children show a parent, but it makes no difference who they are.

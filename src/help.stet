@@ -20,10 +20,15 @@ pub const page: List<Block> = [
     many    It fits four lanes or more.
     none    It fits no lane, so it may be about someone else.
     !       This record clashes with another in its lane.
+    ?       This child's baptism is close to another in its lane.
     """),
   :gap,
   :paragraph(
     "A row gives a record's year and kind, and then its age, spouse and place if there's room. The kinds are bap (baptism), mar (marriage), rem (remarriage), chd (a child's baptism), cen (census) and bur (burial)."
+  ),
+  :gap,
+  :paragraph(
+    "Children's baptisms are close if they're 1 to 239 days apart. That often means two fathers, but a child may be baptised late, so it's a caution and no clash."
   ),
   :gap,
   :heading("When a flag seems wrong"),

@@ -4,6 +4,7 @@ import unicode/wrapping
 import ./births
 import ./boards { Board, Lane, Objection }
 import ./clashes { Clash, Criteria }
+import ./close_baptisms { most_days_apart }
 import ./records { Record, Years }
 import ./studies { Entry }
 import ./wording { labeled }
@@ -77,6 +78,11 @@ fn story_of(lane: Lane, lane_name: Str, criteria: Criteria) -> List<Block> {
   if not lane.clashes.is_empty() {
     story.extend([:gap, :paragraph("As they stand, these records can't all describe one life:")])
     story.append(clash_items(lane, criteria))
+  }
+
+  if not lane.close_pairs.is_empty() {
+    story.extend([:gap, :paragraph("Close baptisms. {close_caution}")])
+    story.append(close_items(lane))
   }
 
   story.extend([:gap, :paragraph("Sources")])
@@ -196,6 +202,15 @@ fn clash_items(lane: Lane, criteria: Criteria) -> List<Block> {
   })
 }
 
+const close_caution: Text = "Children who were baptised 1 to {most_days_apart} days apart often had two fathers, but one may have been baptised late."
+
+fn close_items(lane: Lane) -> List<Block> {
+  lane.close_pairs.map(pair => {
+    (first, second) = (lane.entries[pair.first], lane.entries[pair.second])
+    Block.item("{wording.dated(first)} and {wording.dated(second)}")
+  })
+}
+
 pub fn doubts(board: Board) -> List<Block> {
   claim every entry in board.study.entries {
     if entry.lane is none { lists_stray(result, entry) }
@@ -219,6 +234,18 @@ pub fn doubts(board: Board) -> List<Block> {
 
   if blocks.size == 1 {
     blocks.extend([:gap, :paragraph("There are no strays and no clashes.")])
+  }
+
+  blocks + close_doubts(board)
+}
+
+fn close_doubts(board: Board) -> List<Block> {
+  if board.lanes.all(lane => lane.close_pairs.is_empty()) { return [] }
+  var blocks: List<Block> = [:gap, :heading("Close baptisms"), :gap, :paragraph(close_caution)]
+  for index, lane in board.lanes {
+    if lane.close_pairs.is_empty() { continue }
+    blocks.extend([:gap, :paragraph("In {wording.lane_name(board.study, index)}:")])
+    blocks.append(close_items(lane))
   }
 
   blocks

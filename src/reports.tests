@@ -1,4 +1,5 @@
-import ./helpers { Choice, Sketch, opponents, record, three_men, two_men }
+import ./example
+import ./helpers { Choice, Sketch, opponents, record, three_men, two_marys, two_men }
 import ./studies { Study }
 
 test "a story gives the birth, each event and its source" {
@@ -121,6 +122,41 @@ test "a story with a clash says so" {
   expect story.contains("No date of birth suits") and story.contains("can't all describe one life")
   expect story.contains("#2 (1851 census) and #3 (1851 census)")
     and story.contains("No records are in this lane")
+}
+
+test "a close pair is in its own lane's story, and under its own heading in the doubts" {
+  var study = two_marys(record(:child, "29 Jun 1846", spouse: "Mary"))
+  unmoved = Board.new(study)
+  expect not to_text(life_stories(unmoved) + doubts(unmoved)).contains("Close baptisms")
+
+  study.move(6, 0)
+  board = Board.new(study)
+  story = to_text(life_story(board, 0))
+  expect story.contains("Born between 31 March 1800 [#3] and 3 February 1803 [#1]")
+  expect story.contains("late.\n    #2 (2 November 1845) and #6 (29 June 1846)\n\nSources")
+  expect not to_text(life_story(board, 1)).contains("Close baptisms")
+  expect to_text(doubts(board)).ends_with("""
+    There are no strays and no clashes.
+
+    Close baptisms
+    ==============
+
+    Children who were baptised 1 to 239 days apart often had two fathers, but one
+    may have been baptised late.
+
+    In Lane 1:
+        #2 (2 November 1845) and #6 (29 June 1846)
+
+    """)
+}
+
+test "a pair that clashes is listed as close too" {
+  board = Board.new(example.four_john_hales())
+  pair = Block.item("#42 (1 April 1855) and #43 (17 June 1855)")
+  expect life_story(board, 2).has(pair)
+  expect doubts(board).last_items(2) == [Block.paragraph("In Lane 3 (smith):"), pair]
+  expect to_text(doubts(board))
+    .contains("#42 (1855 child's baptism) and #43 (1855 child's baptism)")
 }
 
 test "the doubts say where each stray could go, and why not elsewhere" {

@@ -25,6 +25,9 @@ pub fn mention(entry: Entry) -> Text {
   "#{entry.number} ({entry.record.date.year} {entry.record.kind.noun})"
 }
 
+// As in "#12 (2 November 1845)".
+pub fn dated(entry: Entry) -> Text { "#{entry.number} ({entry.record.date})" }
+
 pub fn stated_age(record: Record) -> Text {
   match record.age {
     none => ""
