@@ -6,6 +6,7 @@ import ./clashes { Clash, Reason }
 import ./close_baptisms { Pair }
 import ./hint_rules
 import ./records { Record }
+import ./scores { Offer }
 import ./studies { Entry, Study }
 
 pub type Lane {
@@ -111,6 +112,36 @@ pub fn Board.suggestions(self, stray: Record) -> List<Size> {
   }
 
   suggested
+}
+
+// The same lanes, each with what the stray earns or loses there.
+pub fn Board.offers(self, stray: Record) -> List<Offer> {
+  claim result.map(offer => offer.lane) == @suggestions(stray)
+  claim every offer in result {
+    offer.lane < @lanes.size
+      and hint_rules.are_all_points(offer.points, stray, @lanes[offer.lane].entries, @study.name)
+      and offer.score() == @score(stray, offer.lane)
+  }
+
+  @suggestions(stray)
+    .map(lane => Offer { lane, points: scores.points_in(@lanes[lane].entries, stray, @study.name) })
+}
+
+pub spec fn Board.score(self, stray: Record, index: Size) -> Int {
+  hint_rules.score(stray, @lanes[index].entries, @study.name)
+}
+
+// A lane is likeliest exactly when the stray fits it and another, and scores at least 1 there and
+// more than in every other lane that it fits.
+pub proof fn likeliest_exactly_when_ahead(board: Board, stray: Record, index: Size) {
+  spec fitting = board.suggestions(stray)
+  claim (scores.likeliest(board.offers(stray)) == index)
+    == (fitting.has(index)
+      and fitting.size > 1
+      and board.score(stray, index) >= 1
+      and every other in fitting {
+        other == index or board.score(stray, other) < board.score(stray, index)
+      })
 }
 
 // A record in a lane that contradicts the one in question.

@@ -46,15 +46,46 @@ pub fn Sketch.to_record(self) -> Record {
 }
 
 // A study of three lanes. Each record goes to the lane with that number, or for 0 to the strays.
-pub fn three_men(placed: [(Sketch, Choice)]) -> Study {
+fn three_lanes(placed: [(Record, Choice)]) -> Study {
   var study = Study.new("John Hale")
   for _ in 0..3 { study.add_lane("") }
-  for (sketch, choice) in placed {
-    number = study.add(sketch.to_record())
+  for (member, choice) in placed {
+    number = study.add(member)
     study.move(number, Size.of(choice - 1))
   }
 
   study
+}
+
+pub fn three_men(placed: [(Sketch, Choice)]) -> Study {
+  three_lanes(placed.map(((sketch, choice)) => (sketch.to_record(), choice)))
+}
+
+// A record that seldom clashes, and often earns or loses a point.
+pub data Traces {
+  kind: Choice,
+  date: Choice,
+  father: Choice,
+  mother: Choice,
+  spouse: Choice,
+  trade: Choice,
+  children: Choice,
+}
+
+pub fn Traces.to_record(self) -> Record {
+  record(
+    [Kind.child, :child, :census, :remarriage][@kind],
+    ["29 Jun 1846", "2 Nov 1845", "1846", "1841"][@date],
+    spouse: ["", "?", "Mary Hale", "Mary Webb"][@spouse],
+    father: ["", "? Hale", "Thomas", "Hale, Thomas"][@father],
+    mother: ["", "Mrs Hale", "Sarah", "Sarah Cole"][@mother],
+    trade: ["?", "weaver", "Farmer", "farmer of 60 acres"][@trade],
+    children: ["", "James Hale", "?, Jane", "James,Jane"][@children],
+  )
+}
+
+pub fn three_families(placed: [(Traces, Choice)]) -> Study {
+  three_lanes(placed.map(((traces, choice)) => (traces.to_record(), choice)))
 }
 
 // The numbers of the other records in this lane that clash with this one. It doesn't use a Board.

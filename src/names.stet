@@ -50,6 +50,26 @@ pub fn people_agree(a: Str, b: Str, shared_name: Str) -> Bool {
   one_includes_the_other(telling_words(a, surname), telling_words(b, surname))
 }
 
+// A name or a trade with no words agrees with any, so its agreeing shows nothing.
+fn match_in_words(a: [Text], b: [Text]) -> Bool {
+  not a.is_empty() and not b.is_empty() and one_includes_the_other(a, b)
+}
+
+// Whether two names agree, though neither would agree with just anyone.
+pub fn people_match(a: Str, b: Str, shared_name: Str) -> Bool {
+  if a.is_empty() or b.is_empty() { return false }
+  surname = words(shared_name).last() else ""
+  match_in_words(telling_words(a, surname), telling_words(b, surname))
+}
+
+pub fn share_a_child(a: Str, b: Str, shared_name: Str) -> Bool {
+  a.split(',').any(child => b.split(',').any(other => people_match(child, other, shared_name)))
+}
+
+pub fn trades_match(a: Str, b: Str) -> Bool {
+  not a.is_empty() and not b.is_empty() and match_in_words(words(a), words(b))
+}
+
 // Places are compared by the parts between commas, since Great Ashby isn't Ashby.
 fn place_parts(place: Str) -> List<Text> {
   place.split(',').map(part => words(part).join(" ")).filter(part => not part.is_empty())

@@ -71,6 +71,10 @@ test "titles, question marks and commas count as the rules say, in any order" {
     for other in others {
       expect people_agree(name, Style.plain.write(other, " "), "John Hale")
         == either_has_all(meant(pieces[..size]), other)
+      is_match =
+        not meant(pieces[..size]).is_empty() and either_has_all(meant(pieces[..size]), other)
+      expect people_match(name, Style.plain.write(other, " "), "John Hale") == is_match
+      expect people_match(Style.plain.write(other, " "), name, "John Hale") == is_match
     }
   }
 }
@@ -118,4 +122,35 @@ test "the shared surname alone is a forename, but not after a title" {
   expect people_agree("Thomas, Thomas", "Thomas Cole", "Mary Thomas")
   expect not people_agree("Thomas, Thomas", "William Cole", "Mary Thomas")
   expect people_agree("Mr Thomas", "William Cole", "Mary Thomas")
+}
+
+test "a name that agrees with anyone matches nobody, not even itself" {
+  vague = each("", "?", "Mrs Hale", "? Hale", "-")
+  other = each(vague, "Mary Hale")
+  expect people_agree(vague, other, "John Hale") and not people_match(vague, other, "John Hale")
+  expect not share_a_child("{vague},Ann", "Jo,{other}", "John Hale")
+}
+
+test "each child between the commas is compared as a spouse is" {
+  expect share_a_child("James, Jane Hale", each("jane", "Ann,Jane Mary", ",James,"), "John Hale")
+  expect not share_a_child("James Henry, Jane Ann", each("Henry Jane", "Jo Hale", ""), "John Hale")
+}
+
+// NOTES.md asks the owner about this.
+test "under Children, a comma after the shared surname still parts two children" {
+  expect share_a_child("Thomas, Jane", each("Thomas", "Jane"), "Mary Thomas")
+}
+
+test "trades match when one has all the words of the other, and each has some" (
+  a: Words,
+  b: Words,
+  styles: (Style, Style),
+) {
+  expect trades_match(styles.0.write(a, " "), styles.1.write(b, " "))
+    == (not a.is_empty() and not b.is_empty() and either_has_all(a, b))
+}
+
+test "a smith isn't a blacksmith" {
+  expect trades_match("farmer of 60 acres", each("Farmer", "farmer."))
+  expect not trades_match("smith", "blacksmith") and not trades_match("?", each("?", "smith"))
 }
