@@ -25,6 +25,13 @@ A full-screen terminal program for sorting old records among ancestors who share
 | `s`, `d` | Read the life stories, or the records in doubt |
 | `t`, `u`, `?`, `q` | Change the shared name, undo, get help, quit |
 
+| Mark | What it means |
+|-|-|
+| `→1,3`, `many`, `none` | The stray fits these lanes, four or more, or none |
+| `~2` | The stray fits several lanes, and lane 2 is the likeliest |
+| `!` | The record clashes with another in its lane |
+| `?` | The child's baptism is close to another in its lane |
+
 `u` asks before it takes back the adding or the correcting of a record, since there's no redo. Esc asks before it drops a form that you've changed. At every question, press Ctrl-Y to go ahead, or Esc to keep your work.
 
 Every change is saved at once. The folder holds `records.json`, which is your work, `life-stories.txt`, with a sourced story for each lane, and `in-doubt.txt`. The last two are rewritten each time, so copy them before you edit them. If something else changes `records.json` while the program is open, it says NOT SAVED and leaves that file alone. Move the file aside to keep what's on the screen, or quit and start again to use the file.
@@ -52,6 +59,19 @@ When spouses, parents or children are compared, "Hale, Mary" counts as "Mary Hal
 ## Close baptisms
 
 Two children's baptisms are close if they're 1 to 239 days apart, whichever days their dates mean. That often means two fathers, but a child may be baptised late, so it's a caution and no clash. In a lane, both rows get `?`, unless they have `!`. The pair is listed in that lane's story, and under its own heading in the doubts.
+
+## The likeliest lane
+
+A stray scores in each lane that it fits:
+
+- It gains a point for each of father, mother, spouse, trade and a child that agrees with some record in the lane. That's five at most, however many records agree.
+- Trades agree if one has all the words of the other, ignoring case and punctuation. So "Farmer" agrees with "farmer of 60 acres", but "smith" isn't "blacksmith".
+- Whatever agrees with anything, such as a blank, `?` or "Mrs Hale", earns nothing. Nor does a child's name on two children's baptisms, since names were reused.
+- It loses a point if it would be close to any baptism in the lane.
+
+If it fits several lanes, and one scores at least 1 and more than each of the others, that one is likeliest. **That's a hint, and it can be wrong.** The other lanes are still offered, and nothing moves by itself.
+
+Under the board, after Enter and in the doubts, each fitting lane cites the lowest-numbered record for each point: `spouse #2, trade #3, close to #2`. If there's no room for every lane under the board, press Enter.
 
 ## Limits
 

@@ -7,6 +7,7 @@ import ./boards { Board, Lane }
 import ./close_baptisms
 import ./hint_rules
 import ./records { Record }
+import ./scores { Offer }
 import ./studies { Entry }
 import ./styles
 import ./wording { labeled }
@@ -108,14 +109,14 @@ fn record_row(board: Board, lane: Size?, position: Size, width: Int) {
     }
   }
 
-  // A stray's row is given the lanes that are suggested for it.
+  // A stray's row is given the lanes that are suggested for it, with their points.
   claim if lane is none { stray_row called }
-  claim before stray_row(record, suggestions) {
-    record == board.strays[position].record and suggestions == board.suggestions(record)
+  claim before stray_row(record, offers) {
+    record == board.strays[position].record and offers == board.offers(record)
   }
 
   record = board.column(lane)[position].record
-  index = lane else return stray_row(record, board.suggestions(record), width)
+  index = lane else return stray_row(record, board.offers(record), width)
   proof boards.flagged_exactly_when_opposed(board, index, position)
   (mark, style) = if board.lanes[index].is_flagged(position) {
     ("!", styles.bad)
@@ -128,11 +129,12 @@ fn record_row(board: Board, lane: Size?, position: Size, width: Int) {
   ui.label("{mark}{summary(record, width - 1)}", style: style, width: :fill)
 }
 
-fn stray_row(record: Record, suggestions: [Size], width: Int) {
-  (mark, style) = match suggestions.size {
+fn stray_row(record: Record, offers: [Offer], width: Int) {
+  (mark, style) = match offers.size {
     0 => (Text("none"), styles.bad)
-    1 => ("→{suggestions[0] + 1}", styles.good)
-    2..=3 => ("→{suggestions.map(index => "{index + 1}").join(",")}", styles.unsure)
+    1 => ("→{offers[0].lane + 1}", styles.good)
+    _ if scores.likeliest(offers) is some(index) => ("~{index + 1}", styles.unsure)
+    2..=3 => ("→{offers.map(offer => "{offer.lane + 1}").join(",")}", styles.unsure)
     else => (Text("many"), styles.unsure)
   }
 
@@ -162,7 +164,7 @@ pub fn record_details(entry: Entry) {
 }
 
 // A placed record is judged against its own lane, and a stray against each, with those that it fits
-// first.
+// first, and the likeliest before them.
 pub fn details(board: Board, entry: Entry) {
   // A record is never said to fit a lane that it clashes with.
   claim before wording.fit(_, _, index) { not board.is_opposed(entry, index) }
@@ -190,8 +192,13 @@ pub fn details(board: Board, entry: Entry) {
     return
   }
 
-  for index in board.suggestions(entry.record) {
-    ui.label("✓ {index + 1} {wording.fit(board, entry.record, index)}", style: styles.good)
+  offers = board.offers(entry.record)
+  likeliest = scores.likeliest(offers)
+  for offer in offers.sorted_by(offer => offer.lane != likeliest) {
+    ui.text(
+      "✓ {offer.lane + 1} {wording.case_for(board, entry.record, offer.lane, offers)}",
+      style: styles.good,
+    )
   }
 
   for index in 0..board.lanes.size {

@@ -1,7 +1,10 @@
 // These read the marks off a drawn screen, and compare them with the proved rules.
 import ./births
 import ./example
-import ./helpers { Choice, Sketch, forty_children, opponents, record, three_men, two_marys }
+import ./helpers {
+  Choice, Sketch, Traces, forty_children, opponents, record, three_families, three_men, two_marys,
+}
+import ./reports
 import ./studies { Study }
 import ./view
 
@@ -62,8 +65,18 @@ test "every lane shows its own records, flags and birth, and every stray its sug
   expect shown[2..].count(row => not row.is_empty()) == strays.size
   for row, stray in strays {
     fitting = [1, 2, 3].filter(number => opponents(study, stray, number - 1).is_empty())
+
+    // Only its spouse can earn a sketch a point, and a name's first word tells them apart.
+    wife = stray.record.spouse.cut(' ').0
+    ahead = fitting.filter(
+      number => wife != ""
+        and study.entries_in(number - 1).any(member => member.record.spouse.starts_with(wife))
+    )
+
     mark: Text = if fitting.is_empty() {
       "none"
+    } else if fitting.size > 1 and ahead is [likeliest] {
+      "~{likeliest}"
     } else {
       "→{fitting.map(number => "{number}").join(",")}"
     }
@@ -144,12 +157,22 @@ fn stray_mark(study: Study) -> Text {
 
 fn shown_after(keys: Str, study: Study) -> Text { screen_after(keys, study, (80, 24)).text() }
 
+// The lines under the board for the lanes that the stray fits.
+fn verdicts(study: Study) -> List<Text> {
+  screen_after("", study, (200, 24))
+    .text()
+    .lines()
+    .filter(line => line.starts_with("✓"))
+    .map(line => Text(line.trim_end()))
+}
+
 fn wedding(father: Str, mother: Str = "") -> Study {
   two_marys(record(:marriage, "1826", spouse: "Mary", father: father, mother: mother))
 }
 
 test "a marriage fits only the lanes that have its parents" {
   expect stray_mark(wedding("Thomas Hale")) == "→1"
+  expect verdicts(wedding("Thomas Hale")) == ["✓ 1 fits, born 1800–1803: father #1, spouse #2"]
   expect shown_after("", wedding("Thomas Hale"))
     .contains("✗ 2 has #4 (1804 baptism): father Thomas Hale against James")
   expect stray_mark(wedding("William")) == "none"
@@ -185,4 +208,109 @@ test "a clash's mark comes before a caution's, for each row by itself" {
   smith = column(screen_after("", example.four_john_hales(), (80, 40)), 3)
   expect smith.count(row => row.starts_with("!1855 chd")) == 2
   expect not smith.any(row => row.starts_with("?"))
+}
+
+fn baptism_of(children: Str, trade: Str, spouse: Str = "Mary") -> Study {
+  two_marys(record(:child, "16 Jan 1848", spouse: spouse, trade: trade, children: children))
+}
+
+test "a trade or a child makes a lane likeliest, unless the lanes are level" {
+  (children, trade, mark) = each(
+    ("", "", "→1,2"),
+    ("", "Farmer", "~2"),
+    ("", "smith", "→1,2"),
+    ("Lydia", "", "~2"),
+    ("Lydia", "weaver", "→1,2"),
+  )
+  expect stray_mark(baptism_of(children, trade)) == mark
+  expect shown_after("", baptism_of(children, trade)).contains("likeliest") == (mark == "~2")
+  expect stray_mark(baptism_of("Jane", "weaver", "Ann")) == "none"
+}
+
+test "the likeliest lane comes first, the other is still offered, and nothing moves" {
+  study = baptism_of("", "Farmer")
+  expect verdicts(study) == [
+    "✓ 2 (likeliest) fits, born 1801–1804: spouse #5, trade #5",
+    "✓ 1 fits, born 1800–1803: spouse #2",
+  ]
+
+  expect shown_after("", study).contains("1 to sort")
+  compared = shown_after("\r", study)
+  expect compared.contains("✓ Lane 2 (likeliest) fits, born 1801–1804: spouse #5, trade #5")
+  expect compared.contains("✓ Lane 1 fits, born 1800–1803: spouse #2")
+  expect shown_after("d", study).contains("Lane 2 is likeliest: spouse #5, trade #5")
+  expect shown_after("d", study).contains("Lane 1: spouse #2")
+}
+
+test "a child's name counts against a census, but not against another baptism" {
+  var study = baptism_of("James", "")
+  expect stray_mark(study) == "~1" and verdicts(study)[0].ends_with(": spouse #2, child #3")
+  study.delete(3)
+  expect stray_mark(study) == "→1,2"
+}
+
+test "a close baptism costs a point, only if it's close on every day that it may mean" {
+  close = two_marys(record(:child, each("29 Jun 1846", "May 1846"), spouse: "Mary"))
+  expect stray_mark(close) == "~2"
+  expect verdicts(close)[1] == "✓ 1 fits, born 1800–1803: spouse #2, close to #2"
+
+  date = each("30 Jun 1846", "Jun 1846", "1846", "2 Nov 1845")
+  apart = two_marys(record(:child, date, spouse: "Mary"))
+  expect stray_mark(apart) == "→1,2" and not shown_after("", apart).contains("close")
+  expect stray_mark(two_marys(record(:child, "29 Jun 1846", spouse: "Mrs Hale"))) == "→1,2"
+}
+
+test "a record that's in a lane isn't scored, so it never cites itself" {
+  compared = shown_after("{right}{down}\r", baptism_of("", ""))
+  expect compared.contains("✓ Lane 2 fits") and not compared.contains("spouse #")
+}
+
+test "a long list of points wraps, so all of it is shown at 80 columns" {
+  var study = two_marys(
+    record(:child, "May 1846", "43", "Mary", "Ashby", "Ashby", "Thomas", "Sarah", "weaver", "Jane")
+  )
+  study.add_lane("")
+  shown = shown_after(each("", "\r"), study).replace("│", "").words().list().join(" ")
+  expect shown.contains("father #1, mother #1, spouse #2, trade #2, child #3, close to #2")
+  expect shown.contains("3 is empty")
+}
+
+test "each of the example's strays has room for a verdict on all four lanes" {
+  shown = shown_after(down.repeat(each(0..12)), example.four_john_hales())
+  expect shown.count("✓ ") + shown.count("✗ ") == 4
+}
+
+test "the likeliest lane is marked in place of many, even if it's off the screen" {
+  var study = twelve_men(4)
+  study.correct(11, record(:baptism, "1800", father: "Thomas"))
+  study.correct(13, record(:burial, "1850", "40-70", father: "Thomas"))
+  expect stray_mark(study) == "~11" and verdicts(study)[0].starts_with("✓ 11 (likeliest) ")
+}
+
+test "the row, the verdicts and the doubts give the same points and the same likeliest lane" (
+  stray: Traces,
+  placed: List<(Traces, Choice)>,
+) {
+  var study = three_families(placed.first_items(8).filter(((_, choice)) => choice > 0))
+  _ = study.add(stray.to_record())
+  board = Board.new(study)
+  offers = board.offers(stray.to_record())
+  likeliest = scores.likeliest(offers)
+  (mark, below) = (stray_mark(study), verdicts(study))
+  compared = screen_after("\r", study, (80, 80)).text().replace("│", "").words().list().join(" ")
+  doubted = reports.doubts(board)
+
+  expect below.size == offers.size and mark.starts_with("~") == (likeliest is not none)
+  for offer in offers {
+    (number, cited) = (offer.lane + 1, wording.points(offer))
+    is_likeliest = likeliest == offer.lane
+    verdict = "{number} {if is_likeliest { "(likeliest) " } else { "" }}"
+      + wording.fit(board, stray.to_record(), offer.lane)
+      + labeled(": ", cited)
+    expect below.has("✓ {verdict}") and compared.contains("✓ Lane {verdict} ")
+    expect doubted.has(
+      :item("Lane {number}{if is_likeliest { " is likeliest" } else { "" }}: {cited}")
+    ) != cited.is_empty()
+    if is_likeliest { expect mark == "~{number}" and below[0] == "✓ {verdict}" }
+  }
 }

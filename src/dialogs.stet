@@ -5,6 +5,7 @@ import ./board_view
 import ./boards { Board }
 import ./records { Kind }
 import ./reports { Block }
+import ./scores { Offer }
 import ./studies { Entry }
 import ./styles
 import ./wording
@@ -201,15 +202,20 @@ fn comparison(edit app: App, entry: Entry, lane: Size) {
   ui.dialog("compare", "Whose record is this?", width: wide, height: :fill, () => {
     board_view.record_details(entry)
     ui.separator()
-    chosen =
-      ui.list("lanes", app.board.lanes.size, lane, index => verdict(app.board.value, entry, index))
+    offers: List<Offer> = if entry.lane is none { app.board.offers(entry.record) } else { [] }
+    chosen = ui.list(
+      "lanes",
+      app.board.lanes.size,
+      lane,
+      index => verdict(app.board.value, entry, index, offers),
+    )
     app.dialog = Dialog.compare(entry, chosen)
     if ui.is_pressed(:enter, help: "move it to this lane") { app.move_selected(chosen) }
     close_on_escape(edit app, "leave it")
   })
 }
 
-fn verdict(board: Board, entry: Entry, index: Size) {
+fn verdict(board: Board, entry: Entry, index: Size, offers: [Offer]) {
   // The record is said to fit exactly when nothing in the lane clashes with it.
   claim (wording.fit called) != board.is_opposed(entry, index)
 
@@ -217,7 +223,10 @@ fn verdict(board: Board, entry: Entry, index: Size) {
     + if entry.lane == index { ", where it is now," } else { "" }
   objections = board.objections(entry, index)
   if objections.is_empty() {
-    return ui.text("✓ {name} {wording.fit(board, entry.record, index)}", style: styles.good)
+    return ui.text(
+      "✓ {name} {wording.case_for(board, entry.record, index, offers)}",
+      style: styles.good,
+    )
   }
 
   ui.text("✗ {name} clashes:", style: styles.bad)

@@ -17,6 +17,7 @@ pub const page: List<Block> = [
   :heading("Marks"),
   :paragraph("""
     →1,3    This stray adds no contradiction to lane 1, or to lane 3.
+    ~2      It fits several lanes, and lane 2 is the likeliest.
     many    It fits four lanes or more.
     none    It fits no lane, so it may be about someone else.
     !       This record clashes with another in its lane.
@@ -25,6 +26,10 @@ pub const page: List<Block> = [
   :gap,
   :paragraph(
     "A row gives a record's year and kind, and then its age, spouse and place if there's room. The kinds are bap (baptism), mar (marriage), rem (remarriage), chd (a child's baptism), cen (census) and bur (burial)."
+  ),
+  :gap,
+  :paragraph(
+    "In each lane that it fits, a stray gains a point for each of father, mother, spouse, trade and a child that agrees with a record there. It loses one for a close baptism. The likeliest lane has at least 1, and more than any other. That's a hint, and can be wrong."
   ),
   :gap,
   :paragraph(

@@ -6,6 +6,7 @@ import ./boards { Board, Lane, Objection }
 import ./clashes { Clash, Criteria }
 import ./close_baptisms { most_days_apart }
 import ./records { Record, Years }
+import ./scores
 import ./studies { Entry }
 import ./wording { labeled }
 
@@ -254,13 +255,21 @@ fn close_doubts(board: Board) -> List<Block> {
 fn stray_doubt(board: Board, stray: Entry) -> List<Block> {
   claim lists_stray(result, stray)
 
-  names = board.suggestions(stray.record).map(index => wording.lane_name(board.study, index))
+  offers = board.offers(stray.record)
+  names = offers.map(offer => wording.lane_name(board.study, offer.lane))
   var blocks: List<Block> = [
     :gap,
     :paragraph(wording.facts(stray)),
     :item(wording.source_and_note(stray.record)),
     :item(if names.is_empty() { "Fits no lane." } else { "Could belong to {names.join(" or ")}." }),
   ]
+
+  likeliest = scores.likeliest(offers)
+  for offer in offers {
+    if offer.points.is_empty() { continue }
+    rank = if offer.lane == likeliest { " is likeliest" } else { "" }
+    blocks.push(:item("Lane {offer.lane + 1}{rank}: {wording.points(offer)}"))
+  }
 
   for index in 0..board.lanes.size {
     against = board.objections(stray, index).first() else continue

@@ -161,7 +161,9 @@ test "a pair that clashes is listed as close too" {
 
 test "the doubts say where each stray could go, and why not elsewhere" {
   text = to_text(doubts(Board.new(two_men())))
-  expect text.contains("Could belong to Lane 2 (farmer).\n    Not lane 1, for #1 (1803 baptism)")
+  expect text.contains(
+    "Could belong to Lane 2 (farmer).\n    Lane 2: spouse #3\n    Not lane 1, for #1 (1803 baptism)"
+  )
   expect text.contains("Could belong to Lane 1 (weaver) or Lane 2 (farmer).")
     and text.contains("Fits no lane.")
   expect to_text(doubts(Board.new(Study.new("")))).contains("no strays and no clashes")

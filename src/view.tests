@@ -277,6 +277,12 @@ test "? lists the keys" {
   expect after("").screen.contains("? help  q quit") and after("?").screen.contains("u  undo")
 }
 
+test "help explains each mark" {
+  screen = after("?").screen
+  expect screen.contains("~2      It fits several lanes")
+    and screen.contains("?       This child's")
+}
+
 test "a long column says how much is hidden, and a notice doesn't hide the keys" {
   screen = after("+", example.four_john_hales()).screen
   expect screen.contains("and 3 more") and screen.contains("1834 rem Ann ")

@@ -3,6 +3,7 @@ import ./births { Range }
 import ./boards { Board, Objection }
 import ./clashes { Reason }
 import ./records { Record, Years }
+import ./scores { Offer }
 import ./studies { Entry, Study }
 
 // Returns nothing if the record leaves the value out.
@@ -66,6 +67,23 @@ pub fn fit(board: Board, record: Record, index: Size) -> Text {
   } else {
     "fits, and would narrow the birth to {after}"
   }
+}
+
+// As in "spouse #2, trade #3, close to #2".
+pub fn points(offer: Offer) -> Text {
+  offer.points.map(point => "{point.clue.label} #{point.number}").join(", ")
+}
+
+// As in "(likeliest) fits, born 1801–1804: spouse #5, trade #5". Only a stray has offers.
+pub fn case_for(board: Board, record: Record, index: Size, offers: [Offer]) -> Text {
+  cited = if offers.first_where(offer => offer.lane == index) is some(offer) {
+    points(offer)
+  } else {
+    ""
+  }
+
+  rank = if scores.likeliest(offers) == index { "(likeliest) " } else { "" }
+  "{rank}{fit(board, record, index)}{labeled(": ", cited)}"
 }
 
 // As in "#12 (1851 census): counted twice in 1851".
