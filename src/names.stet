@@ -63,7 +63,13 @@ pub fn people_match(a: Str, b: Str, shared_name: Str) -> Bool {
 }
 
 pub fn share_a_child(a: Str, b: Str, shared_name: Str) -> Bool {
-  a.split(',').any(child => b.split(',').any(other => people_match(child, other, shared_name)))
+  if a.is_empty() or b.is_empty() { return false }
+  surname = words(shared_name).last() else ""
+  others = b.split(',').map(child => telling_words(child, surname))
+  a.split(',').any(child => {
+    told = telling_words(child, surname)
+    others.any(other => match_in_words(told, other))
+  })
 }
 
 pub fn trades_match(a: Str, b: Str) -> Bool {
