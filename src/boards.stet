@@ -61,8 +61,16 @@ pub fn Lane.is_flagged(self, position: Size) -> Bool {
 }
 
 pub fn Lane.has_caution(self, position: Size) -> Bool {
-  claim if position < @records.size {
-    result == any other in @records { hint_rules.are_close(other, @records[position]) }
+  require position < @records.size
+
+  claim result == any other in @records { hint_rules.are_close(other, @records[position]) }
+
+  prove every other, record in @records {
+    hint_rules.are_close(record, @records[position])
+      == (@close_pairs.has(Pair { first: other, second: position })
+        or @close_pairs.has(Pair { first: position, second: other }))
+  } by {
+    hint_rules.closeness_is_between_two(@records[other], @records[position])
   }
 
   @close_pairs.any(pair => pair.first == position or pair.second == position)
@@ -99,6 +107,10 @@ pub fn Board.column(self, lane: Size?) -> [Entry] {
 // The lanes to suggest for a stray.
 pub fn Board.suggestions(self, stray: Record) -> List<Size> {
   claim every index in result { index < @lanes.size }
+  claim every j in 0..result.size {
+    every i in 0..j { result[i] < result[j] }
+  }
+
   claim every index, lane in @lanes {
     result.has(index) == every member in lane.records {
       not clash_rules.clash(member, stray, lane.records, @study.criteria())
@@ -137,11 +149,18 @@ pub proof fn likeliest_exactly_when_ahead(board: Board, stray: Record, index: Si
   spec fitting = board.suggestions(stray)
   claim (scores.likeliest(board.offers(stray)) == index)
     == (fitting.has(index)
-      and fitting.size > 1
+      and (any other in fitting { other != index })
       and board.score(stray, index) >= 1
       and every other in fitting {
         other == index or board.score(stray, other) < board.score(stray, index)
       })
+
+  spec offers = board.offers(stray)
+  prove every i, offer in offers {
+    offer.lane == fitting[i] and offer.score() == board.score(stray, fitting[i])
+  }
+
+  prove if fitting.size > 1 { fitting[0] != fitting[1] }
 }
 
 // A record in a lane that contradicts the one in question.

@@ -22,6 +22,10 @@ fn is_soon_after(later: Date, earlier: Date) -> Bool {
     and later.last_day().serial() - earlier.first_day().serial() <= most_days_apart
 }
 
+spec fn is_covered(found: [Pair], first: Size, second: Size, lane: [Record]) -> Bool {
+  if hint_rules.are_close(lane[first], lane[second]) { found.has(Pair { first, second }) }
+}
+
 // Whether these are all of the lane's close pairs, and no others.
 pub spec fn are_all(found: [Pair], lane: [Record]) -> Bool {
   (every pair in found {
@@ -29,9 +33,7 @@ pub spec fn are_all(found: [Pair], lane: [Record]) -> Bool {
       and hint_rules.are_close(lane[pair.first], lane[pair.second])
   })
     and every second in 0..lane.size {
-      every first in 0..second {
-        if hint_rules.are_close(lane[first], lane[second]) { found.has(Pair { first, second }) }
-      }
+      every first in 0..second { is_covered(found, first, second, lane) }
     }
 }
 
@@ -40,7 +42,13 @@ pub fn in_lane(lane: [Record]) -> List<Pair> {
 
   var found = List<Pair>()
   for second in 0..lane.size {
+    invariant every j in 0..second {
+      every i in 0..j { is_covered(found, i, j, lane) }
+    }
+
     for first in 0..second {
+      invariant every i in 0..first { is_covered(found, i, second, lane) }
+
       if are_close(lane[first], lane[second]) { found.push(Pair { first, second }) }
     }
   }

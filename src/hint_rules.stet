@@ -20,6 +20,12 @@ pub spec fn are_close(a: Record, b: Record) -> Bool {
   }
 }
 
+pub proof fn closeness_is_between_two(a: Record, b: Record) {
+  claim are_close(a, b) == are_close(b, a) and not are_close(a, a)
+
+  prove a.date.covers(a.date.first_day())
+}
+
 // Whether this record earns the stray that point, or for `:close` loses it.
 pub spec fn counts(clue: Clue, stray: Record, member: Record, shared_name: Str) -> Bool {
   opaque
