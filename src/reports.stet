@@ -220,9 +220,14 @@ pub fn doubts(board: Board) -> List<Block> {
   claim every lane in board.lanes { lists_clashes(result, lane) }
 
   var blocks: List<Block> = [:heading("Records still in doubt{labeled(": ", board.study.name)}")]
-  for stray in board.strays { blocks.append(stray_doubt(board, stray)) }
+  for row, stray in board.strays {
+    invariant every listed in board.strays[..row] { lists_stray(blocks, listed) }
+
+    blocks.append(stray_doubt(board, stray))
+  }
 
   for index, lane in board.lanes {
+    invariant every stray in board.strays { lists_stray(blocks, stray) }
     invariant every listed in board.lanes[..index] { lists_clashes(blocks, listed) }
 
     if lane.clashes.is_empty() { continue }
@@ -237,7 +242,9 @@ pub fn doubts(board: Board) -> List<Block> {
     blocks.extend([:gap, :paragraph("There are no strays and no clashes.")])
   }
 
-  blocks + close_doubts(board)
+  blocks.append(close_doubts(board))
+  prove every stray in board.strays { lists_stray(blocks, stray) }
+  blocks
 }
 
 fn close_doubts(board: Board) -> List<Block> {
