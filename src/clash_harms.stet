@@ -98,18 +98,9 @@ pub proof fn a_trade_changes_no_clash_between_others(
   spec untraded = lane.map(record => Record { ..record, trade: "" })
   claim contradict(a, b, untraded, criteria) == contradict(a, b, lane, criteria)
 
-  prove every i, record in lane {
-    clash_rules.explains_new_spouse(untraded[i], a, b, criteria)
-        == clash_rules.explains_new_spouse(record, a, b, criteria)
-      and clash_rules.explains_new_spouse(untraded[i], b, a, criteria)
-        == clash_rules.explains_new_spouse(record, b, a, criteria)
-  }
-
   prove every reason: Reason {
     clash_rules.holds(reason, a, b, untraded, criteria)
       == clash_rules.holds(reason, a, b, lane, criteria)
-  } by {
-    cases reason
   }
 }
 
