@@ -18,8 +18,24 @@ from pathlib import Path
 RECORDS, LANES = map(int, sys.argv[1:] or (1000, 40))
 
 
+def family_baptism(number, trade):
+    return {
+        "kind": "child",
+        "date": {"year": 1840 + number % 7, "month": 1 + number % 12},
+        "spouse": "Mary",
+        "father": "Thomas Hale",
+        "mother": "Sarah",
+        "trade": trade,
+        "children": f"Child {number}",
+        "source": f"register page {number}",
+    }
+
+
 def entry(number):
-    """Every fourth record is a stray, and the rest are dealt out with no regard for clashes."""
+    """Every fourth record is a stray, and the rest are dealt out with no regard for clashes.
+
+    The first two lanes are families that differ by trade, and some strays fit both.
+    """
     record = {
         "kind": ["census", "child", "marriage", "remarriage", "child", "baptism", "burial"][number % 7],
         "date": {"year": 1800 + number % 97},
@@ -27,7 +43,10 @@ def entry(number):
         "spouse": ["Mary Cole", "Ann", "Mary"][number % 3],
         "source": f"register page {number}",
     }
-    return {"number": number, "lane": number // 4 % LANES if number % 4 else None, "record": record}
+    lane = number // 4 % LANES if number % 4 else None
+    if lane in (0, 1) or number % 40 == 0:
+        record = family_baptism(number, "farmer" if lane == 1 else "weaver")
+    return {"number": number, "lane": lane, "record": record}
 
 
 def press(terminal, keys, expected):
@@ -74,3 +93,7 @@ for each in saved:
     source = each["record"]["source"] + "\n"
     assert (source in stories) == ("lane" in each)
     assert (source in doubts) == ("lane" not in each)
+
+if RECORDS >= 1000 and LANES > 1:
+    assert "Close baptisms" in stories and "Close baptisms" in doubts
+    assert "Lane 1 is likeliest: father #1, mother #1, spouse #1, trade #1" in doubts
