@@ -36,7 +36,9 @@ A full-screen terminal program for sorting old records among ancestors who share
 
 Every change is saved at once. The folder holds `records.json`, which is your work, `life-stories.txt`, with a sourced story for each lane, and `in-doubt.txt`. The last two are rewritten each time, so copy them before you edit them. If something else changes `records.json` while the program is open, it says NOT SAVED and leaves that file alone. Move the file aside to keep what's on the screen, or quit and start again to use the file.
 
-A change takes about 0.01 s with sixty records, half a second with a thousand, and six seconds with five thousand.
+A change takes about 0.01 s with sixty records, half a second with a thousand, and six to ten seconds with five thousand. It can take four times as long if every line is filled in and most strays fit most lanes.
+
+A study that was saved before records had Father, Mother, Trade and Children opens as it was, with those lines blank. Its notes aren't searched.
 
 ## What gets flagged
 
@@ -54,7 +56,7 @@ Two records in one lane clash if they have:
 
 Father and Mother are the person's own parents, even on a child's baptism. Trades and children never clash, but anything under Children shows a parent.
 
-When spouses, parents or children are compared, "Hale, Mary" counts as "Mary Hale" in a study of John Hale. Mr, Mrs and a final shared surname are ignored, so "Mary Hale" agrees with "Mary Cole", and "Mrs Hale" with anyone.
+When spouses or parents are compared, "Hale, Mary" counts as "Mary Hale" in a study of John Hale. Mr, Mrs and a final shared surname are ignored, so "Mary Hale" agrees with "Mary Cole", and "Mrs Hale" with anyone. Children's names are compared in the same way, except that a comma always comes between two children.
 
 ## Close baptisms
 
@@ -97,12 +99,15 @@ Each proof is for every input, provided that the program doesn't crash or run ou
 | Lanes | No record is in two lanes, or both in a lane and among the strays. | That they're in order of date. |
 | Births | A lane's birth range holds exactly the days that every one of its records allows at your tolerance. What a number, a band, `full`, `minor` and no age allow is each proved separately. Raising the tolerance never rules a day out. | Reading typed dates and ages, and the lengths of the months. |
 | Limits | No birth range makes a spouse or a parent younger than 12 on a record's date, unless that record states a number or a band. Nor does one make anyone older than 110, with the same exception, where an infant's baptism states 0. A vague date has the benefit of the doubt. | |
-| Clashes | A lane's clashes are exactly the pairs that "What gets flagged" describes, and each is given exactly the reasons that apply. A lane with no clash has a possible birthday. A vaguer date on one of two records, or more tolerance, never makes them clash. | Whether two spouses' names, or two places, agree. The proofs take that answer as given. |
+| Clashes | A lane's clashes are exactly the pairs that "What gets flagged" describes, and each is given exactly the reasons that apply. A lane with no clash has a possible birthday. A vaguer date on one of two records, or more tolerance, never makes them clash. | Whether two spouses' or parents' names, or two places, agree. The proofs take that answer as given. |
 | Suggestions | A stray is suggested for a lane exactly when it won't be flagged once it's moved there. Moving it makes no new clash between the others, and a suggested one never takes away a lane's last possible birthday. Its age and each other record's suit one birthday, on days in a possible order. | |
-| The screen | A record's row is given a `!` exactly when it clashes with another in its lane. The lists behind the flags, the suggestions and the reasons against a record all agree. | Which rows are drawn and where, the birth years, a stray's `→`, the `✓` and `✗` lines, and all wording. |
+| Trades | No trade changes what births a record allows, or whether two records clash. So none changes which lanes a stray fits. | |
+| Close baptisms | A lane's close pairs are exactly those that "Close baptisms" describes. Birth ranges, clashes and suggestions are exactly as above, where being close plays no part. Two close baptisms that state no age, and differ only by date, never clash. | The lengths of the months, and that each pair is listed in its story and in the doubts. |
+| Likeliest lane | A lane is found likeliest exactly when the stray fits it and another, and scores at least 1 there and more than in each other lane that it fits. Every point is found, and cites the lowest-numbered record in that lane that earns or loses it. | Whether two names, trades or lists of children agree enough to earn a point. The proofs take that answer as given. That the `~`, the word "likeliest" and the points are shown for the right lanes. |
+| The screen | A record's row is given a `!` exactly when it clashes with another in its lane, and otherwise a `?` exactly when it's close to one. The lists behind the flags, the suggestions and the reasons against a record all agree. | Which rows are drawn and where, the birth years, a stray's `→`, the `✓` and `✗` lines, and all wording. |
 | Your work | Saving the form, deleting and moving change just the one record, as asked. No other command but undo loses or alters a record, and no single key on the board does. Each change can be undone, latest first, back to the start of the run. | Which key gives which command, that it acts on the highlighted record, and that the form's fields get into the record as typed. That Esc asks before dropping a changed form, and which keys answer a question. |
 | Stories | Each record in a lane is cited in a paragraph of that lane's story, which gives its whole source. Nothing in another lane or among the strays affects a story. | What each paragraph says, and its wrapping on the screen and in the file. |
 | Doubts | Every stray is listed with its source, and every clashing pair by its numbers. | That nothing else is listed, the lanes offered, and the wrapping. |
-| Saving | Every change or undo is marked to be saved, and counts as saved only once the records, and then the whole of both reports, have been written. | That the save is made at once, to the right files, and reads back the same. It's tried with a full disk, a power cut, a second window and a file that's replaced while in use. |
+| Saving | Every change or undo is marked to be saved, and counts as saved only once the records, and then the whole of both reports, have been written. | That the save is made at once, to the right files, and reads back the same, and that an older study opens as it was. It's tried with a full disk, a power cut, a second window and a file that's replaced while in use. |
 
 Checked at each start: a damaged `records.json`, such as one that lists a record's number twice, is refused and left as it is.
