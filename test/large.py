@@ -34,7 +34,7 @@ def family_baptism(number, trade):
 def entry(number):
     """Every fourth record is a stray, and the rest are dealt out with no regard for clashes.
 
-    The first two lanes are families that differ by trade, and some strays fit both.
+    Lanes 2 and 3 are families that differ by trade, and some strays fit both.
     """
     record = {
         "kind": ["census", "child", "marriage", "remarriage", "child", "baptism", "burial"][number % 7],
@@ -44,8 +44,8 @@ def entry(number):
         "source": f"register page {number}",
     }
     lane = number // 4 % LANES if number % 4 else None
-    if lane in (0, 1) or number % 40 == 0:
-        record = family_baptism(number, "farmer" if lane == 1 else "weaver")
+    if lane in (1, 2) or number % 40 == 0:
+        record = family_baptism(number, "farmer" if lane == 2 else "weaver")
     return {"number": number, "lane": lane, "record": record}
 
 
@@ -94,6 +94,6 @@ for each in saved:
     assert (source in stories) == ("lane" in each)
     assert (source in doubts) == ("lane" not in each)
 
-if RECORDS >= 1000 and LANES > 1:
+if RECORDS >= 1000 and LANES > 2:
     assert "Close baptisms" in stories and "Close baptisms" in doubts
-    assert "Lane 1 is likeliest: father #1, mother #1, spouse #1, trade #1" in doubts
+    assert "Lane 2 is likeliest: father #5, mother #5, spouse #5, trade #5" in doubts
