@@ -1,13 +1,12 @@
 # Notes
 
 ## Open questions
-1. **Is "Hale, Mary" under Children one child or two?** It's two, Hale and Mary, since commas come between children and a surname may also be a forename. So it earns a point against "Hale, Jane", for Hale. The other choice is to turn it round as a spouse's name is, which would make "Thomas, Jane" one child in a study of Mary Thomas.
-2. **Should Enter start at the likeliest lane?** It still starts at the first lane that fits, so Enter twice on a `~2` stray can move it to lane 1.
+1. **What should `>` do with two strays that each show `→2`, but clash with each other?** It goes down the column, as I would by hand. The upper one moves, and the other stays, since by rule 3 lane 2 is no longer suggested for it. The line under the board says so. But the upper one is only the earlier, and may be the wrong one. The other choices are to leave both, or to move both and flag them.
 
 ## Rules that must always hold
 1. A record belongs to at most one person.
 2. Each birth range is exactly the overlap allowed by that lane's records and my chosen tolerance.
-3. A stray is suggested for a lane only when it adds no contradiction.
+3. A stray is suggested for a lane only when it adds no contradiction. So `>` never adds one.
 4. Every clash of spouses, parents, places or dates in a lane is flagged.
 5. Nothing that I typed is lost or altered, unless I change or delete it myself.
 6. A life story tells every record in its lane and no other, each with its source, and every stray or clashing record is listed as in doubt.
@@ -18,6 +17,8 @@
 11. A lane is called likeliest only if the stray fits it and scores more there than in every other lane that it fits. Every record cited for a point is in that lane, and earns or loses that point.
 12. Trades and close baptisms never change a birth range, a clash or which lanes a stray fits.
 13. An older study keeps all its records, birth ranges, clashes and fitting lanes.
+14. `>` moves a stray only to the one lane that its row showed. It never moves a record that's already in a lane, and alters no record.
+15. One `u` takes back all that one `>` did, and nothing else.
 
 ## Other rules
 - A second spouse is a contradiction until the lane has a record entered as a *remarriage* to that spouse, dated between the two. So a widower whose second wedding was never found stays flagged.
@@ -43,6 +44,9 @@
 - Only strays are scored. An empty lane scores 0, and counts as one of the lanes that a stray fits. A stray that fits just one lane gives its points there, but that lane isn't called likeliest.
 - Two places agree if one has all the parts of the other, between commas, ignoring case and punctuation. A blank spouse or place agrees with anything, and another spelling doesn't.
 - Every stray fits an empty lane, and may fit a lane that already has clashes.
+- `>` goes by the marks as they were when it was pressed. A stray that it holds back for a clash still moves if a remarriage further down the column moves too, and explains that clash.
+- After `>`, the cursor stays on its record, or on the same row of the strays if that record has moved.
+- Enter starts at a placed record's own lane. For a stray it starts at the likeliest lane, or else at the first that fits, or else at lane 1.
 - A record keeps its number, and a deleted record's isn't reused. Lanes are numbered again when one is removed.
 - Undo goes back to the start of the run, and there's no redo. Before it takes back the adding or the correcting of a record, it shows that record and asks. Only Ctrl-Y and Esc answer. Undoing the adding of a record frees its number.
 - Esc is the only key that cancels a record, and a key pressed with Alt or Option isn't taken for it. It asks first if the form differs at all from how it opened, even by its kind or a space. Only Ctrl-Y and Esc answer, and Esc goes back to the same place in the form. Keys that edit a line, such as Backspace and Ctrl-U, don't ask.
