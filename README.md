@@ -56,7 +56,7 @@ Two records in one lane clash if they have:
 
 Father and Mother are the person's own parents, even on a child's baptism. Trades and children never clash, but anything under Children shows a parent.
 
-When spouses or parents are compared, "Hale, Mary" counts as "Mary Hale" in a study of John Hale. Mr, Mrs and a final shared surname are ignored, so "Mary Hale" agrees with "Mary Cole", and "Mrs Hale" with anyone. Children's names are compared in the same way, except that a comma always comes between two children.
+When spouses or parents are compared, "Hale, Mary" counts as "Mary Hale" in a study of John Hale. Mr, Mrs and a final shared surname are ignored, so "Mary Hale" agrees with "Mary Cole", and "Mrs Hale" with anyone. Children's names are compared in the same way, except that a comma always comes between two children. So under Children, type "Mary Hale". "Hale, Mary" is two children there, and a surname left by itself can earn a false point, as it would against "Hale, Jane".
 
 ## Close baptisms
 

@@ -136,9 +136,10 @@ test "each child between the commas is compared as a spouse is" {
   expect not share_a_child("James Henry, Jane Ann", each("Henry Jane", "Jo Hale", ""), "John Hale")
 }
 
-// NOTES.md asks the owner about this.
 test "under Children, a comma after the shared surname still parts two children" {
   expect share_a_child("Thomas, Jane", each("Thomas", "Jane"), "Mary Thomas")
+  expect share_a_child("Hale, Mary", "Hale, Jane", "John Hale")
+  expect not share_a_child("Mary Hale", "Jane Hale", "John Hale")
 }
 
 test "trades match when one has all the words of the other, and each has some" (
