@@ -71,7 +71,7 @@ A stray scores in each lane that it fits:
 - Whatever agrees with anything, such as a blank, `?` or "Mrs Hale", earns nothing. Nor does a child's name on two children's baptisms, since names were reused.
 - It loses a point if it would be close to any baptism in the lane.
 
-If it fits several lanes, and one scores at least 1 and more than each of the others, that one is likeliest. **That's a hint, and it can be wrong.** The other lanes are still offered, and nothing moves by itself.
+If it fits several lanes, and one scores at least 1 and more than each of the others, that one is likeliest. **That's a hint, and it can be wrong.** Enter starts at that lane, but the others are still offered, and nothing moves by itself.
 
 Under the board, after Enter and in the doubts, each fitting lane cites the lowest-numbered record for each point: `spouse #2, trade #3, close to #2`. If there's no room for every lane under the board, press Enter.
 

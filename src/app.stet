@@ -4,6 +4,7 @@ import ./boards { Board }
 import ./drafts { Draft, Mistake }
 import ./records { Record, Years }
 import ./reports { Block }
+import ./scores
 import ./studies { Entry, Study }
 import ./wording
 
@@ -270,11 +271,16 @@ pub fn App.remove_lane(edit self, index: Size) {
   @change(notice, study => study.remove_lane(index))
 }
 
-// Starts at the record's own lane, or else at the first that's suggested.
+// Starts at the record's own lane, or else at its likeliest, or else at the first that's suggested.
 pub fn App.compare_selected(edit self) {
   entry = @selected() else return
   if @board.lanes.is_empty() { return }
-  @dialog = Dialog.compare(entry, entry.lane else @board.suggestions(entry.record).first() else 0)
+  if entry.lane is some(own) {
+    @dialog = Dialog.compare(entry, own)
+  } else {
+    offers = @board.offers(entry.record)
+    @dialog = Dialog.compare(entry, scores.likeliest(offers) else offers.first()?.lane else 0)
+  }
 }
 
 pub fn App.open_page(edit self, title: Str, take blocks: List<Block>) {

@@ -265,6 +265,34 @@ test "Enter compares a record with every lane, starting at one that it fits" {
   expect after("n\r".repeat(9) + "\r" + down.repeat(9) + "\r").study.entries[3].lane == 10
 }
 
+// A weaver and a farmer each have a wife Mary, and the stray is the baptism of a Mary's child.
+fn weaver_and_farmer(trade: Str) -> Study {
+  var study = Study.new("John Hale")
+  for index, member in [
+    record(:child, "2 Nov 1845", spouse: "Mary", trade: "weaver"),
+    record(:census, "30 Mar 1851", spouse: "Mary", trade: "farmer"),
+  ] {
+    study.add_lane("")
+    number = study.add(member)
+    study.move(number, index)
+  }
+
+  _ = study.add(record(:child, "16 Jan 1848", spouse: "Mary", trade: trade))
+  study
+}
+
+test "Enter starts at a stray's likeliest lane, or else at the first that fits" {
+  (trade, mark, lane) = each(("farmer", "~2", 1), ("", "→1,2", 0))
+  expect after("", weaver_and_farmer(trade)).screen.contains(mark)
+  expect after("\r\r", weaver_and_farmer(trade)).study.entries[2].lane == lane
+}
+
+test "Enter starts at a placed record's own lane, and at lane 1 for a stray that fits none" {
+  study = weaver_and_farmer("farmer")
+  expect after("1{right}{down}\r\r", study).study == after("1", study).study
+  expect after("{down}{down}\r\r").study.entries[5].lane == 0
+}
+
 test "s shows the life stories, and d the doubts" {
   expect after("s").screen.contains("Lane 1 (weaver): John Hale")
   screen = after("{right}{right}s").screen
