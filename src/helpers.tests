@@ -179,3 +179,13 @@ pub fn two_baptisms(first: Str, second: Str, stray: Record) -> Study {
   _ = study.add(stray)
   study
 }
+
+// One lane that holds a baptism of 1803, as record 1, and these strays.
+pub fn one_man(strays: [Record]) -> Study {
+  var study = Study.new("John Hale")
+  study.add_lane("")
+  number = study.add(record(:baptism, "3 Feb 1803"))
+  study.move(number, 0)
+  for stray in strays { _ = study.add(stray) }
+  study
+}

@@ -60,6 +60,11 @@ pub fn Study.entries_in(self, lane: Size?) -> List<Entry> {
   @entries.filter(entry => entry.lane == lane).sorted_by(entry => entry.record.place_in_time())
 }
 
+// A lane's records, in the order that they were typed.
+pub fn Study.records_in(self, lane: Size) -> List<Record> {
+  @entries.filter_map(entry => if entry.lane == lane { entry.record } else { none })
+}
+
 pub proof fn no_record_has_two_people(study: Study, one: Size?, other: Size?) {
   require one != other
 
