@@ -20,6 +20,7 @@ A full-screen terminal program for sorting old records among ancestors who share
 | `a`, `e`, `x` | Add, edit or delete a record |
 | `n`, `r`, `X` | Add, rename or remove a lane |
 | `1` to `9`, `0` | Move the record to that lane, or back to the strays |
+| `>` | Move each stray that shows just one lane, such as `→2`, to that lane |
 | Enter | Compare the record with every lane, and move it to any |
 | `+`, `-` | Change the tolerance: how many years a stated age may be out |
 | `s`, `d` | Read the life stories, or the records in doubt |
@@ -74,6 +75,14 @@ A stray scores in each lane that it fits:
 If it fits several lanes, and one scores at least 1 and more than each of the others, that one is likeliest. **That's a hint, and it can be wrong.** Enter starts at that lane, but the others are still offered, and nothing moves by itself.
 
 Under the board, after Enter and in the doubts, each fitting lane cites the lowest-numbered record for each point: `spouse #2, trade #3, close to #2`. If there's no room for every lane under the board, press Enter.
+
+## Taking the plain suggestions
+
+`>` moves the strays that are suggested for just one lane, wherever the cursor is, and says how many moved and how many are left. It's one change, so one `u` takes it all back. A close baptism is no bar. A stray stays if:
+
+- it shows `none`, `many`, several lanes or `~2`, even if the moves leave it only one lane. Press `>` again for those.
+- its only lane is empty. Everything fits an empty lane, so nothing moves while there is one.
+- it would clash with a stray that has just moved to that lane, as the second of two burials would. They go from the top of the column down, so check that the one that moved is the right one.
 
 ## Limits
 

@@ -2,6 +2,7 @@
 import unicode
 import ./boards { Board }
 import ./drafts { Draft, Mistake }
+import ./plain_suggestions
 import ./records { Record, Years }
 import ./reports { Block }
 import ./scores
@@ -64,9 +65,15 @@ pub type App {
     @board.study.keeps_records_of(old @board.study)
   }
   // Nor does a record change lanes unless it's moved, or its lane is removed.
-  claim every method except [change, undo, save_form, delete, move_selected, remove_lane] {
-    @board.study.entries == old @board.study.entries
-  }
+  claim every method except [
+    change,
+    undo,
+    save_form,
+    delete,
+    move_selected,
+    take_suggestions,
+    remove_lane,
+  ] { @board.study.entries == old @board.study.entries }
   claim every method except [change, undo, give_name] { @board.study.name == old @board.study.name }
   claim every method except [change, undo, adjust_tolerance] {
     @board.study.tolerance == old @board.study.tolerance
@@ -185,6 +192,28 @@ pub fn App.move_selected(edit self, lane: Size?) {
 
   notice = "#{entry.number} went to {wording.lane_name(@board.study, index)}{warning}."
   @change(notice, study => study.move(entry.number, index))
+}
+
+// The cursor stays on its record, unless that leaves the column.
+pub fn App.take_suggestions(edit self) {
+  outcome = plain_suggestions.take_all(@board.value)
+  if outcome.moved == 0 {
+    @notice = "Nothing moved, and {@board.strays.size.with_noun("stray is", "strays are")} left."
+    return
+  }
+
+  left = @board.strays.size - outcome.moved
+  var notice =
+    "{outcome.moved.with_noun("stray", "strays")} moved, and {left.with_noun("is", "are")} left."
+  if outcome.held_back > 0 {
+    notice.add(" {outcome.held_back} would clash with what moved.")
+  }
+
+  selected = @selected()
+  @change(notice, study => study = outcome.study)
+  if selected is some(entry) and @board.column(@cursor.lane).find(entry) is some(row) {
+    @select(@cursor.lane, row)
+  }
 }
 
 pub fn App.adjust_tolerance(edit self, step: Int) {

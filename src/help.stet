@@ -12,6 +12,7 @@ pub const page: List<Block> = [
     0       move it to the strays      d  list the records in doubt
     Enter   compare it with each lane  u  undo
     + -     change the tolerance       q  quit (all is saved as you go)
+    >       move each stray that shows just one lane, such as →2, to that lane
     """),
   :gap,
   :heading("Marks"),
@@ -34,6 +35,10 @@ pub const page: List<Block> = [
   :gap,
   :paragraph(
     "Children's baptisms are close if they're 1 to 239 days apart. That often means two fathers, but a child may be baptised late, so it's a caution and no clash."
+  ),
+  :gap,
+  :paragraph(
+    "The > key leaves a stray if its only lane is empty, or if it would clash with another that has just moved there. One u takes back all that it did."
   ),
   :gap,
   :heading("When a flag seems wrong"),

@@ -91,6 +91,31 @@ test "an undo is saved like any other change" {
   expect not io.read_text("hale/life-stories.txt").contains("weaver")
 }
 
+test "what > moves is saved at once, and is in the stories and out of the doubts in the next run" {
+  run_as_written()
+  Env.arguments = ["--example", "hale"]
+  Stdin.after(1s, ">")
+  Stdin.after(3s, "q")
+  (code, _) = tasks.all(
+    () => main(),
+    () => {
+      _ = tasks.sleep(2s)
+      expect saved().entries_in(none).size == 6
+    },
+  )
+
+  Stdin.after(1s, "q")
+  expect code == 0 and main() == 0
+  stories = io.read_text("hale/life-stories.txt").split_text("): John Hale").list()
+  for (number, lane) in [(13, 1), (30, 1), (47, 1), (10, 2), (52, 2), (58, 4)] {
+    expect saved().entries[number - 1].lane == lane - 1 and stories[lane].contains("[#{number}]")
+  }
+
+  doubts = io.read_text("hale/in-doubt.txt")
+  expect doubts.lines().filter(line => line.starts_with("#")).map(line => line.cut(' ').0)
+    == ["#14", "#26", "#38", "#39", "#53", "#60"]
+}
+
 test "typing a word on the board doesn't lose the record that was just added" {
   run_as_written()
   Env.arguments = ["--example", "hale"]

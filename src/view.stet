@@ -67,6 +67,7 @@ fn board_keys(edit app: App) {
   }
 
   if ui.is_pressed(:char('0')) { app.move_selected(none) }
+  if ui.is_pressed(:char('>')) { app.take_suggestions() }
   if ui.is_pressed(:enter) { app.compare_selected() }
   if ui.is_pressed(:char('+')) or ui.is_pressed(:char('=')) { app.adjust_tolerance(1) }
   if ui.is_pressed(:char('-')) { app.adjust_tolerance(-1) }

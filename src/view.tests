@@ -1,7 +1,7 @@
 // A Session runs the view with no terminal. Its keys arrive all at once, so `uses_alt: false` keeps
 // Esc apart from the next key. main.tests has the keys that are pressed with Alt.
 import ./example
-import ./helpers { Choice, record, two_baptisms, two_men }
+import ./helpers { Choice, one_man, record, two_baptisms, two_men }
 import ./studies { Study }
 import ./wording
 
@@ -293,6 +293,97 @@ test "Enter starts at a placed record's own lane, and at lane 1 for a stray that
   expect after("{down}{down}\r\r").study.entries[5].lane == 0
 }
 
+// The study, with these records in these lanes, which count from 1 as on the screen.
+fn with_moves(take study: Study, moves: [(Size, Int)]) -> Study {
+  for (number, lane) in moves { study.move(number, lane - 1) }
+  study
+}
+
+// Whether the row that begins like this ends with this mark, among the strays.
+fn Outcome.marks(self, opening: Str, mark: Str) -> Bool {
+  @screen.lines().any(line => {
+    row = line.cut_text("│").0.trim_suffix("┃").trim()
+    row.starts_with(opening) and row.ends_with(" {mark}")
+  })
+}
+
+test "> moves each stray that shows one lane, wherever the cursor is, and says how many" {
+  sixty = example.four_john_hales()
+  outcome = after(each("", down.repeat(11), right.repeat(4)) + ">", sixty)
+  expect outcome.study == with_moves(sixty, [(13, 1), (30, 1), (47, 1), (10, 2), (52, 2), (58, 4)])
+  expect outcome.screen.contains("6 strays moved, and 6 are left.")
+  expect after(">s", sixty).screen.contains("Born between 8 April 1802 [#47] and 3 February 1803")
+}
+
+test "a stray that the moves leave one lane waits for the next >, and each > is undone by itself" {
+  sixty = example.four_john_hales()
+  (once, twice, thrice) = (after(">", sixty), after(">>", sixty), after(">>>", sixty))
+  expect once.marks("1894 bur", "→3")
+  expect twice.study == with_moves(once.study, [(60, 3)])
+  expect twice.screen.contains("1 stray moved, and 5 are left.")
+  expect thrice.study == twice.study
+  expect thrice.screen.contains("Nothing moved, and 5 strays are left.")
+  expect after(">>>u", sixty).study == once.study and after(">>>uu", sixty).study == sixty
+}
+
+test "> goes by the lanes as they are now, and u leaves the move before it" {
+  sixty = example.four_john_hales()
+  row = sixty.entries_in(2).find(sixty.entries[42]) else panic("#43 is in lane 3")
+  keys = "{right.repeat(3)}{down.repeat(row)}4"
+  corrected = with_moves(sixty, [(43, 4)])
+  outcome = after("{keys}>", sixty)
+  expect outcome.study == with_moves(corrected, [(10, 2), (47, 1), (52, 2), (53, 3), (58, 4)])
+  expect outcome.marks("1832 chd", "→1,3") and outcome.marks("1848 chd", "→1,3")
+  expect after("{keys}>u", sixty).study == corrected
+}
+
+test "with an empty lane, > moves nothing, and leaves nothing to undo" {
+  sixty = example.four_john_hales()
+  added = after("n\r", sixty)
+  expect added.marks("1832 bur", "→5") and added.marks("1828 chd", "~2")
+  expect added.marks("1871 cen 73", "→2,5")
+  outcome = after("n\r>", sixty)
+  expect outcome.study == added.study and outcome.screen.contains("Nothing moved")
+  expect after("n\r>u", sixty).study == sixty
+  expect after(">", Study.new("John Hale")).screen.contains("Nothing moved")
+}
+
+test "> is only a character in a form, and does nothing behind any other box" {
+  sixty = example.four_john_hales()
+  typed = after("a{down.repeat(10)}a > b", sixty)
+  expect typed.screen.contains("Source      a > b") and typed.study == sixty
+  expect after(each("n", "t", "x", "\r", "s", "d", "?", "{right}X") + ">", sixty).study == sixty
+}
+
+test "a close baptism is no bar to >, and both rows get their caution" {
+  var study = one_man([record(:child, "29 Jun 1846", spouse: "Mary")])
+  study.correct(1, record(:child, "2 Nov 1845", spouse: "Mary"))
+  screen = after(">", study).screen
+  expect screen.contains("?1845 chd") and screen.contains("?1846 chd")
+  expect screen.contains("1 stray moved, and 0 are left.")
+}
+
+test "> leaves a stray that has only a likeliest lane" {
+  expect after(">", weaver_and_farmer("farmer")).study == weaver_and_farmer("farmer")
+}
+
+test "> says when it holds back a stray that would clash with another" {
+  outcome = after(">", one_man([record(:burial, "1860"), record(:burial, "1870")]))
+  expect outcome.screen.contains("1 stray moved, and 1 is left. 1 would clash with what moved.")
+  expect outcome.screen.contains(" 0 clashes ") and outcome.marks("1870 bur", "none")
+}
+
+test "after >, the cursor is on the same record, or among the strays if that has moved" {
+  sixty = example.four_john_hales()
+  (keys, row) = each(
+    ("{right}{down.repeat(4)}", "1834 chd"),
+    (down.repeat(2), "1832 bur"),
+    (down.repeat(9), "1871 cen 50"),
+    (down.repeat(10), "1894 bur"),
+  )
+  expect after("{keys}>", sixty).highlighted.contains(row)
+}
+
 test "s shows the life stories, and d the doubts" {
   expect after("s").screen.contains("Lane 1 (weaver): John Hale")
   screen = after("{right}{right}s").screen
@@ -303,6 +394,7 @@ test "s shows the life stories, and d the doubts" {
 
 test "? lists the keys" {
   expect after("").screen.contains("? help  q quit") and after("?").screen.contains("u  undo")
+  expect after("?").screen.contains(">       move each stray that shows just one lane")
 }
 
 test "help explains each mark" {
@@ -340,6 +432,7 @@ type Step =
   | go_left
   | go_down
   | move(Choice)
+  | take_suggestions
   | add
   | correct
   | delete
@@ -356,6 +449,7 @@ fn Step.keys(self) -> Text {
     :go_left => left
     :go_down => down
     :move(digit) => "{digit}"
+    :take_suggestions => ">"
     :add => "a\r1845\r\r\r\r\r\r\r\r\rregister{ctrl_s}"
     :correct => "e\r\r, Norfolk{ctrl_s}"
     :delete => "x{ctrl_y}"
@@ -419,7 +513,16 @@ fn typed_work(study: Study) -> Set<Text> {
   Set.of(study.entries.map(entry => wording.facts(entry) + wording.source_and_note(entry.record)))
 }
 
-const some_steps: List<Step> = [:go_right, :move(1), :add, :correct, :delete, :remove_lane, :undo]
+const some_steps: List<Step> = [
+  :go_right,
+  :move(1),
+  :take_suggestions,
+  :add,
+  :correct,
+  :delete,
+  :remove_lane,
+  :undo,
+]
 
 test "whatever was done before, no single key on the board loses or alters a record" {
   var state = App.new(two_men()), session = ui.Session.new((80, 24))
