@@ -58,32 +58,38 @@ def press(terminal, keys, expected):
     print(f"{keys!r}: {time.monotonic() - started:.2f} s")
 
 
-study = {
-    "name": "John Hale",
-    "tolerance": 2,
-    "lanes": [""] * LANES,
-    "entries": [entry(number) for number in range(1, RECORDS + 1)],
-    "next_number": RECORDS + 1,
-}
+def run(folder, lane_count, entries, presses):
+    """Opens a new study, presses the keys, quits, and returns the saved entries."""
+    study = {
+        "name": "John Hale",
+        "tolerance": 2,
+        "lanes": [""] * lane_count,
+        "entries": entries,
+        "next_number": len(entries) + 1,
+    }
+    folder.mkdir()
+    (folder / "records.json").write_text(json.dumps(study))
+
+    terminal, child_end = pty.openpty()
+    fcntl.ioctl(child_end, termios.TIOCSWINSZ, struct.pack("4H", 24, 80, 0, 0))
+    program = subprocess.Popen(
+        [os.environ["PROGRAM"], folder], stdin=child_end, stdout=child_end, env={**os.environ, "TERM": "xterm"}
+    )
+    try:
+        press(terminal, "", "Strays")
+        for keys, expected in presses:
+            press(terminal, keys, expected)
+        press(terminal, "q", "\x1b[?1049l")  # This leaves the full screen.
+        assert program.wait(120) == 0
+    finally:
+        program.kill()
+
+    return json.loads((folder / "records.json").read_text())["entries"]
+
+
 folder = Path("large")
-folder.mkdir()
-(folder / "records.json").write_text(json.dumps(study))
-
-terminal, child_end = pty.openpty()
-fcntl.ioctl(child_end, termios.TIOCSWINSZ, struct.pack("4H", 24, 80, 0, 0))
-program = subprocess.Popen(
-    [os.environ["PROGRAM"], folder], stdin=child_end, stdout=child_end, env={**os.environ, "TERM": "xterm"}
-)
-try:
-    press(terminal, "", "Strays")
-    press(terminal, "1", "went")
-    press(terminal, "d", "in-doubt.txt")
-    press(terminal, "qq", "\x1b[?1049l")  # This leaves the full screen.
-    assert program.wait(120) == 0
-finally:
-    program.kill()
-
-saved = json.loads((folder / "records.json").read_text())["entries"]
+entries = [entry(number) for number in range(1, RECORDS + 1)]
+saved = run(folder, LANES, entries, [("1", "went"), ("d", "in-doubt.txt"), ("q", "Strays")])
 assert len(saved) == RECORDS
 assert sum("lane" not in each for each in saved) == RECORDS // 4 - 1
 
@@ -97,3 +103,25 @@ for each in saved:
 if RECORDS >= 1000 and LANES > 2:
     assert "Close baptisms" in stories and "Close baptisms" in doubts
     assert "Lane 2 is likeliest: father #5, mother #5, spouse #5, trade #5" in doubts
+
+
+def crowded_entry(number):
+    """Every stray fits the only lane, so > compares each with all the others, in several spellings.
+
+    The last two are burials, which clash with each other.
+    """
+    record = {
+        "kind": "child",
+        "date": {"year": 1825 + number % 30, "month": 1 + number % 12},
+        "spouse": ["Mary", "Mary Hale", "Mary Cole"][number % 3],
+        "father": ["Thomas", "Thomas Hale"][number % 2],
+        "source": f"register page {number}",
+    }
+    if number >= RECORDS - 1:
+        record.update(kind="burial", date={"year": 1871 + number - RECORDS})
+    return {"number": number, "lane": 0 if number == 1 else None, "record": record}
+
+
+entries = [crowded_entry(number) for number in range(1, RECORDS + 1)]
+saved = run(Path("crowded"), 1, entries, [(">", "moved")])
+assert [each.get("lane") for each in saved] == [0] * (RECORDS - 1) + [None]
