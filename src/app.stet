@@ -196,6 +196,8 @@ pub fn App.move_selected(edit self, lane: Size?) {
 
 // The cursor stays on its record, unless that leaves the column.
 pub fn App.take_suggestions(edit self) {
+  claim @board.study == plain_suggestions.take_all(old @board.value).study
+
   outcome = plain_suggestions.take_all(@board.value)
   if outcome.moved == 0 {
     @notice = "Nothing moved, and {@board.strays.size.with_noun("stray is", "strays are")} left."

@@ -62,6 +62,10 @@ pub fn Study.entries_in(self, lane: Size?) -> List<Entry> {
 
 // A lane's records, in the order that they were typed.
 pub fn Study.records_in(self, lane: Size) -> List<Record> {
+  claim every record: Record {
+    result.has(record) == any entry in @entries { entry.lane == lane and entry.record == record }
+  }
+
   @entries.filter_map(entry => if entry.lane == lane { entry.record } else { none })
 }
 

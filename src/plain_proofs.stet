@@ -1,0 +1,93 @@
+// Why no single move of a plain suggestion breaks the rules in plain_rules.stet.
+part of plain_suggestions
+
+spec fn is_harmless(study: Study, board: Board) -> Bool {
+  has_only_plain_moves(study, board) and has_no_new_clash(study, board.study)
+}
+
+spec fn keeps_placed(after: Study, before: Study) -> Bool {
+  every entry in before.entries { entry.lane is none or after.entries.has(entry) }
+}
+
+// This is what `Study.move` claims.
+spec fn Move.leads(self, before: Study, after: Study) -> Bool {
+  after.criteria() == before.criteria()
+    and after.lanes == before.lanes
+    and after.next_number == before.next_number
+    and after.entries == before.entries.map(entry => if entry.number == @stray.number {
+      Entry { ..entry, lane: @lane }
+    } else {
+      entry
+    })
+}
+
+// Whether the move adds this record to its lane, and changes nothing else in any lane.
+spec fn Move.is_all_that_differs(self, before: Study, after: Study) -> Bool {
+  after.criteria() == before.criteria() and every entry: Entry {
+    if entry.lane is not none {
+      after.entries.has(entry)
+        == (before.entries.has(entry) or entry == Entry { ..@stray, lane: @lane })
+    }
+  }
+}
+
+proof fn a_plain_move_changes_nothing_else(move: Move, before: Study, after: Study, board: Board) {
+  require move.is_plain_on(board) and has_only_plain_moves(before, board)
+  require move.leads(before, after)
+
+  claim has_only_plain_moves(after, board)
+  claim move.is_all_that_differs(before, after)
+
+  spec moved = Entry { ..move.stray, lane: move.lane }
+  prove board.study.entries.has(move.stray) and move.stray.lane is none
+  prove every was in board.study.entries {
+    if was.number == move.stray.number { was == move.stray }
+  }
+
+  prove every index: Size {
+    if is_plain(board, move.stray.record, index) { index == move.lane }
+  }
+
+  prove every i, was in board.study.entries {
+    if was == move.stray {
+      after.entries[i] == moved and (before.entries[i] == was or before.entries[i] == moved)
+    } else {
+      after.entries[i] == before.entries[i]
+    }
+  }
+}
+
+proof fn a_move_that_fits_adds_no_clash(move: Move, before: Study, after: Study) {
+  require move.is_all_that_differs(before, after) and not move.is_barred_in(before)
+
+  claim has_no_new_clash(after, before)
+
+  spec criteria = before.criteria()
+  prove every a: Entry {
+    every b: Entry {
+      if are_at_odds(a, b, after) { are_at_odds(a, b, before) }
+    }
+  } by {
+    if are_at_odds(a, b, after) and a.lane is some(index) {
+      spec (was, now) = (before.records_in(index), after.records_in(index))
+      prove every record in was { now.has(record) }
+      more_records_make_no_clash(a.record, b.record, was, now, criteria)
+      clash_rules.order_makes_no_difference(a.record, b.record, was, criteria)
+      prove if before.entries.has(a) { was.has(a.record) }
+      prove if before.entries.has(b) { was.has(b.record) }
+    }
+  }
+}
+
+// The rest of a lane can only explain a clash, and never cause one.
+proof fn more_records_make_no_clash(
+  a: Record,
+  b: Record,
+  lane: [Record],
+  more: [Record],
+  criteria: Criteria,
+) {
+  require every record in lane { more.has(record) }
+
+  claim if clash_rules.clash(a, b, more, criteria) { clash_rules.clash(a, b, lane, criteria) }
+}
