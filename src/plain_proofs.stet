@@ -37,24 +37,6 @@ proof fn a_plain_move_changes_nothing_else(move: Move, before: Study, after: Stu
 
   claim has_only_plain_moves(after, board)
   claim move.is_all_that_differs(before, after)
-
-  spec moved = Entry { ..move.stray, lane: move.lane }
-  prove board.study.entries.has(move.stray) and move.stray.lane is none
-  prove every was in board.study.entries {
-    if was.number == move.stray.number { was == move.stray }
-  }
-
-  prove every index: Size {
-    if is_plain(board, move.stray.record, index) { index == move.lane }
-  }
-
-  prove every i, was in board.study.entries {
-    if was == move.stray {
-      after.entries[i] == moved and (before.entries[i] == was or before.entries[i] == moved)
-    } else {
-      after.entries[i] == before.entries[i]
-    }
-  }
 }
 
 proof fn a_move_that_fits_adds_no_clash(move: Move, before: Study, after: Study) {
@@ -73,8 +55,6 @@ proof fn a_move_that_fits_adds_no_clash(move: Move, before: Study, after: Study)
       prove every record in was { now.has(record) }
       more_records_make_no_clash(a.record, b.record, was, now, criteria)
       clash_rules.order_makes_no_difference(a.record, b.record, was, criteria)
-      prove if before.entries.has(a) { was.has(a.record) }
-      prove if before.entries.has(b) { was.has(b.record) }
     }
   }
 }

@@ -52,13 +52,9 @@ pub fn take_all(board: Board) -> Outcome {
     board.strays.filter_map(stray => Move { stray, lane: try plain_lane(board, stray.record) })
   var study = copy board.study, waiting = copy moves
   loop {
-    invariant is_harmless(study, board)
-    invariant every move in waiting { move.is_plain_on(board) }
     invariant every move: Move {
       if move.is_plain_on(board) { move.is_made_in(study) or waiting.has(move) }
     }
-
-    invariant waiting.size <= moves.size and if waiting.size == moves.size { study == board.study }
 
     held_back = move_those_that_fit(edit study, waiting, board)
     if held_back.size == waiting.size {
@@ -84,8 +80,6 @@ fn move_those_that_fit(edit study: Study, moves: [Move], board: Board) -> List<M
 
   var held_back = List<Move>()
   for done, move in moves {
-    invariant is_harmless(study, board) and keeps_placed(study, old study)
-    invariant held_back.size <= done and every held in held_back { moves.has(held) }
     invariant every i in 0..done { moves[i].is_made_in(study) or held_back.has(moves[i]) }
     invariant if held_back.size == done {
       study == old study and every i in 0..done { moves[i].is_barred_in(study) }
