@@ -37,7 +37,7 @@ A full-screen terminal program for sorting old records among ancestors who share
 
 Every change is saved at once. The folder holds `records.json`, which is your work, `life-stories.txt`, with a sourced story for each lane, and `in-doubt.txt`. The last two are rewritten each time, so copy them before you edit them. If something else changes `records.json` while the program is open, it says NOT SAVED and leaves that file alone. Move the file aside to keep what's on the screen, or quit and start again to use the file.
 
-A change takes about 0.01 s with sixty records, half a second with a thousand, and six to ten seconds with five thousand. It can take four times as long if every line is filled in and most strays fit most lanes.
+A change takes about 0.01 s with sixty records, half a second with a thousand, and six to ten seconds with five thousand. It can take four times as long if every line is filled in and most strays fit most lanes. `>` is slowest when they all go to one lane: one to three seconds for a thousand strays, and half a minute for five thousand.
 
 A study that was saved before records had Father, Mother, Trade and Children opens as it was, with those lines blank. Its notes aren't searched.
 
@@ -112,7 +112,8 @@ Each proof is for every input, provided that the program doesn't crash or run ou
 | Suggestions | A stray is suggested for a lane exactly when it won't be flagged once it's moved there. Moving it makes no new clash between the others, and a suggested one never takes away a lane's last possible birthday. Its age and each other record's suit one birthday, on days in a possible order. | |
 | Trades | No trade changes what births a record allows, or whether two records clash. So none changes which lanes a stray fits. | |
 | Close baptisms | A lane's close pairs are exactly those that "Close baptisms" describes. Birth ranges, clashes and suggestions are exactly as above, where being close plays no part. Two close baptisms that state no age, and differ only by date, never clash. | The lengths of the months, and that each pair is listed in its story and in the doubts. |
-| Likeliest lane | A lane is found likeliest exactly when the stray fits it and another, and scores at least 1 there and more than in each other lane that it fits. Every point is found, and cites the lowest-numbered record in that lane that earns or loses it. | Whether two names, trades or lists of children agree enough to earn a point. The proofs take that answer as given. That the `~`, the word "likeliest" and the points are shown for the right lanes. |
+| Likeliest lane | A lane is found likeliest exactly when the stray fits it and another, and scores at least 1 there and more than in each other lane that it fits. Every point is found, and cites the lowest-numbered record in that lane that earns or loses it. | Whether two names, trades or lists of children agree enough to earn a point. The proofs take that answer as given. That the `~`, the word "likeliest" and the points are shown for the right lanes, and that Enter starts at the likeliest. |
+| Plain suggestions | `>` moves only strays, each to the one lane that it fitted when the key was pressed, and never to an empty lane. It changes nothing else in the study, and makes no new clash. Every such stray moves, unless it clashes with that lane as `>` leaves it. It's one change for undo, or none if nothing moves. | That the row showed that lane, which of two clashing strays moves, the numbers under the board, and that `u` asks no question. |
 | The screen | A record's row is given a `!` exactly when it clashes with another in its lane, and otherwise a `?` exactly when it's close to one. The lists behind the flags, the suggestions and the reasons against a record all agree. | Which rows are drawn and where, the birth years, a stray's `→`, the `✓` and `✗` lines, and all wording. |
 | Your work | Saving the form, deleting and moving change just the one record, as asked. No other command but undo loses or alters a record, and no single key on the board does. Each change can be undone, latest first, back to the start of the run. | Which key gives which command, that it acts on the highlighted record, and that the form's fields get into the record as typed. That Esc asks before dropping a changed form, and which keys answer a question. |
 | Stories | Each record in a lane is cited in a paragraph of that lane's story, which gives its whole source. Nothing in another lane or among the strays affects a story. | What each paragraph says, and its wrapping on the screen and in the file. |
