@@ -10,3 +10,22 @@
 **Claims.** README.md called the writing of both reports proved, but skipping a long report passed every proof and test. That's now proved. README.md also says now that acting on the highlighted record is only tested, and how far a vague date is excused.
 
 **For the owner.** Five gaps were tried and left as they are. They are the open questions in NOTES.md.
+
+## 8 January 2027: second review, after `>`
+**Tried.** The built program on a real terminal. `>` on the example, repeated and undone, with no lanes, with strays that clash with each other, and on a thousand records in one lane or forty (three seconds at worst). 18,000 random keys, clicks and resizes, after which undo brought back the study as it was opened. A records.json that was cut short, doubled, given unknown fields or replaced before `>`, and closing the terminal straight after `>`. Pasted line breaks, escape codes and a long web address. Names and places as registers punctuate them, and the gaps that README.md and NOTES.md name. Nothing was lost, and nothing crashed.
+
+**Bugs, not yet fixed.**
+1. *A hyphenated shared surname isn't ignored in a spouse's name.* In a study of John Lloyd-Jones, put a marriage of 1826 to "Mary Cole" in lane 1, and add a census of 1851 with the spouse "Mary Lloyd-Jones".
+   - It should show `→1`, as "Mary Hale" does in a study of John Hale. README.md says that a final shared surname is ignored, and that the surname is the shared name's last word, which is Lloyd-Jones.
+   - It shows `none`, for "spouse Mary Lloyd-Jones against Mary Cole". So do "Mrs Lloyd-Jones" and "Lloyd-Jones, Mary". In such a study, a wife under her married name clashes with her own wedding.
+   - "Mrs Lloyd-Jones" also earns a spouse point against "Mary Lloyd-Jones", enough to make that lane likeliest. It should agree with anyone, and earn nothing.
+2. *Places and names that differ only by punctuation can clash.* Put a census of 1850, age 30, birthplace "Albany, N.Y." in lane 1, and one of 1850, age 31, with no birthplace in lane 2. Add a census of 1860, age 40, birthplace "Albany, NY", and press `>`.
+   - The stray should show `→1,2` and stay. NOTES.md says that places and names are compared ignoring punctuation.
+   - It shows `→2`, for "born at Albany, NY against Albany, N.Y.", and `>` moves it to lane 2 with no warning.
+   - In one lane, "U.S.A." is flagged against "USA", "Eliz[abeth]" against "Elizabeth", and "Mary O‘Neil", with an opening quote, against "Mary O'Neil".
+
+**For the owner.** These are as README.md and NOTES.md describe them, but could hurt.
+- *One wrong early stray can shut out several right ones* (the open question in NOTES.md). The only lane has a baptism of 1803. The strays are a burial of 1804, three censuses and a burial of 1868, all showing `→1`. `>` moves the infant's burial alone, and the other four then show `none`. The line says that 4 would clash, and `u` takes it back.
+- *`>` acts on the gaps under "Limits", with no warning.* It moved the census in both of the examples of a hidden clash there. Once a lane had a remarriage that named no spouse, it also moved in a later child's baptism with a wife who was new to that lane.
+
+**Claims.** No rule that README.md calls proved was found false. But it gave the matching of names and places, where both bugs lie, as a gap only for clashes and points, though suggestions and `>` rest on it too. It also called the writing of "the whole of both reports" proved, though nothing is proved about turning their paragraphs into text. README.md now says both.
