@@ -101,23 +101,28 @@ There are other limits too:
 
 ## What's proved, and what's tested
 
-Each proof is for every input, provided that the program doesn't crash or run out of memory. Beside it is where it stops.
+Each proof is for every input, provided that the program doesn't crash or run out of memory. The proofs rely on four jobs that are only tested:
 
-| | Proved | Only tested |
+- **Matching names, places and trades.** The proofs take it as given whether two of them agree. A wrong answer there can give a wrong flag, suggestion or likeliest lane, and `>` would act on it.
+- **Reading what you type.** That's which key gives which command, that it acts on the highlighted record, and that the form's dates, ages and other lines get into the record as typed.
+- **Showing the answers.** That's the wording, which rows are drawn and where, and that every paragraph of a report reaches the screen and its file whole.
+- **The lengths of the months.**
+
+| | Proved | Also only tested |
 |-|-|-|
 | Lanes | No record is in two lanes, or both in a lane and among the strays. | That they're in order of date. |
-| Births | A lane's birth range holds exactly the days that every one of its records allows at your tolerance. What a number, a band, `full`, `minor` and no age allow is each proved separately. Raising the tolerance never rules a day out. | Reading typed dates and ages, and the lengths of the months. |
-| Limits | No birth range makes a spouse or a parent younger than 12 on a record's date, unless that record states a number or a band. Nor does one make anyone older than 110, with the same exception, where an infant's baptism states 0. A vague date has the benefit of the doubt. | |
-| Clashes | A lane's clashes are exactly the pairs that "What gets flagged" describes, and each is given exactly the reasons that apply. A lane with no clash has a possible birthday. A vaguer date on one of two records, or more tolerance, never makes them clash. | Whether two spouses' or parents' names, or two places, agree. The proofs take that answer as given. |
-| Suggestions | A stray is suggested for a lane exactly when it won't be flagged once it's moved there. Moving it makes no new clash between the others, and a suggested one never takes away a lane's last possible birthday. Its age and each other record's suit one birthday, on days in a possible order. | |
-| Trades | No trade changes what births a record allows, or whether two records clash. So none changes which lanes a stray fits. | |
-| Close baptisms | A lane's close pairs are exactly those that "Close baptisms" describes. Birth ranges, clashes and suggestions are exactly as above, where being close plays no part. Two close baptisms that state no age, and differ only by date, never clash. | The lengths of the months, and that each pair is listed in its story and in the doubts. |
-| Likeliest lane | A lane is found likeliest exactly when the stray fits it and another, and scores at least 1 there and more than in each other lane that it fits. Every point is found, and cites the lowest-numbered record in that lane that earns or loses it. | Whether two names, trades or lists of children agree enough to earn a point. The proofs take that answer as given. That the `~`, the word "likeliest" and the points are shown for the right lanes, and that Enter starts at the likeliest. |
-| Plain suggestions | `>` moves only strays, each to the one lane that it fitted when the key was pressed, and never to an empty lane. It changes nothing else in the study, and makes no new clash. Every such stray moves, unless it clashes with that lane as `>` leaves it. It's one change for undo, or none if nothing moves. | That the row showed that lane, which of two clashing strays moves, the numbers under the board, and that `u` asks no question. |
-| The screen | A record's row is given a `!` exactly when it clashes with another in its lane, and otherwise a `?` exactly when it's close to one. The lists behind the flags, the suggestions and the reasons against a record all agree. | Which rows are drawn and where, the birth years, a stray's `→`, the `✓` and `✗` lines, and all wording. |
-| Your work | Saving the form, deleting and moving change just the one record, as asked. No other command but undo loses or alters a record, and no single key on the board does. Each change can be undone, latest first, back to the start of the run. | Which key gives which command, that it acts on the highlighted record, and that the form's fields get into the record as typed. That Esc asks before dropping a changed form, and which keys answer a question. |
-| Stories | Each record in a lane is cited in a paragraph of that lane's story, which gives its whole source. Nothing in another lane or among the strays affects a story. | What each paragraph says, and its wrapping on the screen and in the file. |
-| Doubts | Every stray is listed with its source, and every clashing pair by its numbers. | That nothing else is listed, the lanes offered, and the wrapping. |
-| Saving | Every change or undo is marked to be saved, and counts as saved only once the records, and then the whole of both reports, have been written. | That the save is made at once, to the right files, and reads back the same, and that an older study opens as it was. It's tried with a full disk, a power cut, a second window and a file that's replaced while in use. |
+| Births | A lane's birth range holds exactly the days that every one of its records allows at your tolerance, whether it gives a number, a band, `full`, `minor` or no age. Raising the tolerance never rules a day out. | The birth years that are shown. |
+| Youngest and oldest | Unless a record states a number or a band, no birth range makes a spouse or a parent younger than 12 on its date, or anyone older than 110. An infant's baptism counts as stating 0, and a vague date has the benefit of the doubt. | |
+| Clashes | A lane's clashes are exactly the pairs that "What gets flagged" describes, and each is given exactly the reasons that apply. A lane with no clash has a possible birthday. A vaguer date on one of two records, or more tolerance, never makes them clash. | |
+| Suggestions | A stray is suggested for a lane exactly when it would clash with nothing once it's there. Moving it makes no new clash between the other records. A suggested stray never takes away a lane's last possible birthday, and its age fits each record there on days in a possible order. | The stray's `→`. |
+| Trades | No trade changes what births a record allows, whether two records clash, or which lanes a stray fits. | |
+| Close baptisms | A lane's close pairs are exactly those that "Close baptisms" describes. Being close never changes a birth range, a clash or which lanes a stray fits. | That each pair is listed in its story and in the doubts. |
+| Likeliest lane | A lane is likeliest exactly when the stray fits it and another, and scores at least 1 there and more than in each other lane that it fits. Every point is found, and cites the lowest-numbered record in that lane that earns or loses it. | That the `~`, the word "likeliest" and the points are shown for the right lanes, and that Enter starts at the likeliest. |
+| Plain suggestions | `>` moves only strays that fitted just one lane when it was pressed, each to that lane, and never to an empty one. It moves all of those, except any that would clash with the lane as `>` leaves it. It changes nothing else, and makes no new clash. One undo takes it all back, and if nothing moves there's nothing new to undo. | That the row showed that lane, which of two clashing strays moves, the numbers under the board, and that `u` asks no question. |
+| The screen | A record's row is given a `!` exactly when it clashes with another in its lane, and otherwise a `?` exactly when it's close to one. Flags, suggestions and the reasons against a record are never at odds. | The `✓` and `✗` lines. |
+| Your work | Saving the form, deleting and moving change just the one record, as asked. Only the form, deleting and undo can lose or alter a record, and no key on the board does so without opening the form or a question. Each change can be undone, latest first, back to the start of the run. | That a question waits for Ctrl-Y, and that Esc asks before dropping a changed form. |
+| Stories | A lane's story cites each of its records, and gives each one's whole source. Nothing in another lane or among the strays affects it. | That `life-stories.txt` has just those stories, one after another. |
+| Doubts | Every stray is listed with its source, and every clashing pair by its numbers. | That nothing else is listed, and the lanes offered. |
+| Saving | Every change or undo is marked to be saved, and counts as saved only once the records, and then both reports, have been written. | That the save is made at once, to the right files, and reads back the same, and that an older study opens as it was. It's tried with a full disk, a power cut, a second window and a file that's replaced while in use. |
 
 Checked at each start: a damaged `records.json`, such as one that lists a record's number twice, is refused and left as it is.
