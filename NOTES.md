@@ -1,7 +1,7 @@
 # Notes
 
 ## Open questions
-1. **What should `>` do with two strays that each show `→2`, but clash with each other?** It goes down the column, as I would by hand. The upper one moves, and the other stays, since by rule 3 lane 2 is no longer suggested for it. The line under the board says so. But the upper one is only the earlier, and may be the wrong one. The other choices are to leave both, or to move both and flag them.
+None.
 
 ## Rules that must always hold
 1. A record belongs to at most one person.

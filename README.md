@@ -93,6 +93,7 @@ Records clash only in pairs, and a vague date such as `1851` may mean a differen
 
 There are other limits too:
 
+- Of two strays that clash with each other, `>` moves the upper. So one wrong early stray, such as an infant's burial, can shut out several right ones.
 - A birth range takes each record by itself, so it can include days that only an impossible order would allow.
 - The shared surname typed alone counts as a forename, since it may be one, as Thomas is. So "Hale" clashes with "Mary Hale". For an unknown forename, type "? Hale".
 - The shared surname is just the last word of the shared name. In a study of Jan van Dam, "Mary van Dam" clashes with "Mary Cole".
