@@ -1,9 +1,11 @@
 // These tests run the real main on a fake terminal. Time is simulated, so waiting takes no time.
 // `run_as_written` keeps keys and signals from being lost, after which main would rightly not end.
+import json
 import sockets { FakeSignals }
 import system { FakeDisk, FakeEnv, FakeLog, FakeStdin, FakeStdout }
 import tasks
 import unix { FakeTerminal }
+import extra/tui
 import ./helpers { record, two_marys, two_men }
 import ./records
 
@@ -20,6 +22,20 @@ const ctrl_y = "\x19"
 fn saved() -> Study { storage.load("hale") else panic("nothing was saved") }
 
 fn has_logged(text: Str) -> Bool { Log.lines.any(line => line.contains(text)) }
+
+fn is_warning_on_screen() -> Bool {
+  var pane = tui.Pane.new(80, 24, 0)
+  _ = pane.push(Stdout.out)
+  pane.frame(0).text().contains("NOT SAVED")
+}
+
+// What was printed once the program had left the full screen.
+fn printed() -> Study? {
+  output = Stdout.out.utf8_lossy()
+  (_, after_screen) = output.cut_text("\x1b[?1049l")
+  (_, fields) = (try after_screen).cut('{')
+  json.decode_saved<Study>("\{{try fields}") catch _ { none }
+}
 
 test "q quits and puts the terminal back, and the next run carries on" {
   run_as_written()
@@ -387,4 +403,61 @@ test "saving recovers from a failure at any step, even if the study has changed 
   expect main_while([keys], () => Fs.failing_calls = [failing_call]) == 0
   Fs.failing_calls = []  // A fault that's left over would hit the test's own reading.
   expect saved() == expected
+}
+
+// Opens the example, adds a record, and presses q once `meanwhile` is done. That is given
+// records.json as it was before the record.
+fn main_after_adding(meanwhile: concurrent fn(Text) fails io.Error) -> u8 {
+  Env.arguments = ["--example", "hale"]
+  Stdin.after(2s, "a\r1851\r\r\r\r\r\r\r\r\rregister\r\r")
+  (code, _) = tasks.all(
+    () => main(),
+    () => {
+      _ = tasks.sleep(1s)
+      old_copy = io.read_text("hale/records.json")
+      _ = tasks.sleep(1.1s)
+      meanwhile(old_copy)
+      Stdin.after(1ms, "q")
+    },
+  )
+
+  code
+}
+
+test "an old copy that's put back after the last change is warned of, and the records are printed" {
+  run_as_written()
+  is_patient = each(true, false)
+  code = main_after_adding(old_copy => {
+    io.save("hale/records.json", old_copy)
+    if is_patient {
+      _ = tasks.sleep(5s)
+      expect is_warning_on_screen()
+    }
+  })
+
+  expect code == 1 and printed()?.entries.size == 61 and saved() == example.four_john_hales()
+}
+
+test "a records.json that's moved aside or deleted just before quitting is written again" {
+  run_as_written()
+  is_moved = each(true, false)
+  code = main_after_adding(_ => if is_moved {
+    io.rename("hale/records.json", "hale/aside.json")
+  } else {
+    io.remove("hale/records.json")
+  })
+
+  Stdin.after(1s, "q")
+  expect code == 0 and main() == 0 and saved().entries.size == 61
+}
+
+test "an exact copy of records.json is no cause for a warning" {
+  run_as_written()
+  wait = each(0s, 5s)
+  code = main_after_adding(_ => {
+    io.save("hale/records.json", io.read("hale/records.json"))
+    _ = tasks.sleep(wait)
+  })
+
+  expect code == 0 and not Stdout.out.contains("NOT SAVED") and saved().entries.size == 61
 }
