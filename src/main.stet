@@ -3,6 +3,7 @@
 // Runs the board on the terminal, and saves the study in FOLDER after every change.
 import cli
 import io
+import json
 import screen_io { ScreenIo }
 import terminal
 import extra/term_ui as ui
@@ -40,6 +41,13 @@ fn save_changes(folder: Path, edit state: State) {
   claim if succeeds { state.saved_revision == state.app.revision }
   claim state.saved_revision == old state.saved_revision or storage.save returned _
 
+  // An earlier save isn't enough, since the file may have changed.
+  claim if succeeds {
+    storage.save returned _ or any io.read(_) returned contents {
+      json.decode_saved<Study>(contents) returns found and found == state.app.board.study
+    }
+  }
+
   if state.saved_revision == state.app.revision { return }
   storage.save(folder, state.app.board.value, edit state.own_versions)
   state.saved_revision = state.app.revision
@@ -72,6 +80,11 @@ fn run_on_screen(folder: Path, edit state: State) -> ui.Ending {
 }
 
 fn run(options: Options) -> ui.Ending {
+  // It ends with no complaint only if that was made sure of after the last key.
+  claim if succeeds {
+    after run_on_screen(_, _) returned _ { save_changes returned _ }
+  }
+
   folder = options.folder.path()
   _lock = storage.open(folder) catch e {
     if e.reason is :busy {

@@ -382,14 +382,80 @@ test "whatever else is put in records.json stays there, and otherwise each chang
         }
         :remove_file => {
           io.remove("hale/records.json")
-          (on_disk, is_foreign) = (none, false)
+          (is_foreign, is_due) = (false, true)
         }
       }
 
       _ = tasks.sleep(turn)
       if is_due and not is_foreign { (on_disk, is_due) = (storage.encode(study), false) }
       expect Fs.files.get("hale/records.json")?.utf8_lossy() == on_disk
+      expect is_warning_on_screen() == is_foreign
     }
+  })
+}
+
+table Pause | length: Duration {
+  instant   | 10ms
+  brief     | 1.3s
+  long      | 5s
+}
+
+type Ending = quit | ctrl_c
+
+test "however soon it's ended, the records are in the file, or else are printed with a complaint" (
+  steps: List<(Event, Pause)>,
+  ending: Ending,
+) {
+  run_as_written()
+  io.make_folders("hale")
+  io.save("hale/records.json", storage.encode(two_men()))
+  var study = two_men(), foreign: Text? = none
+  (_, code) = tasks.all(
+    () => {
+      _ = tasks.sleep(1s)
+      for index, (event, pause) in steps.first_items(6) {
+        match event {
+          :change => study.tolerance += 1
+          :undo => study.tolerance = max(study.tolerance - 1, 2)
+          :put_other_study => foreign = storage.encode(Study.new("{index} Roe"))
+          :put_damaged_file => foreign = storage.encode(study).first_bytes(20)
+          :remove_file => {
+            io.remove("hale/records.json")
+            foreign = none
+          }
+        }
+
+        if event is :put_other_study | :put_damaged_file and foreign is some(contents) {
+          io.save("hale/records.json", contents)
+        }
+
+        if event is :change | :undo { Stdin.after(1ms, event.keys) }
+        _ = tasks.sleep(pause.length)
+        if pause is :long {
+          expect is_warning_on_screen() == (foreign is not none)
+          expect io.read_text("hale/records.json") == (foreign else storage.encode(study))
+        }
+      }
+
+      Stdin.after(1ms, if ending is :quit { "q" } else { "\x03" })
+    },
+    () => main(),
+  )
+
+  if foreign is some(contents) {
+    expect code == 1 and printed() == study and io.read_text("hale/records.json") == contents
+  } else {
+    expect code == (if ending is :quit { 0 } else { 130 }) and saved() == study
+  }
+}
+
+test "the warning shows over every box" {
+  run_as_written()
+  _ = main_while([each("a", "e", "x", "t", "s", "d", "?", "\r"), "\x1b"], () => {
+    _ = tasks.sleep(2s)
+    io.save("hale/records.json", "damaged")
+    _ = tasks.sleep(2.5s)
+    expect is_warning_on_screen()
   })
 }
 
