@@ -19,6 +19,7 @@ None.
 13. An older study keeps all its records, birth ranges, clashes and fitting lanes.
 14. `>` moves a stray only to the one lane that its row showed. It never moves a record that's already in a lane, and alters no record.
 15. One `u` takes back all that one `>` did, and nothing else.
+16. If the program quits with no complaint, records.json holds what was on my screen. It never saves over a file that was changed from outside.
 
 ## Other rules
 - A second spouse is a contradiction until the lane has a record entered as a *remarriage* to that spouse, dated between the two. So a widower whose second wedding was never found stays flagged.
@@ -54,4 +55,5 @@ None.
 - Ctrl-C quits, except in the form and at its question.
 - A folder can be open in one window at a time. One that has reports but no records.json is refused.
 - A failed save is shown and tried again. If it still fails on quitting, the records are printed.
-- A records.json that's changed or replaced from outside while the program runs isn't saved over. Saves fail until it's moved aside, and the next start reads it if it isn't.
+- records.json is looked at every two seconds, before each save and on quitting. It counts as changed from outside unless it holds the same study, however that's laid out. Saves then fail until it's moved aside or put right, and the next start reads it if it isn't.
+- A missing records.json is written again, but a missing folder isn't made again. That's a failed save.

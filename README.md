@@ -35,7 +35,7 @@ A full-screen terminal program for sorting old records among ancestors who share
 
 `u` asks before it takes back the adding or the correcting of a record, since there's no redo. Esc asks before it drops a form that you've changed. At every question, press Ctrl-Y to go ahead, or Esc to keep your work.
 
-Every change is saved at once. The folder holds `records.json`, which is your work, `life-stories.txt`, with a sourced story for each lane, and `in-doubt.txt`. The last two are rewritten each time, so copy them before you edit them. If something else changes `records.json` while the program is open, it says NOT SAVED and leaves that file alone. Move the file aside to keep what's on the screen, or quit and start again to use the file.
+Every change is saved at once. The folder holds `records.json`, which is your work, `life-stories.txt`, with a sourced story for each lane, and `in-doubt.txt`. The last two are rewritten each time, so copy them before you edit them. If something else changes `records.json` while the program is open, it says NOT SAVED within five seconds and leaves that file alone. To keep what's on the screen, move the file aside, and it's written again. To use the file, quit and start again. Quitting then prints the records that were on the screen, and exits with 1.
 
 A change takes about 0.01 s with sixty records, half a second with a thousand, and six to ten seconds with five thousand. It can take four times as long if every line is filled in and most strays fit most lanes. `>` is slowest when they all go to one lane: one to three seconds for a thousand strays, and half a minute for five thousand.
 
@@ -124,6 +124,6 @@ Each proof is for every input, provided that the program doesn't crash or run ou
 | Your work | Saving the form, deleting and moving change just the one record, as asked. Only the form, deleting and undo can lose or alter a record, and no key on the board does so without opening the form or a question. Each change can be undone, latest first, back to the start of the run. | That a question waits for Ctrl-Y, and that Esc asks before dropping a changed form. |
 | Stories | A lane's story cites each of its records, and gives each one's whole source. Nothing in another lane or among the strays affects it. | That `life-stories.txt` has just those stories, one after another. |
 | Doubts | Every stray is listed with its source, and every clashing pair by its numbers. | That nothing else is listed, and the lanes offered. |
-| Saving | Every change or undo is marked to be saved, and counts as saved only once the records, and then both reports, have been written. | That the save is made at once, to the right files, and reads back the same, and that an older study opens as it was. It's tried with a full disk, a power cut, a second window and a file that's replaced while in use. |
+| Saving | Every change or undo is marked to be saved, and counts as saved only once the records, and then both reports, have been written. The program quits with no complaint only if, after the last key, it has saved the study on the screen or has read that study back. | That the save is made at once, to the right files, and reads back the same, that an outside change is warned of and never saved over, and that an older study opens as it was. It's tried with a full disk, a power cut, a second window and a file that's replaced while in use. |
 
 Checked at each start: a damaged `records.json`, such as one that lists a record's number twice, is refused and left as it is.

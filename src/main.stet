@@ -5,9 +5,11 @@ import cli
 import io
 import json
 import screen_io { ScreenIo }
+import tasks
 import terminal
 import extra/term_ui as ui
 import ./app { App }
+import ./boards { Board }
 import ./example
 import ./storage
 import ./studies { Study }
@@ -25,6 +27,7 @@ Options is cli.Cli { folder as "FOLDER" }
 // How long the program has to finish after a signal such as SIGTERM.
 const time_to_stop = 5s
 const retry_interval = 2s
+const watch_interval = 2s
 
 type Failure { message: LogLine }
 
@@ -33,6 +36,26 @@ type State {
   saved_revision: Size,
   own_versions: storage.OwnVersions,
   save_problem: Text? = none,
+}
+
+// The board whose study records.json should hold, or none if it's in need of saving.
+shared port Watch = Watched { board, expect_board }
+
+type Watched { expected: Frozen<Board>? }
+
+fn Watched.board(self) -> Frozen<Board>? { @expected }
+
+fn Watched.expect_board(edit self, take board: Frozen<Board>?) { @expected = board }
+
+// A timer in the view would draw the board again at every look, and hold up typing in a large
+// study.
+fn watch_records(folder: Path, redraw: tasks.Notify) {
+  while tasks.sleep(watch_interval) is :woke {
+    if Watch.board() is some(board) and not storage.holds(folder, board.study) {
+      Watch.expect_board(none)
+      redraw.wake_all()
+    }
+  }
 }
 
 fn save_changes(folder: Path, edit state: State) {
@@ -48,30 +71,58 @@ fn save_changes(folder: Path, edit state: State) {
     }
   }
 
-  if state.saved_revision == state.app.revision { return }
+  was_saved = state.saved_revision == state.app.revision and state.save_problem is none
+  if was_saved and storage.holds(folder, state.app.board.study) { return }
   storage.save(folder, state.app.board.value, edit state.own_versions)
   state.saved_revision = state.app.revision
   state.save_problem = none
 }
 
 fn autosave(folder: Path, edit state: State) {
-  is_retry_due = state.save_problem is not none and ui.every("retry", retry_interval)
-  if ui.has_changed("revision", "{state.app.revision}") or is_retry_due {
-    save_changes(folder, edit state) catch e { state.save_problem = "{e}" }
+  is_due = if state.save_problem is none {
+    Watch.board() is none
+  } else {
+    ui.every("retry", retry_interval)
   }
 
-  if state.save_problem is some(problem) {
-    ui.text("NOT SAVED, still trying: {problem}", style: styles.bad)
+  if ui.has_changed("revision", "{state.app.revision}") or is_due {
+    Watch.expect_board(none)
+    save_changes(folder, edit state) catch e { state.save_problem = "{e}" }
+    if state.save_problem is none { Watch.expect_board(state.app.board) }
+  }
+
+  problem = state.save_problem else return
+  warning = "NOT SAVED, still trying: {problem}"
+  if state.app.dialog is none {
+    ui.text(warning, style: styles.bad)
+  } else {
+    // A tall box would cover it otherwise.
+    ui.overlay(:bottom_left, width: :fill, () => ui.text(warning, style: styles.bad))
+  }
+}
+
+fn run_view(folder: Path, edit state: State) -> ui.Ending {
+  redraw = tasks.Notify.new()
+  options = ui.Options { redraw_on: redraw }
+  with Watch = Watched { expected: state.app.board } {
+    tasks.cancel_when(
+      () => ui.run(
+        edit state,
+        options,
+        (edit draft, edit provider) => with ui.View = edit provider {
+          view.show(edit draft.app)
+          autosave(folder, edit draft)
+        },
+      ),
+      () => watch_records(folder, redraw),
+    )
   }
 }
 
 // Takes over the terminal, runs the view until it ends, and then puts the terminal back.
 fn run_on_screen(folder: Path, edit state: State) -> ui.Ending {
   (ending, received) = terminal.full_screen(time_to_stop, screen => with ScreenIo = screen.io() {
-    ui.run(edit state, (edit draft, edit provider) => with ui.View = edit provider {
-      view.show(edit draft.app)
-      autosave(folder, edit draft)
-    })
+    run_view(folder, edit state)
   })
 
   // If a signal stopped the program, it exits by that signal once main has returned.

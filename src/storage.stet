@@ -24,6 +24,13 @@ pub fn load(folder: Path) -> Study? {
 
 pub fn encode(study: Study) -> Text { json.pretty(json.encode(study)) + "\n" }
 
+// Whether records.json can be read, and has this study in it.
+pub fn holds(folder: Path, study: Study) -> Bool {
+  contents = io.read("{folder}/{records_file}") catch _ { return false }
+  found = json.decode_saved<Study>(contents) catch _ { return false }
+  found == study
+}
+
 // What this run has read from records.json or may have written there, which is all that it may save
 // over. The lock doesn't keep out an editor or a sync, and stays with a folder that's renamed.
 pub type OwnVersions { studies: List<Frozen<Study>> }
