@@ -4,6 +4,7 @@ import ./example
 import ./helpers {
   Choice, Sketch, Traces, forty_children, opponents, record, three_families, three_men, two_marys,
 }
+import ./records { Record }
 import ./reports
 import ./studies { Study }
 import ./view
@@ -313,4 +314,48 @@ test "the row, the verdicts and the doubts give the same points and the same lik
     ) != cited.is_empty()
     if is_likeliest { expect mark == "~{number}" and below[0] == "✓ {verdict}" }
   }
+}
+
+// Each of these records has a lane of its own, and the stray is numbered after them.
+fn lanes_of(members: [Record], stray: Record, shared_name: Str = "John Hale") -> Study {
+  var study = Study.new(shared_name)
+  for index, member in members {
+    study.add_lane("")
+    number = study.add(member)
+    study.move(number, index)
+  }
+
+  _ = study.add(stray)
+  study
+}
+
+fn census_of_1860(birthplace: Str) -> Record {
+  record(:census, "1860", "40", birthplace: birthplace)
+}
+
+test "a town that's named like its state or county isn't every town there" {
+  albany = [record(:census, "1850", "30", birthplace: "Albany, New York")]
+  study = lanes_of(albany, census_of_1860("New York, New York"))
+  expect stray_mark(study) == "none" and shown_after(">", study).contains("Nothing moved")
+  expect stray_mark(lanes_of(albany, census_of_1860(each("New York", "Albany")))) == "→1"
+
+  baptisms = lanes_of(
+    [record(:baptism, "3 Feb 1803", place: "Durham, Durham")],
+    record(:baptism, "3 Feb 1803", place: "Gateshead, Durham"),
+  )
+  expect shown_after("1", baptisms).count("!1803 bap") == 2
+}
+
+fn daughter_of(father: Str) -> Study {
+  lanes_of(
+    [record(:baptism, "1803", father: "David Morgan")],
+    record(:marriage, "1826", father: father),
+    "Mary Jones",
+  )
+}
+
+test "Morgan Morgan isn't every Morgan" {
+  expect stray_mark(daughter_of("Morgan Morgan")) == "none"
+  expect stray_mark(daughter_of("Morgan")) == "→1"
+  expect verdicts(daughter_of("Morgan")) == ["✓ 1 fits, born 1800–1803: father #1"]
 }
