@@ -15,8 +15,12 @@ fn Style.write(self, words: [Word], separator: Str) -> Text {
   }
 }
 
-fn either_has_all<T: Key + Copy>(a: [T], b: [T]) -> Bool {
-  Set.of(a).has_all(Set.of(b)) or Set.of(b).has_all(Set.of(a))
+// Whether each item of the shorter can be crossed off the longer.
+fn either_has_all<T: Equal + Copy>(a: [T], b: [T]) -> Bool {
+  if a.size > b.size { return either_has_all(b, a) }
+  var left = copy b
+  for item in a { left.remove(left.find(item) else return false) }
+  true
 }
 
 // A name of one word is a forename.
@@ -90,6 +94,20 @@ test "places agree when one has all the parts of the other" (a: Parts, b: Parts,
     == either_has_all(a.filter(part => not part.is_empty()), b.filter(part => not part.is_empty()))
 }
 
+test "two names or places that say as much as each other agree only if they say the same" (
+  pairs: List<(Word, Word)>,
+) {
+  a = pairs.first_items(3).map(pair => Text(pair.0.name))
+  b = pairs.first_items(3).map(pair => Text(pair.1.name))
+  is_same = a.sorted() == b.sorted()
+  expect places_agree(a.join(", "), b.join(", ")) == is_same
+
+  (one, other) = ("Jo {a.join(" ")}", "Jo {b.join(" ")}")
+  expect people_agree(one, other, "John Roe") == is_same
+  expect people_match(one, other, "John Roe") == is_same
+  expect share_a_child(one, other, "John Roe") == is_same
+}
+
 test "a letter or an accent makes another name, but an apostrophe doesn't" {
   (a, b) = each(("Ann", "Anne"), ("Zoe", "Zoë"), ("Mary", "Maryann"), ("Ashby 1", "Ashby 2"))
   expect not people_agree(a, b, "John Hale") and not places_agree(a, b)
@@ -142,13 +160,14 @@ test "under Children, a comma after the shared surname still parts two children"
   expect not share_a_child("Mary Hale", "Jane Hale", "John Hale")
 }
 
-test "trades match when one has all the words of the other, and each has some" (
+test "trades match when one has all the words of the other, however often, and each has some" (
   a: Words,
   b: Words,
   styles: (Style, Style),
 ) {
+  is_included = Set.of(a).has_all(Set.of(b)) or Set.of(b).has_all(Set.of(a))
   expect trades_match(styles.0.write(a, " "), styles.1.write(b, " "))
-    == (not a.is_empty() and not b.is_empty() and either_has_all(a, b))
+    == (not a.is_empty() and not b.is_empty() and is_included)
 }
 
 test "a smith isn't a blacksmith" {
