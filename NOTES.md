@@ -16,7 +16,7 @@ None.
 10. A vaguer date on one of two records, or more tolerance, never makes them clash.
 11. A lane is called likeliest only if the stray fits it and scores more there than in every other lane that it fits. Every record cited for a point is in that lane, and earns or loses that point.
 12. Trades and close baptisms never change a birth range, a clash or which lanes a stray fits.
-13. An older study keeps all its records, birth ranges, clashes and fitting lanes.
+13. An older study opens with every record unaltered and in its lane, and is judged by today's rules.
 14. `>` moves a stray only to the one lane that its row showed. It never moves a record that's already in a lane, and alters no record.
 15. One `u` takes back all that one `>` did, and nothing else.
 16. If the program quits with no complaint, records.json holds what was on my screen. It never saves over a file that was changed from outside.
@@ -44,6 +44,7 @@ None.
 - A name or a trade earns no point if either record's agrees with anything. A child's name on two children's baptisms earns none, but either may still earn one against another kind of record.
 - Only strays are scored. An empty lane scores 0, and counts as one of the lanes that a stray fits. A stray that fits just one lane gives its points there, but that lane isn't called likeliest.
 - Two places agree if one has all the parts of the other, between commas, ignoring case and punctuation. A blank spouse or place agrees with anything, and another spelling doesn't.
+- A word of a name, or a part of a place, that comes twice is only included in another that has it twice. In a trade, once is enough.
 - Every stray fits an empty lane, and may fit a lane that already has clashes.
 - `>` goes by the marks as they were when it was pressed. A stray that it holds back for a clash still moves if a remarriage further down the column moves too, and explains that clash.
 - After `>`, the cursor stays on its record, or on the same row of the strays if that record has moved.

@@ -59,6 +59,8 @@ Father and Mother are the person's own parents, even on a child's baptism. Trade
 
 When spouses or parents are compared, "Hale, Mary" counts as "Mary Hale" in a study of John Hale. Mr, Mrs and a final shared surname are ignored, so "Mary Hale" agrees with "Mary Cole", and "Mrs Hale" with anyone. Children's names are compared in the same way, except that a comma always comes between two children. So under Children, type "Mary Hale". "Hale, Mary" is two children there, and a surname left by itself can earn a false point, as it would against "Hale, Jane".
 
+Two names agree if one has all the words of the other, and two places if one has all the parts between the other's commas. What comes twice has to be there twice, so "Morgan Morgan" clashes with "David Morgan", and "New York, New York" with "Albany, New York".
+
 ## Close baptisms
 
 Two children's baptisms are close if they're 1 to 239 days apart, whichever days their dates mean. That often means two fathers, but a child may be baptised late, so it's a caution and no clash. In a lane, both rows get `?`, unless they have `!`. The pair is listed in that lane's story, and under its own heading in the doubts.

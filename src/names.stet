@@ -11,8 +11,13 @@ fn words(name: Str) -> List<Text> {
     .map(word => Text(word))
 }
 
+// What comes twice has to be there twice, since Morgan Morgan isn't David Morgan.
+fn includes(whole: [Text], parts: [Text]) -> Bool {
+  parts.all(part => parts.count(each => each == part) <= whole.count(each => each == part))
+}
+
 fn one_includes_the_other(a: [Text], b: [Text]) -> Bool {
-  a.all(part => b.has(part)) or b.all(part => a.has(part))
+  if a.size < b.size { includes(b, a) } else { includes(a, b) }
 }
 
 fn is_title(word: Str) -> Bool { word is "mr" | "mrs" }
@@ -72,8 +77,15 @@ pub fn share_a_child(a: Str, b: Str, shared_name: Str) -> Bool {
   })
 }
 
+// A word that comes twice in a trade says no more than it did once.
+fn trade_words(trade: Str) -> List<Text> {
+  var kept = List<Text>()
+  for word in take words(trade) { kept.push_unique(word) }
+  kept
+}
+
 pub fn trades_match(a: Str, b: Str) -> Bool {
-  not a.is_empty() and not b.is_empty() and match_in_words(words(a), words(b))
+  not a.is_empty() and not b.is_empty() and match_in_words(trade_words(a), trade_words(b))
 }
 
 // Places are compared by the parts between commas, since Great Ashby isn't Ashby.
