@@ -359,3 +359,16 @@ test "Morgan Morgan isn't every Morgan" {
   expect stray_mark(daughter_of("Morgan")) == "→1"
   expect verdicts(daughter_of("Morgan")) == ["✓ 1 fits, born 1800–1803: father #1"]
 }
+
+fn born_at(birthplace: Str) -> Study {
+  lanes_of(
+    [record(:census, "1850", "30", birthplace: "Albany, N.Y."), record(:census, "1850", "31")],
+    census_of_1860(birthplace),
+  )
+}
+
+test "a state's initials are the same with or without their stops" {
+  study = born_at(each("Albany, NY", "Albany, N. Y."))
+  expect stray_mark(study) == "→1,2" and shown_after(">", study).contains("Nothing moved")
+  expect stray_mark(born_at("Albany, New York")) == "→2"
+}

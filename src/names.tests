@@ -114,6 +114,19 @@ test "a letter or an accent makes another name, but an apostrophe doesn't" {
   expect people_agree("O'Neil", each("ONeil", "O’Neil"), "") and places_agree("Émile", "ÉMILE")
 }
 
+test "a transcriber's brackets, stops and apostrophes make no other name" {
+  (a, b) = each(
+    ("Eliz[abeth]", "Elizabeth"),
+    ("Mary O‘Neil", "Mary O'Neil"),
+    ("Mary [Cole]", "Mary Cole"),
+    ("Wm.Cole", "Wm Cole"),
+  )
+  expect people_agree(a, b, "John Hale")
+  expect not people_agree("Eliz.", "Elizabeth", "John Hale")
+  expect not people_agree("M.A. Cole", "MA Cole", "John Hale")
+  expect places_agree("U.S.A.", "USA") and not places_agree("Great Ashby", "Ashby")
+}
+
 test "a wife is the same wife as a register or an index writes her" {
   expect people_agree(each("Mrs Hale", "? Hale"), each("Mary Hale", "Ann Pratt"), "John Hale")
   expect people_agree("Hale, Mary", each("Mary Cole", "Mary Ann Hale"), "John Hale")
