@@ -108,6 +108,43 @@ test "two names or places that say as much as each other agree only if they say 
   expect share_a_child(one, other, "John Roe") == is_same
 }
 
+// Every character in one of Unicode's classes, such as P for punctuation.
+fn all_in(class: Str) -> List<Char> {
+  var chars = List<Char>()
+  for range in (unicode.property_ranges(class) else panic("there's no {class}")).chunks(2) {
+    for code in range[0]..=range[1] {
+      chars.push(Char.of(u32(code)) else panic("it's a character"))
+    }
+  }
+
+  chars
+}
+
+const apostrophes_and_brackets = "[]\u{ff3b}\u{ff3d}'‘’‛\u{ff07}\u{275b}\u{275c}\u{55a}\u{5f3}"
+  + "`´\u{ff40}\u{1fef}\u{1ffd}\u{1fbd}\u{1fbf}\u{2032}\u{2035}"
+  // Unicode counts these as letters.
+  + "\u{2b9}\u{374}\u{2bb}\u{2bc}\u{2bd}\u{2be}\u{2bf}\u{2c8}\u{2ca}\u{2cb}\u{7f4}\u{7f5}\u{a78b}\u{a78c}"
+
+test "no space or punctuation but a comma changes a place, wherever it comes" {
+  for mark in all_in("P") + all_in("White_Space") + apostrophes_and_brackets.char_list() {
+    if mark == ',' { continue }
+    expect places_agree("{mark}St{mark}Ive{mark}s,{mark}, N{mark}Y{mark}", "St Ives, NY")
+    expect not places_agree("Great{mark}Ashby", "Ashby")
+  }
+}
+
+test "apostrophes and square brackets are left out of a name or a trade, and other marks part words" {
+  for mark in all_in("P") + apostrophes_and_brackets.char_list() {
+    is_left_out = apostrophes_and_brackets.chars.has(mark)
+    marked = "Mary O{mark}Neil"
+    expect people_agree(marked, "Mary ONeil", "John Hale") == is_left_out
+    expect people_agree(marked, "Neil", "John Hale") != is_left_out
+    expect trades_match(marked, "ONeil") == is_left_out
+    expect trades_match(marked, "Neil") != is_left_out
+    expect people_agree("Mary ONeil", "Mary Cole", "John O{mark}Neil") == is_left_out
+  }
+}
+
 test "a letter or an accent makes another name, but an apostrophe doesn't" {
   (a, b) = each(("Ann", "Anne"), ("Zoe", "Zoë"), ("Mary", "Maryann"), ("Ashby 1", "Ashby 2"))
   expect not people_agree(a, b, "John Hale") and not places_agree(a, b)
