@@ -43,7 +43,8 @@ None.
 - Close baptisms are counted in the program's own calendar, where 1800 and 1900 have a 29 February. A pair is listed as close even if it also clashes.
 - A name or a trade earns no point if either record's agrees with anything. A child's name on two children's baptisms earns none, but either may still earn one against another kind of record.
 - Only strays are scored. An empty lane scores 0, and counts as one of the lanes that a stray fits. A stray that fits just one lane gives its points there, but that lane isn't called likeliest.
-- Two places agree if one has all the parts of the other, between commas, ignoring case and punctuation. A blank spouse or place agrees with anything, and another spelling doesn't.
+- Two places agree if one has all the parts of the other, between commas, ignoring case. Each part is compared by its letters and digits alone. A blank spouse or place agrees with anything, and another spelling doesn't.
+- An accent or a prime that's typed by itself, as in "O`Neil" or "O′Neil", counts as an apostrophe.
 - A word of a name, or a part of a place, that comes twice is only included in another that has it twice. In a trade, once is enough.
 - Every stray fits an empty lane, and may fit a lane that already has clashes.
 - `>` goes by the marks as they were when it was pressed. A stray that it holds back for a clash still moves if a remarriage further down the column moves too, and explains that clash.

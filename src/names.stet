@@ -2,9 +2,29 @@
 // nothing at all, but a different spelling is a different name.
 import unicode
 
-// Leaves out case and punctuation, so that "St. Mary's" is "st marys".
+// Unicode has no class for these, and counts some as letters.
+fn is_apostrophe(char: Char) -> Bool {
+  match char {
+    '\'' | '‘' | '’' | '‛' | '\u{ff07}' | '\u{275b}' | '\u{275c}' => true  // quotation marks
+    '`' | '´' | '\u{ff40}' | '\u{2032}' | '\u{2035}' => true               // accents and primes
+    // letters
+    '\u{2b9}' | '\u{2bb}'..='\u{2bf}' | '\u{2c8}' | '\u{2ca}' | '\u{2cb}' | '\u{a78c}' => true
+    // other scripts
+    '\u{55a}' | '\u{5f3}' | '\u{7f4}' | '\u{7f5}' | '\u{1fbd}' | '\u{1fbf}' => true
+    else => false
+  }
+}
+
+fn is_square_bracket(char: Char) -> Bool { char is '[' | ']' | '\u{ff3b}' | '\u{ff3d}' }
+
+// Leaves out case and punctuation, so that "St. Mary's" is "st marys" and "Eliz[abeth]" is one
+// word.
 fn words(name: Str) -> List<Text> {
-  key = unicode.name_key(name).replace("'", "").replace("’", "")
+  var key = ""
+  for char in unicode.name_key(name).chars {
+    if not is_apostrophe(char) and not is_square_bracket(char) { key.push_char(char) }
+  }
+
   unicode
     .split_where(key, char => char.is_space() or unicode.is_punctuation_or_symbol(char))
     .filter(word => not word.is_empty())
@@ -88,9 +108,10 @@ pub fn trades_match(a: Str, b: Str) -> Bool {
   not a.is_empty() and not b.is_empty() and match_in_words(trade_words(a), trade_words(b))
 }
 
-// Places are compared by the parts between commas, since Great Ashby isn't Ashby.
+// Places are compared by the parts between commas, since Great Ashby isn't Ashby. Within a part,
+// only the letters and digits count.
 fn place_parts(place: Str) -> List<Text> {
-  place.split(',').map(part => words(part).join(" ")).filter(part => not part.is_empty())
+  place.split(',').map(part => words(part).join("")).filter(part => not part.is_empty())
 }
 
 pub fn places_agree(a: Str, b: Str) -> Bool {
