@@ -2,7 +2,7 @@
 import ./births
 import ./example
 import ./helpers {
-  Choice, Sketch, Traces, forty_children, opponents, record, three_families, three_men, two_marys,
+  Choice, Sketch, Traces, forty_children, lanes_of, opponents, record, three_families, three_men, two_marys,
 }
 import ./records { Record }
 import ./reports
@@ -314,19 +314,6 @@ test "the row, the verdicts and the doubts give the same points and the same lik
     ) != cited.is_empty()
     if is_likeliest { expect mark == "~{number}" and below[0] == "✓ {verdict}" }
   }
-}
-
-// Each of these records has a lane of its own, and the stray is numbered after them.
-fn lanes_of(members: [Record], stray: Record, shared_name: Str = "John Hale") -> Study {
-  var study = Study.new(shared_name)
-  for index, member in members {
-    study.add_lane("")
-    number = study.add(member)
-    study.move(number, index)
-  }
-
-  _ = study.add(stray)
-  study
 }
 
 fn census_of_1860(birthplace: Str) -> Record {

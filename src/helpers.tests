@@ -169,15 +169,7 @@ pub fn two_marys(stray: Record) -> Study {
 
 // Records 1 and 2 are baptisms on these dates, each in a lane of its own, and 3 is the stray.
 pub fn two_baptisms(first: Str, second: Str, stray: Record) -> Study {
-  var study = Study.new("John Hale")
-  for index, date in [first, second] {
-    study.add_lane("")
-    number = study.add(record(:baptism, date))
-    study.move(number, index)
-  }
-
-  _ = study.add(stray)
-  study
+  lanes_of([record(:baptism, first), record(:baptism, second)], stray)
 }
 
 // One lane that holds a baptism of 1803, as record 1, and these strays.
@@ -187,5 +179,18 @@ pub fn one_man(strays: [Record]) -> Study {
   number = study.add(record(:baptism, "3 Feb 1803"))
   study.move(number, 0)
   for stray in strays { _ = study.add(stray) }
+  study
+}
+
+// Each of these records has a lane of its own, and the stray is numbered after them.
+pub fn lanes_of(members: [Record], stray: Record, shared_name: Str = "John Hale") -> Study {
+  var study = Study.new(shared_name)
+  for index, member in members {
+    study.add_lane("")
+    number = study.add(member)
+    study.move(number, index)
+  }
+
+  _ = study.add(stray)
   study
 }

@@ -1,7 +1,7 @@
 // A Session runs the view with no terminal. Its keys arrive all at once, so `uses_alt: false` keeps
 // Esc apart from the next key. main.tests has the keys that are pressed with Alt.
 import ./example
-import ./helpers { Choice, one_man, record, two_baptisms, two_men }
+import ./helpers { Choice, lanes_of, one_man, record, two_baptisms, two_men }
 import ./studies { Study }
 import ./wording
 
@@ -173,6 +173,40 @@ test "a spouse is shown and kept as typed, however it's compared" {
   outcome = after("a\r1871\r\r\r{typed}\r\r\r\r\r\rregister{ctrl_s}")
   expect outcome.study.entries[6].record.spouse == typed
   expect outcome.screen.contains("spouse {typed}") and outcome.screen.contains("✓ 1 fits")
+}
+
+fn pasted(text: Str) -> Text { "\x1b[200~{text}\x1b[201~" }
+
+test "a spouse that's pasted with an unseen character is the same spouse, and is saved with it" {
+  spouse = each("\u{200e}Mary Cole", "Mary\u{200b} Cole", "Ma\u{ad}ry Cole")
+  study = lanes_of(
+    [record(:marriage, "1826", spouse: "Mary Cole"), record(:baptism, "1800")],
+    record(:census, "1851"),
+  )
+  outcome = after("e{down.repeat(4)}{pasted(spouse)}{ctrl_s}", study)
+  expect outcome.screen.contains("~1") and outcome.study.entries[2].record.spouse == spouse
+}
+
+test "a date may be pasted with no-break spaces or an unseen character" {
+  date = each("30\u{a0}Mar\u{a0}1851", "\u{200e}30 Mar 1851")
+  outcome = after("a{down}{pasted(date)}{down.repeat(9)}register{ctrl_s}")
+  expect outcome.study.entries.get(6)?.record.date == record(:census, "30 Mar 1851").date
+}
+
+test "a Spouse line with nothing to see is no spouse" {
+  var study = lanes_of([record(:census, "1851", "48")], record(:baptism, "1803"))
+  study.delete(2)
+  keys = "a{left.repeat(4)}{down}1803{down.repeat(3)}{pasted("\u{200e}")}{down.repeat(6)}r{ctrl_s}"
+  outcome = after(keys, study)
+  added = outcome.study.entries[1].record
+  expect added.kind is :baptism and added.spouse == "" and outcome.screen.contains("→1")
+}
+
+test "nor is one that was saved that way, which stays as it is" {
+  study = lanes_of([record(:census, "1851", "48")], record(:baptism, "1803", spouse: "\u{200e}"))
+  outcome = after("", study)
+  expect outcome.screen.contains("→1") and not outcome.screen.contains("spouse")
+  expect outcome.study == study
 }
 
 test "a mistake keeps what was typed, and goes to its line" {
