@@ -2,7 +2,8 @@
 import ./births
 import ./example
 import ./helpers {
-  Choice, Sketch, Traces, forty_children, lanes_of, opponents, record, three_families, three_men, two_marys,
+  Choice, Sketch, Traces, forty_children, lanes_of, opponents, record, three_families, three_men,
+  two_marys,
 }
 import ./records { Record }
 import ./reports

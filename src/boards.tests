@@ -1,4 +1,4 @@
-import ./helpers { record, two_baptisms, two_men }
+import ./helpers { Choice, Litter, Sketch, record, three_men, two_baptisms, two_men }
 
 fn all_suggestions(study: Study) -> List<List<Size>> {
   board = Board.new(study)
@@ -37,4 +37,41 @@ test "both records of a clash are flagged, and neither objects to itself" {
   expect [0, 1, 2, 3].map(position => board.lanes[1].is_flagged(position))
     == [true, true, true, false]
   expect board.objections(study.entries[1], 1).map(objection => objection.entry.number) == [3, 4]
+}
+
+test "a saved study is judged the same with characters that don't show on any of its lines" (
+  placed: List<(Sketch, Choice)>,
+  litter: Litter,
+) {
+  study = three_men(placed.first_items(10))
+  var littered = copy study
+  littered.name = litter.add_to(study.name)
+  for entry in study.entries {
+    clean = entry.record
+    littered.correct(entry.number, Record {
+      ..clean,
+      place: litter.add_to(clean.place),
+      spouse: litter.add_to(clean.spouse),
+      birthplace: litter.add_to(clean.birthplace),
+      father: litter.add_to(clean.father),
+      mother: litter.add_to(clean.mother),
+      trade: litter.add_to(clean.trade),
+      children: litter.add_to(clean.children),
+    })
+  }
+
+  (board, expected) = (Board.new(littered), Board.new(study))
+  for index, lane in board.lanes {
+    expect lane.born == expected.lanes[index].born and lane.clashes == expected.lanes[index].clashes
+  }
+
+  for row, stray in board.strays {
+    expect board.offers(stray.record) == expected.offers(expected.strays[row].record)
+  }
+}
+
+test "a census whose Spouse line has nothing to see may come before a first marriage" {
+  var study = two_baptisms("1803", "1804", record(:marriage, "1852", spouse: "Mary"))
+  study.correct(1, record(:census, "1851", "30", spouse: " \u{200b}"))
+  expect all_suggestions(study) == [[0, 1]]
 }

@@ -1,3 +1,4 @@
+import unicode
 import ./calendar { Date }
 import ./clashes
 import ./records { Age, Kind, Record }
@@ -193,4 +194,34 @@ pub fn lanes_of(members: [Record], stray: Record, shared_name: Str = "John Hale"
 
   _ = study.add(stray)
   study
+}
+
+// Every character in one of Unicode's classes, such as P for punctuation.
+pub fn all_in(class: Str) -> List<Char> {
+  var chars = List<Char>()
+  for range in (unicode.property_ranges(class) else panic("there's no {class}")).chunks(2) {
+    for code in range[0]..=range[1] {
+      chars.push(Char.of(u32(code)) else panic("it's a character"))
+    }
+  }
+
+  chars
+}
+
+pub const unseen: List<Char> = (
+  all_in("Default_Ignorable_Code_Point") + all_in("Cf") + all_in("Cc")
+).filter(char => not char.is_space())
+
+// A character that doesn't show, and which of a text's gaps it's put in. Even a blank has one.
+pub data Litter { which: u16, gaps: u32 }
+
+pub fn Litter.add_to(self, text: Str) -> Text {
+  mark = "{unseen[@which % unseen.size]}"
+  var littered = ""
+  for index, piece in text.char_list().map(char => "{char}") + [""] {
+    if (@gaps >> (index % 32)) & 1 == 1 { littered.add(mark) }
+    littered.add(piece)
+  }
+
+  littered
 }

@@ -1,4 +1,5 @@
 // The proofs take the matching of names and places as given, so this compares it with NOTES.md.
+import ./helpers { Litter, all_in, unseen }
 
 type Word = mary | ann | cole | hale
 type Style = plain | capitals | commas | hyphens | spaced
@@ -108,18 +109,6 @@ test "two names or places that say as much as each other agree only if they say 
   expect share_a_child(one, other, "John Roe") == is_same
 }
 
-// Every character in one of Unicode's classes, such as P for punctuation.
-fn all_in(class: Str) -> List<Char> {
-  var chars = List<Char>()
-  for range in (unicode.property_ranges(class) else panic("there's no {class}")).chunks(2) {
-    for code in range[0]..=range[1] {
-      chars.push(Char.of(u32(code)) else panic("it's a character"))
-    }
-  }
-
-  chars
-}
-
 const apostrophes_and_brackets = "[]\u{ff3b}\u{ff3d}'‘’‛\u{ff07}\u{275b}\u{275c}\u{55a}\u{5f3}"
   + "`´\u{ff40}\u{1fef}\u{1ffd}\u{1fbd}\u{1fbf}\u{2032}\u{2035}"
   // Unicode counts these as letters.
@@ -143,6 +132,46 @@ test "apostrophes and square brackets are left out of a name or a trade, and oth
     expect trades_match(marked, "Neil") != is_left_out
     expect people_agree("Mary ONeil", "Mary Cole", "John O{mark}Neil") == is_left_out
   }
+}
+
+test "no character that doesn't show parts a word, a letter from its accent, or is a word itself" {
+  for mark in unseen {
+    expect people_match("{mark}Zoe{mark}\u{308} {mark} Ha{mark}le", "Zoë Cole", "John Hale {mark}")
+  }
+}
+
+const samples: List<Text> = [
+  "",
+  "?",
+  "Mrs Hale",
+  "Hale",
+  "Hale, Mary",
+  "Mary Hale",
+  "Mary Cole",
+  "Ann, Mary",
+  "Zoë",
+  "Zoe\u{308}",
+  "O'Neil",
+  "ONeil",
+]
+
+fn answers(a: Str, b: Str, shared_name: Str) -> List<Bool> {
+  [
+    people_agree(a, b, shared_name),
+    people_match(a, b, shared_name),
+    share_a_child(a, b, shared_name),
+    places_agree(a, b),
+    trades_match(a, b),
+  ]
+}
+
+test "a character that doesn't show never changes an answer" (
+  picks: (u8, u8),
+  litter: (Litter, Litter, Litter),
+) {
+  (a, b) = (samples[picks.0 % samples.size], samples[picks.1 % samples.size])
+  expect answers(litter.0.add_to(a), litter.1.add_to(b), litter.2.add_to("John Hale"))
+    == answers(a, b, "John Hale")
 }
 
 test "a letter or an accent makes another name, but an apostrophe doesn't" {
