@@ -20,6 +20,7 @@ None.
 14. `>` moves a stray only to the one lane that its row showed. It never moves a record that's already in a lane, and alters no record.
 15. One `u` takes back all that one `>` did, and nothing else.
 16. If the program quits with no complaint, records.json holds what was on my screen. It never saves over a file that was changed from outside.
+17. A character that doesn't show never changes whether two names, places or trades agree.
 
 ## Other rules
 - A second spouse is a contradiction until the lane has a record entered as a *remarriage* to that spouse, dated between the two. So a widower whose second wedding was never found stays flagged.
@@ -33,7 +34,7 @@ None.
 - An age is completed years, a band (`40-44`, as for the rounded ages of the 1841 census), `full` (21 or more) or `minor`. Ages and the tolerance go up to 200.
 - The tolerance starts at 2 years. It widens a stated age both ways, but never puts a birth after its record.
 - A baptism with no age, no spouse and no children counts as stating the age 0. With a spouse or children, it allows 12 to 110.
-- A record shows a spouse or a parent if it's a marriage, a remarriage or a child's baptism, or if it names a spouse or children, whatever its kind. Anything typed on either line counts as a name, even `?`. Children don't show a marriage.
+- A record shows a spouse or a parent if it's a marriage, a remarriage or a child's baptism, or if it names a spouse or children, whatever its kind. Anything that shows on either line counts as a name, even `?`. Children don't show a marriage.
 - If such a record gives no age, `minor` or `full`, the person was at least 12 on its date. On any record that gives no age, `minor` or `full`, apart from an infant's baptism, the person was at most 110. The tolerance doesn't widen those limits, and a stated number or band overrides them.
 - Birth ranges are worked out in days. The board shows their years, and the story their days.
 - Two spouses agree if one name has all the words of the other, ignoring case, punctuation, Mr, Mrs and a final shared surname that follows another word, Mr, Mrs or `?`. If nothing is left, the record still shows a spouse, who agrees with any.
@@ -46,6 +47,8 @@ None.
 - Two places agree if one has all the parts of the other, between commas, ignoring case. Each part is compared by its letters and digits alone. A blank spouse or place agrees with anything, and another spelling doesn't.
 - An accent or a prime that's typed by itself, as in "O`Neil" or "O′Neil", counts as an apostrophe.
 - A word of a name, or a part of a place, that comes twice is only included in another that has it twice. In a trade, once is enough.
+- The characters that don't show are Unicode's ignorable, format and control characters, apart from white space. A Source with nothing to see is refused, as a blank one is.
+- A line with nothing to see that an older version saved stays in the file, but is judged and shown as blank. It's emptied if that record's form is saved.
 - Every stray fits an empty lane, and may fit a lane that already has clashes.
 - `>` goes by the marks as they were when it was pressed. A stray that it holds back for a clash still moves if a remarriage further down the column moves too, and explains that clash.
 - After `>`, the cursor stays on its record, or on the same row of the strays if that record has moved.

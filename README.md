@@ -61,6 +61,8 @@ When spouses or parents are compared, "Hale, Mary" counts as "Mary Hale" in a st
 
 Two names agree if one has all the words of the other, and two places if one has all the parts between the other's commas. What comes twice has to be there twice, so "Morgan Morgan" clashes with "David Morgan", and "New York, New York" with "Albany, New York". Each part of a place is compared by its letters and digits alone, so "N.Y." is "NY". In a name or a trade, square brackets and apostrophes of any shape are left out, so "Eliz[abeth]" is "Elizabeth".
 
+Text that's pasted from a web page can hold characters that don't show, such as a left-to-right mark, a zero-width space or a soft hyphen. They're ignored when names, places and trades are compared, and when a date or an age is read. A no-break space is a space. Text is saved as you gave it, except that a line with nothing to see is blank.
+
 ## Close baptisms
 
 Two children's baptisms are close if they're 1 to 239 days apart, whichever days their dates mean. That often means two fathers, but a child may be baptised late, so it's a caution and no clash. In a lane, both rows get `?`, unless they have `!`. The pair is listed in that lane's story, and under its own heading in the doubts.
@@ -107,7 +109,7 @@ There are other limits too:
 
 Each proof is for every input, provided that the program doesn't crash or run out of memory. The proofs rely on four jobs that are only tested:
 
-- **Matching names, places and trades.** The proofs take it as given whether two of them agree. A wrong answer there can give a wrong flag, suggestion or likeliest lane, and `>` would act on it.
+- **Matching names, places and trades.** The proofs take it as given whether two of them agree, and whether a line has nothing to see. A wrong answer there can give a wrong flag, suggestion or likeliest lane, and `>` would act on it.
 - **Reading what you type.** That's which key gives which command, that it acts on the highlighted record, and that the form's dates, ages and other lines get into the record as typed.
 - **Showing the answers.** That's the wording, which rows are drawn and where, and that every paragraph of a report reaches the screen and its file whole.
 - **The lengths of the months.**

@@ -3,6 +3,7 @@
 import ./births { allowed_by }
 import ./calendar { Day }
 import ./records { AgeBand, Record, Years }
+import ./visible { is_blank }
 
 // Whether someone has had that birthday by that day.
 spec fn has_turned(born: Day, years: Int, day: Day) -> Bool {
@@ -19,11 +20,16 @@ spec fn allows_ages(record: Record, tolerance: Years, least: Int, most: Int) -> 
 }
 
 spec fn is_unattached(record: Record) -> Bool {
-  record.kind is :baptism | :census | :burial and record.spouse == "" and record.children == ""
+  record.kind is :baptism | :census | :burial
+    and is_blank(record.spouse)
+    and is_blank(record.children)
 }
 
 spec fn is_infant_baptism(record: Record) -> Bool {
-  record.kind is :baptism and record.spouse == "" and record.children == "" and record.age is none
+  record.kind is :baptism
+    and is_blank(record.spouse)
+    and is_blank(record.children)
+    and record.age is none
 }
 
 // A number is completed years, on any record. The tolerance widens it both ways, as far as birth.

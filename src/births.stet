@@ -2,6 +2,7 @@
 // part of 1820 and most of 1821.
 import ./calendar { Date, Day }
 import ./records { Record, Years }
+import ./visible { is_blank }
 
 const longest_life = 110
 const age_of_majority = 21
@@ -62,8 +63,8 @@ pub spec fn allows_on(day: Day, record: Record, tolerance: Years, born: Day) -> 
 
 spec fn is_spouse_or_parent(record: Record) -> Bool {
   record.kind is :marriage | :remarriage | :child
-    or not record.spouse.is_empty()
-    or not record.children.is_empty()
+    or not is_blank(record.spouse)
+    or not is_blank(record.children)
 }
 
 // Whether this range would make someone a spouse or a parent before 12, on a record that states no

@@ -7,6 +7,7 @@ import ./clashes { Criteria, Reason, contradict }
 import ./hint_rules
 import ./names
 import ./records { Record, Years }
+import ./visible { is_blank }
 
 // Nobody is baptised, married or counted after being buried, without a flag.
 pub proof fn the_dead_stay_dead(burial: Record, later: Record, lane: [Record], criteria: Criteria) {
@@ -49,7 +50,7 @@ pub proof fn nobody_grows_younger(
   claim if younger.kind is :burial and older.kind is not :child { is_flagged }
   claim if younger.kind is :baptism | :marriage and older.kind == younger.kind { is_flagged }
   claim if older.kind is :marriage and younger.kind is :remarriage { is_flagged }
-  claim if older.kind is :marriage and younger.kind is :census and younger.spouse != "" {
+  claim if older.kind is :marriage and younger.kind is :census and not is_blank(younger.spouse) {
     is_flagged
   }
 }
@@ -123,7 +124,7 @@ pub proof fn other_children_make_no_clash(
   lane: [Record],
   criteria: Criteria,
 ) {
-  require a.children != "" and children != ""
+  require not is_blank(a.children) and not is_blank(children)
   claim contradict(Record { ..a, children }, b, lane, criteria) == contradict(a, b, lane, criteria)
 }
 

@@ -2,12 +2,14 @@
 //
 // It speaks of the days that a date may mean and the birthdays that a record allows. It must not
 // use the helpers in clashes.stet, Date's comparisons or Kind's columns, or a slip there would be
-// here too. All that it shares with the code is the matching of names and places.
+// here too. All that it shares with the code is the matching of names and places, and which lines
+// are blank.
 import ./births
 import ./calendar { Date, Day }
 import ./clashes { Criteria, Reason }
 import ./names
 import ./records { Record, Years }
+import ./visible { is_blank }
 
 pub spec fn clash(a: Record, b: Record, lane: [Record], criteria: Criteria) -> Bool {
   opaque
@@ -90,7 +92,7 @@ pub spec fn is_too_late(record: Record, day: Day, other: Record, other_day: Day)
   match (record.kind, other.kind) {
     (:child, :burial) => is_over_a_year_after(day, other_day)
     (_, :burial) | (:baptism, :baptism) | (:marriage, :marriage | :remarriage) => is_later
-    (:marriage, :census) => is_later and other.spouse != ""
+    (:marriage, :census) => is_later and not is_blank(other.spouse)
     else => false
   }
 }
@@ -130,7 +132,7 @@ spec fn is_over_a_year_after(day: Day, start: Day) -> Bool {
 
 pub spec fn follows_being_married(marriage: Record, earlier: Record) -> Bool {
   marriage.kind is :marriage
-    and (earlier.kind is :remarriage or (earlier.kind is :census and earlier.spouse != ""))
+    and (earlier.kind is :remarriage or (earlier.kind is :census and not is_blank(earlier.spouse)))
     and every day: Day {
       every wedding_day: Day {
         if earlier.date.covers(day) and marriage.date.covers(wedding_day) {

@@ -6,6 +6,7 @@ import ./calendar { Date }
 import ./clash_rules
 import ./names
 import ./records { Record, Years }
+import ./visible { is_blank }
 
 // What a lane is judged by, apart from its records.
 pub data Criteria { shared_name: Text, tolerance: Years }
@@ -71,7 +72,7 @@ fn is_already_married(earlier: Record, marriage: Record) -> Bool {
 
 // A child's baptism doesn't count, since parents sometimes married afterwards.
 fn shows_being_married(record: Record) -> Bool {
-  record.kind is :remarriage or (record.kind is :census and not record.spouse.is_empty())
+  record.kind is :remarriage or (record.kind is :census and not is_blank(record.spouse))
 }
 
 fn are_ages_out_of_order(a: Record, b: Record, tolerance: Years) -> Bool {

@@ -2,6 +2,7 @@
 import unicode
 import ./calendar { Date }
 import ./records { Age, Kind, Record }
+import ./visible
 
 pub data Draft {
   kind: Kind = :baptism,
@@ -41,27 +42,30 @@ pub fn Draft.of(record: Record) -> Draft {
   }
 }
 
+fn as_saved(line: Str) -> Text {
+  if visible.is_blank(line) { "" } else { unicode.trim(line) }
+}
+
 pub fn Draft.to_record(self) -> Record {
-  date = Date.parse(unicode.trim(@date)) else fail Mistake.bad_date
-  typed_age = unicode.trim(@age)
-  age = Age.parse(typed_age)
-  if age is none and not typed_age.is_empty() { fail Mistake.bad_age }
-  source = unicode.trim(@source)
+  date = Date.parse(visible.text(@date)) else fail Mistake.bad_date
+  age = Age.parse(visible.text(@age))
+  if age is none and not visible.is_blank(@age) { fail Mistake.bad_age }
+  source = as_saved(@source)
   if source.is_empty() { fail Mistake.no_source }
 
   Record {
     kind: @kind,
     date,
-    place: unicode.trim(@place),
+    place: as_saved(@place),
     age,
-    spouse: unicode.trim(@spouse),
-    birthplace: unicode.trim(@birthplace),
-    father: unicode.trim(@father),
-    mother: unicode.trim(@mother),
-    trade: unicode.trim(@trade),
-    children: unicode.trim(@children),
+    spouse: as_saved(@spouse),
+    birthplace: as_saved(@birthplace),
+    father: as_saved(@father),
+    mother: as_saved(@mother),
+    trade: as_saved(@trade),
+    children: as_saved(@children),
     source,
-    note: unicode.trim(@note),
+    note: as_saved(@note),
   }
 }
 

@@ -1,6 +1,7 @@
 // Whether two records may mean the same person or place. One may say less than the other, or
 // nothing at all, but a different spelling is a different name.
 import unicode
+import ./visible
 
 // Unicode has no class for these, and counts some as letters.
 fn is_apostrophe(char: Char) -> Bool {
@@ -17,11 +18,11 @@ fn is_apostrophe(char: Char) -> Bool {
 
 fn is_square_bracket(char: Char) -> Bool { char is '[' | ']' | '\u{ff3b}' | '\u{ff3d}' }
 
-// Leaves out case and punctuation, so that "St. Mary's" is "st marys" and "Eliz[abeth]" is one
-// word.
+// Leaves out case, punctuation and what doesn't show, so that "St. Mary's" is "st marys" and
+// "Eliz[abeth]" is one word.
 fn words(name: Str) -> List<Text> {
   var key = ""
-  for char in unicode.name_key(name).chars {
+  for char in unicode.name_key(visible.text(name)).chars {
     if not is_apostrophe(char) and not is_square_bracket(char) { key.push_char(char) }
   }
 
@@ -36,9 +37,7 @@ fn includes(whole: [Text], parts: [Text]) -> Bool {
   parts.all(part => parts.count(each => each == part) <= whole.count(each => each == part))
 }
 
-fn one_includes_the_other(a: [Text], b: [Text]) -> Bool {
-  if a.size < b.size { includes(b, a) } else { includes(a, b) }
-}
+fn one_includes_the_other(a: [Text], b: [Text]) -> Bool { includes(a, b) or includes(b, a) }
 
 fn is_title(word: Str) -> Bool { word is "mr" | "mrs" }
 

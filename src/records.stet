@@ -1,6 +1,7 @@
 // What one old record says about the person who bears the shared name.
 import json { Json }
 import ./calendar { Date }
+import ./visible { is_blank }
 
 pub table Kind | noun: Str         | abbreviation: Str | happens_once: Bool {
   baptism      | "baptism"         | "bap"             | true
@@ -45,7 +46,7 @@ Age is Shown {
   }
 }
 
-// A text is empty if the record doesn't give it.
+// A text has nothing to see if the record doesn't give it. In an older study, it may not be empty.
 pub data Record {
   kind: Kind,
   date: Date,
@@ -63,7 +64,7 @@ pub data Record {
 }
 
 pub fn Record.shows_spouse_or_parent(self) -> Bool {
-  @kind is :marriage | :remarriage | :child or not @spouse.is_empty() or not @children.is_empty()
+  @kind is :marriage | :remarriage | :child or not is_blank(@spouse) or not is_blank(@children)
 }
 
 // A key for telling a life in order. A vaguely dated burial goes as late as it can, and records of

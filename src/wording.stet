@@ -5,10 +5,11 @@ import ./clashes { Reason }
 import ./records { Record, Years }
 import ./scores { Offer }
 import ./studies { Entry, Study }
+import ./visible { is_blank }
 
 // Returns nothing if the record leaves the value out.
 pub fn labeled(label: Str, value: Str) -> Text {
-  if value.is_empty() { "" } else { label + value }
+  if is_blank(value) { "" } else { label + value }
 }
 
 pub fn lane_name(study: Study, index: Size) -> Text {
