@@ -360,3 +360,23 @@ test "a state's initials are the same with or without their stops" {
   expect stray_mark(study) == "→1,2" and shown_after(">", study).contains("Nothing moved")
   expect stray_mark(born_at("Albany, New York")) == "→2"
 }
+
+fn lloyd_jones(bride: Str, wife: Str) -> Study {
+  lanes_of(
+    [record(:marriage, "1826", spouse: bride), record(:baptism, "1800")],
+    record(:census, "1851", spouse: wife),
+    "John Lloyd-Jones",
+  )
+}
+
+test "a wife under a hyphenated shared surname agrees with her own wedding" {
+  wife = each("Mary Lloyd-Jones", "Mary Lloyd Jones", "Lloyd-Jones, Mary")
+  expect stray_mark(lloyd_jones("Mary Cole", wife)) == "~1"
+  expect stray_mark(lloyd_jones("Mary Cole", each("Ann Lloyd-Jones", "Mary Jones"))) == "→2"
+}
+
+test "Mrs Lloyd-Jones agrees with anyone, and earns no point" {
+  study =
+    lloyd_jones(each("Mary Cole", "Mary Lloyd-Jones"), each("Mrs Lloyd-Jones", "? Lloyd-Jones"))
+  expect stray_mark(study) == "→1,2"
+}
