@@ -174,6 +174,50 @@ test "a character that doesn't show never changes an answer" (
     == answers(a, b, "John Hale")
 }
 
+table Barrel | typed: Str {
+  forename   | "Mary"
+  own_name   | "Cole"
+  first_half | "Lloyd"
+  last_half  | "Jones"
+  both       | "Lloyd-Jones"
+  title      | "Mrs"
+  unknown    | "?"
+  comma      | ","
+}
+
+type Barrels = List<Barrel> where it.size <= 4
+
+fn barrelled(name: [Barrel]) -> Text { name.map(piece => Text(piece.typed)).join(" ") }
+
+fn with_hale(name: Str) -> Text {
+  name.replace("Lloyd-Jones", "Hale").replace("Lloyd Jones", "Hale")
+}
+
+fn is_like_hale(a: Str, b: Str, shared_name: Str) -> Bool {
+  answers(a, b, shared_name)[..3] == answers(with_hale(a), with_hale(b), "John Hale")[..3]
+}
+
+test "a hyphenated shared surname gives the answers that a plain one would" (
+  a: Barrels,
+  b: Barrels,
+) {
+  shared_name = each("John Lloyd-Jones", "J.LLOYD-JONES.", "John-Paul Lloyd\u{2011}Jones -")
+  expect is_like_hale(barrelled(a), barrelled(b), shared_name)
+}
+
+test "so it does wherever it comes in a name, and beside either half of itself" {
+  name = barrelled([each(Barrel.all), each(Barrel.all), each(Barrel.all)])
+  for other in ["Ann", "Mary Cole", "Mary Jones", "Lloyd", "Jones", "Lloyd-Jones"] {
+    expect is_like_hale(name, other, "John Lloyd-Jones")
+  }
+}
+
+test "a shared surname may have three parts, or the same part twice" {
+  expect people_agree("Mary Cave Browne-Cave", "Mary Cole", "John Cave-Browne-Cave")
+  expect not people_agree("Mary Browne-Cave", "Mary Cole", "John Cave-Browne-Cave")
+  expect people_agree("Jones Jones-Jones", "Jones Cole", "John Jones-Jones")
+}
+
 test "a letter or an accent makes another name, but an apostrophe doesn't" {
   (a, b) = each(("Ann", "Anne"), ("Zoe", "Zoë"), ("Mary", "Maryann"), ("Ashby 1", "Ashby 2"))
   expect not people_agree(a, b, "John Hale") and not places_agree(a, b)
