@@ -21,6 +21,7 @@ None.
 15. One `u` takes back all that one `>` did, and nothing else.
 16. If the program quits with no complaint, records.json holds what was on my screen. It never saves over a file that was changed from outside.
 17. A character that doesn't show never changes whether two names, places or trades agree.
+18. A hyphenated shared surname gives the same clashes and points as a plain one would in its place.
 
 ## Other rules
 - A second spouse is a contradiction until the lane has a record entered as a *remarriage* to that spouse, dated between the two. So a widower whose second wedding was never found stays flagged.
@@ -39,6 +40,7 @@ None.
 - Birth ranges are worked out in days. The board shows their years, and the story their days.
 - Two spouses agree if one name has all the words of the other, ignoring case, punctuation, Mr, Mrs and a final shared surname that follows another word, Mr, Mrs or `?`. If nothing is left, the record still shows a spouse, who agrees with any.
 - A spouse's name that begins with the shared surname and a comma is turned round first, even after Mr, Mrs or `?`. So "Hale, Mary" and "Mrs Hale, Mary" count as "Mary Hale". Names are shown and saved as typed.
+- Any dash counts as a hyphen in the shared surname. In a record, its parts count as that surname wherever they come together in order, unless a comma or `?` is between them. So "Lloyd Jones" is never a Mr Jones named Lloyd, and "LloydJones" is another spelling.
 - Father and Mother are the person's own parents, on every kind of record. Their names, and each name between the commas of Children, are compared as spouses' are. No remarriage explains another father or mother.
 - Notes are never searched, so a record from before there were lines for parents, trade and children has them blank.
 - Close baptisms are counted in the program's own calendar, where 1800 and 1900 have a 29 February. A pair is listed as close even if it also clashes.

@@ -57,7 +57,7 @@ Two records in one lane clash if they have:
 
 Father and Mother are the person's own parents, even on a child's baptism. Trades and children never clash, but anything under Children shows a parent.
 
-When spouses or parents are compared, "Hale, Mary" counts as "Mary Hale" in a study of John Hale. Mr, Mrs and a final shared surname are ignored, so "Mary Hale" agrees with "Mary Cole", and "Mrs Hale" with anyone. Children's names are compared in the same way, except that a comma always comes between two children. So under Children, type "Mary Hale". "Hale, Mary" is two children there, and a surname left by itself can earn a false point, as it would against "Hale, Jane".
+When spouses or parents are compared, "Hale, Mary" counts as "Mary Hale" in a study of John Hale. Mr, Mrs and a final shared surname are ignored, so "Mary Hale" agrees with "Mary Cole", and "Mrs Hale" with anyone. A hyphenated surname, such as Lloyd-Jones, is treated just as Hale is, and a record may write it with a space. Half of it, such as Jones, is another name. Children's names are compared in the same way, except that a comma always comes between two children. So under Children, type "Mary Hale". "Hale, Mary" is two children there, and a surname left by itself can earn a false point, as it would against "Hale, Jane".
 
 Two names agree if one has all the words of the other, and two places if one has all the parts between the other's commas. What comes twice has to be there twice, so "Morgan Morgan" clashes with "David Morgan", and "New York, New York" with "Albany, New York". Each part of a place is compared by its letters and digits alone, so "N.Y." is "NY". In a name or a trade, square brackets and apostrophes of any shape are left out, so "Eliz[abeth]" is "Elizabeth".
 
@@ -101,7 +101,7 @@ There are other limits too:
 - A birth range takes each record by itself, so it can include days that only an impossible order would allow.
 - Other punctuation than square brackets and apostrophes parts the words of a name or a trade. So "M.A. Cole" isn't "MA Cole".
 - The shared surname typed alone counts as a forename, since it may be one, as Thomas is. So "Hale" clashes with "Mary Hale". For an unknown forename, type "? Hale".
-- The shared surname is just the last word of the shared name. In a study of Jan van Dam, "Mary van Dam" clashes with "Mary Cole".
+- The shared surname is just the last word of the shared name, hyphens and all. In a study of Jan van Dam, "Mary van Dam" clashes with "Mary Cole".
 - A remarriage that names no spouse explains any new one, since marriage indexes often give no name. So does a remarriage to "Mrs Hale" or "? Hale". If its date is vague, it can explain two.
 - Every fourth year has a 29 February, even 1800 and 1900, so that Julian dates can be typed. A birth range can begin or end on such a day.
 

@@ -5,32 +5,37 @@ import ./visible
 
 // Unicode has no class for these, and counts some as letters.
 fn is_apostrophe(char: Char) -> Bool {
-  match char {
-    '\'' | '‘' | '’' | '‛' | '\u{ff07}' | '\u{275b}' | '\u{275c}' => true  // quotation marks
-    '`' | '´' | '\u{ff40}' | '\u{2032}' | '\u{2035}' => true               // accents and primes
-    // letters
-    '\u{2b9}' | '\u{2bb}'..='\u{2bf}' | '\u{2c8}' | '\u{2ca}' | '\u{2cb}' | '\u{a78c}' => true
-    // other scripts
-    '\u{55a}' | '\u{5f3}' | '\u{7f4}' | '\u{7f5}' | '\u{1fbd}' | '\u{1fbf}' => true
-    else => false
-  }
+  is_quote = char is '\'' | '‘' | '’' | '‛' | '\u{ff07}' | '\u{275b}' | '\u{275c}'
+  is_accent_or_prime = char is '`' | '´' | '\u{ff40}' | '\u{2032}' | '\u{2035}'
+  is_modifier = char is '\u{2b9}' | '\u{2bb}'..='\u{2bf}' | '\u{2c8}' | '\u{2ca}' | '\u{2cb}'
+  is_of_another_script =
+    char is '\u{55a}' | '\u{5f3}' | '\u{7f4}' | '\u{7f5}' | '\u{1fbd}' | '\u{1fbf}' | '\u{a78c}'
+  is_quote or is_accent_or_prime or is_modifier or is_of_another_script
 }
 
 fn is_square_bracket(char: Char) -> Bool { char is '[' | ']' | '\u{ff3b}' | '\u{ff3d}' }
 
-// Leaves out case, punctuation and what doesn't show, so that "St. Mary's" is "st marys" and
-// "Eliz[abeth]" is one word.
-fn words(name: Str) -> List<Text> {
-  var key = ""
+// Leaves out case, what doesn't show, and the marks that may come inside a word, as in
+// "Eliz[abeth]".
+fn plain(name: Str) -> Text {
+  var kept = ""
   for char in unicode.name_key(visible.text(name)).chars {
-    if not is_apostrophe(char) and not is_square_bracket(char) { key.push_char(char) }
+    if not is_apostrophe(char) and not is_square_bracket(char) { kept.push_char(char) }
   }
 
-  unicode
-    .split_where(key, char => char.is_space() or unicode.is_punctuation_or_symbol(char))
+  kept
+}
+
+fn parts_words(char: Char) -> Bool { char.is_space() or unicode.is_punctuation_or_symbol(char) }
+
+fn split_words(plain_name: Str) -> List<Text> {
+  unicode.split_where(plain_name, parts_words)
     .filter(word => not word.is_empty())
     .map(word => Text(word))
 }
+
+// "St. Mary's" is "st" and "marys".
+fn words(name: Str) -> List<Text> { split_words(plain(name)) }
 
 // What comes twice has to be there twice, since Morgan Morgan isn't David Morgan.
 fn includes(whole: [Text], parts: [Text]) -> Bool {
@@ -41,26 +46,57 @@ fn one_includes_the_other(a: [Text], b: [Text]) -> Bool { includes(a, b) or incl
 
 fn is_title(word: Str) -> Bool { word is "mr" | "mrs" }
 
+// The shared name's last word, such as "lloyd-jones", and the parts between its hyphens.
+type Surname { word: Text, parts: List<Text> }
+
+fn Surname.new(shared_name: Str) -> Surname {
+  name = plain(shared_name)
+  (_, last) = unicode.split_suffix_where(
+    unicode.trim_where(name, parts_words),
+    char => not parts_words(char) or unicode.category(char) is :dash_punctuation,
+  )
+
+  parts = split_words(last)
+  Surname { word: parts.join("-"), parts }
+}
+
+// The words of a name, in which this surname is one, whether it has its hyphens or spaces.
+fn Surname.words_of(self, name: Str) -> List<Text> {
+  if @parts.size < 2 { return words(name) }
+  name.split(',').list().flat_map(piece => {
+    var found = words(piece)
+    for start in reverse 0..found.size {
+      if found[start..].strip_prefix(@parts) is not none {
+        found.remove_range(start + 1, start + @parts.size)
+        found[start] = @word
+      }
+    }
+
+    found
+  })
+}
+
 // An index writes "Hale, Mary" for "Mary Hale".
-fn with_surname_last(name: Str, surname: Str) -> Text {
+fn with_surname_last(name: Str, surname: Surname) -> Text {
   (heading, some(rest)) = name.cut(',') else return name
-  is_turned = words(heading).filter(word => not is_title(word)) is [only] and only == surname
-  if is_turned { "{rest} {heading}" } else { name }
+  is_turned =
+    surname.words_of(heading).filter(word => not is_title(word)) is [only] and only == surname.word
+  if is_turned { "{rest}, {heading}" } else { name }
 }
 
 // A census gives the shared surname to a wife whose marriage record has her own. The same word may
 // also be a forename, as Thomas is, so it counts unless something comes before it.
-fn telling_words(name: Str, surname: Str) -> List<Text> {
+fn telling_words(name: Str, surname: Surname) -> List<Text> {
   var kept = if name.has(',') or name.has('?') {
     // A question mark stands in for a forename just as a title does.
-    words(with_surname_last(name, surname).replace("?", " mr "))
+    surname.words_of(with_surname_last(name, surname).replace("?", " mr "))
   } else {
-    words(name)
+    surname.words_of(name)
   }
 
   if kept.find_last_where(word => not is_title(word)) is some(last)
       and last > 0
-      and kept[last] == surname {
+      and kept[last] == surname.word {
     kept.truncate(last)
   }
 
@@ -70,7 +106,7 @@ fn telling_words(name: Str, surname: Str) -> List<Text> {
 
 pub fn people_agree(a: Str, b: Str, shared_name: Str) -> Bool {
   if a.is_empty() or b.is_empty() or a == b { return true }
-  surname = words(shared_name).last() else ""
+  surname = Surname(shared_name)
   one_includes_the_other(telling_words(a, surname), telling_words(b, surname))
 }
 
@@ -82,13 +118,13 @@ fn match_in_words(a: [Text], b: [Text]) -> Bool {
 // Whether two names agree, though neither would agree with just anyone.
 pub fn people_match(a: Str, b: Str, shared_name: Str) -> Bool {
   if a.is_empty() or b.is_empty() { return false }
-  surname = words(shared_name).last() else ""
+  surname = Surname(shared_name)
   match_in_words(telling_words(a, surname), telling_words(b, surname))
 }
 
 pub fn share_a_child(a: Str, b: Str, shared_name: Str) -> Bool {
   if a.is_empty() or b.is_empty() { return false }
-  surname = words(shared_name).last() else ""
+  surname = Surname(shared_name)
   others = b.split(',').map(child => telling_words(child, surname))
   a.split(',').any(child => {
     told = telling_words(child, surname)
