@@ -18,6 +18,11 @@ fn is_square_bracket(char: Char) -> Bool { char is '[' | ']' | '\u{ff3b}' | '\u{
 // Leaves out case, what doesn't show, and the marks that may come inside a word, as in
 // "Eliz[abeth]".
 fn plain(name: Str) -> Text {
+  // Most names need nothing else, and every frame compares many of them.
+  if name.bytes.all(byte => byte is 'a'..='z' | 'A'..='Z' | '0'..='9' | ' ' | ',' | '.' | '-') {
+    return name.lower_ascii()
+  }
+
   var kept = ""
   for char in unicode.name_key(visible.text(name)).chars {
     if not is_apostrophe(char) and not is_square_bracket(char) { kept.push_char(char) }
