@@ -31,7 +31,10 @@ fn plain(name: Str) -> Text {
   kept
 }
 
-fn parts_words(char: Char) -> Bool { char.is_space() or unicode.is_punctuation_or_symbol(char) }
+fn parts_words(char: Char) -> Bool {
+  if char is 'a'..='z' { return false }  // Looking these up took a third of a frame's time.
+  char.is_space() or unicode.is_punctuation_or_symbol(char)
+}
 
 fn split_words(plain_name: Str) -> List<Text> {
   unicode.split_where(plain_name, parts_words)
