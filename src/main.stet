@@ -65,6 +65,7 @@ fn save_changes(folder: Path, edit state: State) {
   claim state.saved_revision == old state.saved_revision or storage.save returned _
 
   // An earlier save isn't enough, since the file may have changed.
+  claim state.app.board.study == old state.app.board.study
   claim if succeeds {
     storage.save returned _ or any io.read(_) returned contents {
       json.decode_saved<Study>(contents) returns found and found == state.app.board.study
@@ -133,7 +134,9 @@ fn run_on_screen(folder: Path, edit state: State) -> ui.Ending {
 fn run(options: Options) -> ui.Ending {
   // It ends with no complaint only if that was made sure of after the last key.
   claim if succeeds {
-    after run_on_screen(_, _) returned _ { save_changes returned _ }
+    after run_on_screen(_, shown) returned _ {
+      any save_changes(_, saved) returned _ { saved.app.board.study == shown.app.board.study }
+    }
   }
 
   folder = options.folder.path()
@@ -168,6 +171,8 @@ fn run(options: Options) -> ui.Ending {
 }
 
 fn main() -> u8 {
+  claim result != 0 or run never failed
+
   options = cli.read<Options>("namesakes") catch e { return cli.report(e) }
   ending = run(options) catch failure { return io.report(1, "namesakes: {failure.message}") }
   match ending {
