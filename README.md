@@ -99,10 +99,11 @@ There are other limits too:
 
 - Of two strays that clash with each other, `>` moves the upper. So one wrong early stray, such as an infant's burial, can shut out several right ones.
 - A birth range takes each record by itself, so it can include days that only an impossible order would allow.
-- Other punctuation than square brackets and apostrophes parts the words of a name or a trade. So "M.A. Cole" isn't "MA Cole".
+- Apart from square brackets and apostrophes, punctuation parts the words of a name or a trade. So "M.A. Cole" isn't "MA Cole".
 - The shared surname typed alone counts as a forename, since it may be one, as Thomas is. So "Hale" clashes with "Mary Hale". For an unknown forename, type "? Hale".
 - The shared surname is just the last word of the shared name, hyphens and all. In a study of Jan van Dam, "Mary van Dam" clashes with "Mary Cole".
 - A remarriage that names no spouse explains any new one, since marriage indexes often give no name. So does a remarriage to "Mrs Hale" or "? Hale". If its date is vague, it can explain two.
+- Another program's write to `records.json` can be missed if it lands in the middle of a save, between the check of the file and its replacement.
 - Every fourth year has a 29 February, even 1800 and 1900, so that Julian dates can be typed. A birth range can begin or end on such a day.
 
 ## What's proved, and what's tested

@@ -14,7 +14,7 @@
 ## 8 January 2027: second review, after `>`
 **Tried.** The built program on a real terminal. `>` on the example, repeated and undone, with no lanes, with strays that clash with each other, and on a thousand records in one lane or forty (three seconds at worst). 18,000 random keys, clicks and resizes, after which undo brought back the study as it was opened. A records.json that was cut short, doubled, given unknown fields or replaced before `>`, and closing the terminal straight after `>`. Pasted line breaks, escape codes and a long web address. Names and places as registers punctuate them, and the gaps that README.md and NOTES.md name. Nothing was lost, and nothing crashed.
 
-**Bugs, not yet fixed.**
+**Bugs, since fixed.**
 1. *A hyphenated shared surname isn't ignored in a spouse's name.* In a study of John Lloyd-Jones, put a marriage of 1826 to "Mary Cole" in lane 1, and add a census of 1851 with the spouse "Mary Lloyd-Jones".
    - It should show `→1`, as "Mary Hale" does in a study of John Hale. README.md says that a final shared surname is ignored, and that the surname is the shared name's last word, which is Lloyd-Jones.
    - It shows `none`, for "spouse Mary Lloyd-Jones against Mary Cole". So do "Mrs Lloyd-Jones" and "Lloyd-Jones, Mary". In such a study, a wife under her married name clashes with her own wedding.
@@ -25,7 +25,7 @@
    - In one lane, "U.S.A." is flagged against "USA", "Eliz[abeth]" against "Elizabeth", and "Mary O‘Neil", with an opening quote, against "Mary O'Neil".
 
 **For the owner.** These are as README.md and NOTES.md describe them, but could hurt.
-- *One wrong early stray can shut out several right ones* (the open question in NOTES.md). The only lane has a baptism of 1803. The strays are a burial of 1804, three censuses and a burial of 1868, all showing `→1`. `>` moves the infant's burial alone, and the other four then show `none`. The line says that 4 would clash, and `u` takes it back.
+- *One wrong early stray can shut out several right ones* (now under "Limits" in README.md). The only lane has a baptism of 1803. The strays are a burial of 1804, three censuses and a burial of 1868, all showing `→1`. `>` moves the infant's burial alone, and the other four then show `none`. The line says that 4 would clash, and `u` takes it back.
 - *`>` acts on the gaps under "Limits", with no warning.* It moved the census in both of the examples of a hidden clash there. Once a lane had a remarriage that named no spouse, it also moved in a later child's baptism with a wife who was new to that lane.
 
 **Claims.** No rule that README.md calls proved was found false. But it gave the matching of names and places, where both bugs lie, as a gap only for clashes and points, though suggestions and `>` rest on it too. It also called the writing of "the whole of both reports" proved, though nothing is proved about turning their paragraphs into text. README.md now says both.
@@ -33,7 +33,7 @@
 ## 8 January 2027: third review, where the second didn't look
 **Tried.** The built program on a real terminal. A records.json that was replaced, moved or deleted *after* the last change. One study inside another, a second window through a linked folder, an odd folder name, and a report that couldn't be written. A hundred moves after clicks and the wheel, with eleven lanes, each of which moved just the record shown. Names and places with a repeated word, and text pasted with unseen characters. Long notes in the dialogs, vague dates in a story, and the speed of typing in large studies. Nothing crashed. The second review's two bugs weren't tried again, since the code hasn't changed.
 
-**Bugs, not yet fixed.**
+**Bugs, since fixed.**
 1. *Work is lost with no warning if records.json is replaced after the last change.* Open the example, and copy its records.json. Add a record, put the old copy back as a sync might, and then only look around before pressing `q`.
    - README.md says that if something else changes that file while the program is open, it says NOT SAVED, and "Move the file aside to keep what's on the screen".
    - It shows 61 records and no warning, and exits with 0. The next start has 60 and rewrites the reports, so the new record is in no file.
