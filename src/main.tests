@@ -1,5 +1,6 @@
 // These tests run the real main on a fake terminal. Time is simulated, so waiting takes no time.
 // `run_as_written` keeps keys and signals from being lost, after which main would rightly not end.
+// Schedule every key before main starts, since FakeStdin doesn't wake a read that's waiting.
 import json
 import sockets { FakeSignals }
 import system { FakeDisk, FakeEnv, FakeLog, FakeStdin, FakeStdout }
@@ -395,7 +396,7 @@ test "whatever else is put in records.json stays there, and otherwise each chang
 }
 
 table Pause | length: Duration {
-  instant   | 10ms
+  instant   | 100ms
   brief     | 1.3s
   long      | 5s
 }
@@ -409,10 +410,21 @@ test "however soon it's ended, the records are in the file, or else are printed 
   run_as_written()
   io.make_folders("hale")
   io.save("hale/records.json", storage.encode(two_men()))
+  var time = 1s
+  for (event, pause) in steps.first_items(6) {
+    if event is :change | :undo { Stdin.after(time, event.keys) }
+    time += pause.length
+  }
+
+  Stdin.after(time, if ending is :quit { "q" } else { "\x03" })
+
+  // This keeps just ahead of the keys, however long its own calls take.
+  start = Clock.monotonic() + 1s - 50ms
   var study = two_men(), foreign: Text? = none
   (_, code) = tasks.all(
     () => {
-      _ = tasks.sleep(1s)
+      var due = start
+      _ = tasks.sleep(due - Clock.monotonic())
       for index, (event, pause) in steps.first_items(6) {
         match event {
           :change => study.tolerance += 1
@@ -429,15 +441,13 @@ test "however soon it's ended, the records are in the file, or else are printed 
           io.save("hale/records.json", contents)
         }
 
-        if event is :change | :undo { Stdin.after(1ms, event.keys) }
-        _ = tasks.sleep(pause.length)
+        due = due + pause.length
+        _ = tasks.sleep(due - Clock.monotonic())
         if pause is :long {
           expect is_warning_on_screen() == (foreign is not none)
           expect io.read_text("hale/records.json") == (foreign else storage.encode(study))
         }
       }
-
-      Stdin.after(1ms, if ending is :quit { "q" } else { "\x03" })
     },
     () => main(),
   )
@@ -471,19 +481,19 @@ test "saving recovers from a failure at any step, even if the study has changed 
   expect saved() == expected
 }
 
-// Opens the example, adds a record, and presses q once `meanwhile` is done. That is given
-// records.json as it was before the record.
-fn main_after_adding(meanwhile: concurrent fn(Text) fails io.Error) -> u8 {
+// Opens the example, adds a record, and runs `meanwhile`, which is given records.json as it was
+// before that. It presses q just after `wait` has passed.
+fn main_after_adding(wait: Duration, meanwhile: concurrent fn(Text) fails io.Error) -> u8 {
   Env.arguments = ["--example", "hale"]
-  Stdin.after(2s, "a\r1851\r\r\r\r\r\r\r\r\rregister\r\r")
+  Stdin.after(2.5s, "a\r1851\r\r\r\r\r\r\r\r\rregister\r\r")
+  Stdin.after(3s + wait + 100ms, "q")
   (code, _) = tasks.all(
     () => main(),
     () => {
       _ = tasks.sleep(1s)
       old_copy = io.read_text("hale/records.json")
-      _ = tasks.sleep(1.1s)
+      _ = tasks.sleep(2s)
       meanwhile(old_copy)
-      Stdin.after(1ms, "q")
     },
   )
 
@@ -492,13 +502,11 @@ fn main_after_adding(meanwhile: concurrent fn(Text) fails io.Error) -> u8 {
 
 test "an old copy that's put back after the last change is warned of, and the records are printed" {
   run_as_written()
-  is_patient = each(true, false)
-  code = main_after_adding(old_copy => {
+  wait = each(5s, 0s)
+  code = main_after_adding(wait, old_copy => {
     io.save("hale/records.json", old_copy)
-    if is_patient {
-      _ = tasks.sleep(5s)
-      expect is_warning_on_screen()
-    }
+    _ = tasks.sleep(wait)
+    expect is_warning_on_screen() == (wait == 5s)
   })
 
   expect code == 1 and printed()?.entries.size == 61 and saved() == example.four_john_hales()
@@ -507,7 +515,7 @@ test "an old copy that's put back after the last change is warned of, and the re
 test "a records.json that's moved aside or deleted just before quitting is written again" {
   run_as_written()
   is_moved = each(true, false)
-  code = main_after_adding(_ => if is_moved {
+  code = main_after_adding(0s, _ => if is_moved {
     io.rename("hale/records.json", "hale/aside.json")
   } else {
     io.remove("hale/records.json")
@@ -519,11 +527,7 @@ test "a records.json that's moved aside or deleted just before quitting is writt
 
 test "an exact copy of records.json is no cause for a warning" {
   run_as_written()
-  wait = each(0s, 5s)
-  code = main_after_adding(_ => {
-    io.save("hale/records.json", io.read("hale/records.json"))
-    _ = tasks.sleep(wait)
-  })
-
+  code =
+    main_after_adding(each(0s, 5s), _ => io.save("hale/records.json", io.read("hale/records.json")))
   expect code == 0 and not Stdout.out.contains("NOT SAVED") and saved().entries.size == 61
 }
