@@ -103,7 +103,7 @@ There are other limits too:
 - The shared surname typed alone counts as a forename, since it may be one, as Thomas is. So "Hale" clashes with "Mary Hale". For an unknown forename, type "? Hale".
 - The shared surname is just the last word of the shared name, hyphens and all. In a study of Jan van Dam, "Mary van Dam" clashes with "Mary Cole".
 - A remarriage that names no spouse explains any new one, since marriage indexes often give no name. So does a remarriage to "Mrs Hale" or "? Hale". If its date is vague, it can explain two.
-- Another program's write to `records.json` can be missed if it lands in the middle of a save, between the check of the file and its replacement.
+- Another program's write to `records.json` can be missed if it lands in the middle of a save, between the check of the old file and its replacement.
 - Every fourth year has a 29 February, even 1800 and 1900, so that Julian dates can be typed. A birth range can begin or end on such a day.
 
 ## What's proved, and what's tested

@@ -45,16 +45,22 @@ pub Replaced is Shown {
   fn text(self) -> LogLine { "records.json was changed outside this window" }
 }
 
-fn require_own_records(folder: Path, own: OwnVersions) {
-  contents = io.read("{folder}/{records_file}") catch io.Error { reason: :missing, .. } { return }
+// Returns false if the file is missing, and fails if it's another's.
+fn has_own_records(folder: Path, own: OwnVersions) -> Bool {
+  contents = io.read("{folder}/{records_file}") catch io.Error { reason: :missing, .. } {
+    return false
+  }
+
   found = json.decode_saved<Study>(contents) catch _ { fail Replaced {} }
   if not own.studies.any(study => study.value == found) { fail Replaced {} }
+  true
 }
 
 // The records go first, since the reports are made again from them at every start.
 pub fn save(folder: Path, board: Board, edit own: OwnVersions) {
   claim before save_report(_, _) {
-    any io.save(_, contents) returned _ { contents == encode(board.study).bytes }
+    (any io.save(_, contents) returned _ { contents == encode(board.study).bytes })
+      or any io.save_new(_, contents) returned _ { contents == encode(board.study).bytes }
   }
 
   claim if succeeds { save_report.calls.size == 2 and io.save never failed }
@@ -63,12 +69,18 @@ pub fn save(folder: Path, board: Board, edit own: OwnVersions) {
       and any save_report(_, blocks) returned _ { blocks == reports.doubts(board) }
   }
 
-  require_own_records(folder, own)
+  is_there = has_own_records(folder, own)
 
   // A save that fails may have left either the old records or the new.
   study = Frozen.of(board.study)
   own.studies.push_unique(study)
-  io.save("{folder}/{records_file}", encode(board.study))
+  if is_there {
+    io.save("{folder}/{records_file}", encode(board.study))
+  } else {
+    // A sync or an editor that has removed the file may be about to put its own there.
+    io.save_new("{folder}/{records_file}", encode(board.study), wait: 0s)
+  }
+
   own.studies = [study]
 
   save_report("{folder}/{stories_file}", reports.life_stories(board))

@@ -1,4 +1,5 @@
 import system { FakeDisk }
+import tasks
 import ./helpers { forty_children, record, two_men }
 import ./records { Record }
 
@@ -100,4 +101,21 @@ test "a backup that's put back isn't saved over, though this run once wrote it"
   io.save("hale/records.json", encode(two_men()))
   expect save("hale", Board.new(Study.new("Jane Roe")), edit own) fails Replaced {}
   expect load("hale") == two_men() and io.read_text("hale/in-doubt.txt").contains("Ann Roe")
+}
+
+test "a file that arrives while a missing one is being written again isn't saved over"
+    with Fs, Disk, FileInfo, FileControl = FakeDisk.new() {
+  run_as_written()
+  io.make_folders("hale")
+  var own = OwnVersions.new(two_men())
+  delay = 1ms * each(0..30)
+  _ = tasks.all(
+    () => save("hale", Board.new(two_men()), edit own) catch _ {},
+    () => {
+      _ = tasks.sleep(delay)
+      Fs.write_file("hale/records.json", "from a sync")
+    },
+  )
+
+  expect io.read_text("hale/records.json") == "from a sync"
 }
