@@ -380,3 +380,52 @@ test "Mrs Lloyd-Jones agrees with anyone, and earns no point" {
     lloyd_jones(each("Mary Cole", "Mary Lloyd-Jones"), each("Mrs Lloyd-Jones", "? Lloyd-Jones"))
   expect stray_mark(study) == "→1,2"
 }
+
+// README.md gives the rest of these as limits.
+test "a remarriage that names no spouse explains a new one" {
+  var study =
+    lanes_of([record(:marriage, "1826", spouse: "Mary")], record(:child, "1845", spouse: "Ann"))
+  expect stray_mark(study) == "none"
+  number = study.add(record(:remarriage, "1840"))
+  study.move(number, 0)
+  expect stray_mark(study) == "→1"
+}
+
+test "a father with another surname agrees with one who has the shared surname, and earns a point" {
+  study = lanes_of(
+    [record(:baptism, "1803", father: "Thomas Hale"), record(:baptism, "1804")],
+    record(:marriage, "1826", father: "Thomas Cole"),
+  )
+  expect stray_mark(study) == "~1" and verdicts(study)[0].ends_with(": father #1")
+}
+
+test "a middle name, a husband's name or a remark makes another spouse" {
+  spouse = each("Mary Ann Hale", "Mrs John Hale", "Mary Hale, widow", "none")
+  study = lanes_of(
+    [record(:marriage, "1826", spouse: "Mary Cole")],
+    record(:census, "1851", spouse: spouse),
+  )
+  expect stray_mark(study) == "none"
+}
+
+test "a vague remarriage is told before the first marriage of that year, with no clash" {
+  var study = lanes_of(
+    [record(:marriage, "3 Jan 1826", spouse: "Mary")],
+    record(:remarriage, "1826", spouse: "Ann"),
+  )
+  study.move(2, 0)
+  expect shown_after("", study).contains(" 0 clashes ")
+  (_, rest) = shown_after("s", study).cut_text("In 1826, John married again, to Ann. [#2]")
+  expect rest is some(later) and later.contains("On 3 January 1826, John married Mary. [#1]")
+}
+
+test "> gives no warning of a clash that a vague date hides" {
+  var study = lanes_of([record(:baptism, "1 Feb 1804")], record(:burial, "1851", "46"))
+  study.move(2, 0)
+  _ = study.add(record(:census, "30 Mar 1851"))
+  study.tolerance = 0
+  screen = shown_after(">", study)
+  expect screen.lines().any(line => line.trim() == "1 stray moved, and 0 are left.")
+  expect screen.contains(" 0 clashes ")
+    and column(screen_after(">", study, (80, 24)), 1)[1] == "born 1804"
+}

@@ -108,6 +108,27 @@ test "an undo is saved like any other change" {
   expect not io.read_text("hale/life-stories.txt").contains("weaver")
 }
 
+test "an undone record's number is used again, but a deleted one's isn't, even in the next run" {
+  run_as_written()
+  Env.arguments = ["--example", "hale"]
+  add_record = "a\r1851\r\r\r\r\r\r\r\r\rregister\r\r"
+  Stdin.after(1s, "{add_record}u{ctrl_y}{add_record}")
+  Stdin.after(3s, "x{ctrl_y}q")
+  (code, _) = tasks.all(
+    () => main(),
+    () => {
+      _ = tasks.sleep(2s)
+      expect saved().entries[60..].map(entry => entry.number) == [61]
+    },
+  )
+
+  expect code == 0 and not Stdout.out.contains("There is nothing to undo.")
+  Stdin.after(1s, "u")
+  Stdin.after(2s, "{add_record}q")
+  expect main() == 0 and Stdout.out.contains("There is nothing to undo.")
+  expect saved().entries[60..].map(entry => entry.number) == [62]
+}
+
 test "what > moves is saved at once, and is in the stories and out of the doubts in the next run" {
   run_as_written()
   Env.arguments = ["--example", "hale"]
@@ -530,4 +551,71 @@ test "an exact copy of records.json is no cause for a warning" {
   code =
     main_after_adding(each(0s, 5s), _ => io.save("hale/records.json", io.read("hale/records.json")))
   expect code == 0 and not Stdout.out.contains("NOT SAVED") and saved().entries.size == 61
+}
+
+// The study on one line, with its name last and not first.
+fn laid_out_otherwise(study: Study) -> Text {
+  name = `"name":"John Hale"`
+  fields = json.encode(study)
+  rest = fields.strip_prefix("\{{name},") else panic("the name comes first")
+  "\{{rest.trim_suffix("}")},{name}}"
+}
+
+test "the same study in another layout is no cause for a warning, and is saved over" {
+  run_as_written()
+  Env.arguments = ["--example", "hale"]
+  Stdin.after(7s, "+")
+  Stdin.after(9s, "q")
+  (code, _) = tasks.all(
+    () => main(),
+    () => {
+      _ = tasks.sleep(1s)
+      io.save("hale/records.json", laid_out_otherwise(saved()))
+      _ = tasks.sleep(7s)
+      expect saved().tolerance == 3
+    },
+  )
+
+  expect code == 0 and not Stdout.out.contains("NOT SAVED")
+}
+
+test "a change that's made while records.json is damaged is saved once the file is put back" {
+  run_as_written()
+  Env.arguments = ["--example", "hale"]
+  Stdin.after(7s, "+")
+  Stdin.after(14s, "q")
+  (code, _) = tasks.all(
+    () => main(),
+    () => {
+      _ = tasks.sleep(1s)
+      as_it_was = io.read_text("hale/records.json")
+      io.save("hale/records.json", "damaged")
+      _ = tasks.sleep(5s)
+      expect is_warning_on_screen()
+      _ = tasks.sleep(2s)
+      expect io.read_text("hale/records.json") == "damaged"
+      io.save("hale/records.json", as_it_was)
+      _ = tasks.sleep(5s)
+      expect not is_warning_on_screen() and saved().tolerance == 3
+    },
+  )
+
+  expect code == 0
+}
+
+test "a folder that's removed isn't made again, and its records are printed" {
+  run_as_written()
+  Env.arguments = ["--example", "hale"]
+  Stdin.after(7s, "q")
+  (code, _) = tasks.all(
+    () => main(),
+    () => {
+      _ = tasks.sleep(1s)
+      io.remove_tree("hale")
+      _ = tasks.sleep(5s)
+      expect is_warning_on_screen()
+    },
+  )
+
+  expect code == 1 and printed() == example.four_john_hales() and not io.exists("hale")
 }

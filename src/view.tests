@@ -109,6 +109,17 @@ test "the ranges follow the tolerance, which stops at 0" {
   expect outcome.screen.contains("born 1820–1821") and outcome.screen.contains("no birth fits")
 }
 
+test "= raises the tolerance as + does, and at 200 there's nothing more to undo" {
+  var study = one_man([])
+  study.correct(1, record(:census, "1851", "48"))
+  study.tolerance = 199
+  raised = after("=", study)
+  expect raised.study.tolerance == 200 and raised.screen.contains("born 1602–1851")
+  expect raised.screen == after("+", study).screen and after("=+", study).study == raised.study
+  expect after("=+u", study).study == study
+  expect after("=+uu", study).screen.contains("There is nothing to undo.")
+}
+
 test "undo goes back one change at a time" {
   expect after("21+uu").study == after("2").study
   outcome = after("21+uuuu")
