@@ -9,6 +9,7 @@ import unix { FakeTerminal }
 import extra/tui
 import ./helpers { record, two_marys, two_men }
 import ./records
+import ./saving { retry_interval }
 
 with Env = FakeEnv { vars: Map(), arguments: ["hale"] },
   Fs, Disk, FileInfo, FileControl = FakeDisk.new(),

@@ -33,6 +33,16 @@ pub fn show(edit app: App) {
   dialogs.show(edit app)
 }
 
+pub fn warn_not_saved(app: App, problem: Str) {
+  warning = "NOT SAVED, still trying: {problem}"
+  if app.dialog is none {
+    ui.text(warning, style: styles.bad)
+  } else {
+    // A tall box would cover it otherwise.
+    ui.overlay(:bottom_left, width: :fill, () => ui.text(warning, style: styles.bad))
+  }
+}
+
 fn title_line(board: Board) {
   clash_count = board.lanes.sum(lane => lane.clashes.size)
   ui.row(gap: 3, () => {
