@@ -2,7 +2,7 @@
 import ./births
 import ./example
 import ./helpers {
-  Choice, Sketch, Traces, forty_children, lanes_of, opponents, record, three_families, three_men,
+  Choice, Sketch, Traces, forty_children, opponents, record, study_of, three_families, three_men,
   two_marys,
 }
 import ./records { Record }
@@ -129,15 +129,8 @@ test "a clash is flagged however far down its lane, with the cursor there or els
 
 // Twelve men, baptised ten years apart from 1700, and a stray that suits only the last few.
 fn twelve_men(suited: Size) -> Study {
-  var study = Study.new("John Hale")
-  for lane in 0..12 {
-    study.add_lane("")
-    number = study.add(record(:baptism, "{1700 + 10 * lane}"))
-    study.move(number, lane)
-  }
-
-  _ = study.add(record(:burial, "1850", "40-{30 + 10 * suited}"))
-  study
+  lanes: List<List<Record>> = List.filled_by(12, lane => [record(:baptism, "{1700 + 10 * lane}")])
+  study_of(lanes, strays: [record(:burial, "1850", "40-{30 + 10 * suited}")])
 }
 
 test "a stray's mark names up to three lanes, even those that are off the screen" {
@@ -322,23 +315,23 @@ fn census_of_1860(birthplace: Str) -> Record {
 }
 
 test "a town that's named like its state or county isn't every town there" {
-  albany = [record(:census, "1850", "30", birthplace: "Albany, New York")]
-  study = lanes_of(albany, census_of_1860("New York, New York"))
+  albany = record(:census, "1850", "30", birthplace: "Albany, New York")
+  study = study_of([[albany]], strays: [census_of_1860("New York, New York")])
   expect stray_mark(study) == "none" and shown_after(">", study).contains("Nothing moved")
-  expect stray_mark(lanes_of(albany, census_of_1860(each("New York", "Albany")))) == "→1"
+  expect stray_mark(study_of([[albany]], strays: [census_of_1860(each("New York", "Albany"))]))
+    == "→1"
 
-  baptisms = lanes_of(
-    [record(:baptism, "3 Feb 1803", place: "Durham, Durham")],
+  baptisms = study_of([[record(:baptism, "3 Feb 1803", place: "Durham, Durham")]], strays: [
     record(:baptism, "3 Feb 1803", place: "Gateshead, Durham"),
-  )
+  ])
   expect shown_after("1", baptisms).count("!1803 bap") == 2
 }
 
 fn daughter_of(father: Str) -> Study {
-  lanes_of(
-    [record(:baptism, "1803", father: "David Morgan")],
-    record(:marriage, "1826", father: father),
-    "Mary Jones",
+  study_of(
+    [[record(:baptism, "1803", father: "David Morgan")]],
+    strays: [record(:marriage, "1826", father: father)],
+    shared_name: "Mary Jones",
   )
 }
 
@@ -349,9 +342,9 @@ test "Morgan Morgan isn't every Morgan" {
 }
 
 fn born_at(birthplace: Str) -> Study {
-  lanes_of(
-    [record(:census, "1850", "30", birthplace: "Albany, N.Y."), record(:census, "1850", "31")],
-    census_of_1860(birthplace),
+  study_of(
+    [[record(:census, "1850", "30", birthplace: "Albany, N.Y.")], [record(:census, "1850", "31")]],
+    strays: [census_of_1860(birthplace)],
   )
 }
 
@@ -362,10 +355,10 @@ test "a state's initials are the same with or without their stops" {
 }
 
 fn lloyd_jones(bride: Str, wife: Str) -> Study {
-  lanes_of(
-    [record(:marriage, "1826", spouse: bride), record(:baptism, "1800")],
-    record(:census, "1851", spouse: wife),
-    "John Lloyd-Jones",
+  study_of(
+    [[record(:marriage, "1826", spouse: bride)], [record(:baptism, "1800")]],
+    strays: [record(:census, "1851", spouse: wife)],
+    shared_name: "John Lloyd-Jones",
   )
 }
 
@@ -383,46 +376,40 @@ test "Mrs Lloyd-Jones agrees with anyone, and earns no point" {
 
 // README.md gives the rest of these as limits.
 test "a remarriage that names no spouse explains a new one" {
-  var study =
-    lanes_of([record(:marriage, "1826", spouse: "Mary")], record(:child, "1845", spouse: "Ann"))
-  expect stray_mark(study) == "none"
-  number = study.add(record(:remarriage, "1840"))
-  study.move(number, 0)
-  expect stray_mark(study) == "→1"
+  marriage = record(:marriage, "1826", spouse: "Mary")
+  strays = [record(:child, "1845", spouse: "Ann")]
+  expect stray_mark(study_of([[marriage]], strays)) == "none"
+  expect stray_mark(study_of([[marriage, record(:remarriage, "1840")]], strays)) == "→1"
 }
 
 test "a father with another surname agrees with one who has the shared surname, and earns a point" {
-  study = lanes_of(
-    [record(:baptism, "1803", father: "Thomas Hale"), record(:baptism, "1804")],
-    record(:marriage, "1826", father: "Thomas Cole"),
+  study = study_of(
+    [[record(:baptism, "1803", father: "Thomas Hale")], [record(:baptism, "1804")]],
+    strays: [record(:marriage, "1826", father: "Thomas Cole")],
   )
   expect stray_mark(study) == "~1" and verdicts(study)[0].ends_with(": father #1")
 }
 
 test "a middle name, a husband's name or a remark makes another spouse" {
   spouse = each("Mary Ann Hale", "Mrs John Hale", "Mary Hale, widow", "none")
-  study = lanes_of(
-    [record(:marriage, "1826", spouse: "Mary Cole")],
+  study = study_of([[record(:marriage, "1826", spouse: "Mary Cole")]], strays: [
     record(:census, "1851", spouse: spouse),
-  )
+  ])
   expect stray_mark(study) == "none"
 }
 
 test "a vague remarriage is told before the first marriage of that year, with no clash" {
-  var study = lanes_of(
-    [record(:marriage, "3 Jan 1826", spouse: "Mary")],
-    record(:remarriage, "1826", spouse: "Ann"),
-  )
-  study.move(2, 0)
+  marriage = record(:marriage, "3 Jan 1826", spouse: "Mary")
+  study = study_of([[marriage, record(:remarriage, "1826", spouse: "Ann")]])
   expect shown_after("", study).contains(" 0 clashes ")
   (_, rest) = shown_after("s", study).cut_text("In 1826, John married again, to Ann. [#2]")
   expect rest is some(later) and later.contains("On 3 January 1826, John married Mary. [#1]")
 }
 
 test "> gives no warning of a clash that a vague date hides" {
-  var study = lanes_of([record(:baptism, "1 Feb 1804")], record(:burial, "1851", "46"))
-  study.move(2, 0)
-  _ = study.add(record(:census, "30 Mar 1851"))
+  var study = study_of([[record(:baptism, "1 Feb 1804"), record(:burial, "1851", "46")]], strays: [
+    record(:census, "30 Mar 1851"),
+  ])
   study.tolerance = 0
   screen = shown_after(">", study)
   expect screen.lines().any(line => line.trim() == "1 stray moved, and 0 are left.")

@@ -31,6 +31,37 @@ pub fn record(
   }
 }
 
+// Each record goes to the lane with that number, counting from 1, or for 0 to the strays.
+fn deal(placed: [(Record, Int)], lane_count: Size) -> Study {
+  var study = Study.new("John Hale")
+  for _ in 0..lane_count { study.add_lane("") }
+  for (member, lane) in placed {
+    number = study.add(member)
+    study.move(number, Size.of(lane - 1))
+  }
+
+  study
+}
+
+// The records are numbered as they're given: a lane at a time, and then the strays.
+pub fn study_of(
+  lanes: [List<Record>],
+  strays: [Record] = [],
+  labels: [Str] = [],
+  shared_name: Str = "John Hale",
+) -> Study {
+  var placed = List<(Record, Int)>()
+  for index, lane in lanes {
+    for member in lane { placed.push((member, index + 1)) }
+  }
+
+  for stray in strays { placed.push((stray, 0)) }
+  var study = deal(placed, lanes.size)
+  for index, label in labels { study.rename_lane(index, label) }
+  study.name = shared_name
+  study
+}
+
 pub type Choice = Int where 0 <= it <= 3
 
 // A record drawn from so few values that generated ones often agree, and often just fail to.
@@ -46,20 +77,8 @@ pub fn Sketch.to_record(self) -> Record {
   )
 }
 
-// A study of three lanes. Each record goes to the lane with that number, or for 0 to the strays.
-fn three_lanes(placed: [(Record, Choice)]) -> Study {
-  var study = Study.new("John Hale")
-  for _ in 0..3 { study.add_lane("") }
-  for (member, choice) in placed {
-    number = study.add(member)
-    study.move(number, Size.of(choice - 1))
-  }
-
-  study
-}
-
 pub fn three_men(placed: [(Sketch, Choice)]) -> Study {
-  three_lanes(placed.map(((sketch, choice)) => (sketch.to_record(), choice)))
+  deal(placed.map(((sketch, lane)) => (sketch.to_record(), Int(lane))), lane_count: 3)
 }
 
 // A record that seldom clashes, and often earns or loses a point.
@@ -86,7 +105,7 @@ pub fn Traces.to_record(self) -> Record {
 }
 
 pub fn three_families(placed: [(Traces, Choice)]) -> Study {
-  three_lanes(placed.map(((traces, choice)) => (traces.to_record(), choice)))
+  deal(placed.map(((traces, lane)) => (traces.to_record(), Int(lane))), lane_count: 3)
 }
 
 // The numbers of the other records in this lane that clash with this one. It doesn't use a Board.
@@ -104,33 +123,32 @@ pub fn opponents(study: Study, subject: Entry, lane: Size) -> List<Size> {
 
 // One lane of forty children's baptisms, from 1801 to 1840, of which only these two clash.
 pub fn forty_children(one: Size, other: Size) -> Study {
-  var study = Study.new("John Hale")
-  study.add_lane("")
-  for row in 0..40 {
+  baptisms = List.filled_by(40, row => {
     birthplace = if row == one { "Ashby" } else if row == other { "Leeds" } else { "" }
-    number = study.add(record(:child, "{1801 + row}", birthplace: birthplace))
-    study.move(number, 0)
-  }
+    record(:child, "{1801 + row}", birthplace: birthplace)
+  })
 
-  study
+  study_of([baptisms])
 }
 
 // Records 1 and 2 are the weaver's and 3 is the farmer's. Of the strays, 4 fits only the farmer, 5
 // fits both and 6 fits neither.
 pub fn two_men() -> Study {
-  var study = Study.new("John Hale")
-  study.add_lane("weaver")
-  study.add_lane("farmer")
-  _ = study.add(record(:baptism, "3 Feb 1803", place: "Ashby"))
-  _ = study.add(record(:census, "30 Mar 1851", "47", spouse: "Mary", birthplace: "Ashby"))
-  _ = study.add(record(:census, "30 Mar 1851", "30", spouse: "Ann"))
-  _ = study.add(record(:census, "7 Apr 1861", "41", spouse: "Ann"))
-  _ = study.add(record(:burial, "May 1870"))
-  _ = study.add(record(:burial, "1880", "20"))
-  study.move(1, 0)
-  study.move(2, 0)
-  study.move(3, 1)
-  study
+  study_of(
+    [
+      [
+        record(:baptism, "3 Feb 1803", place: "Ashby"),
+        record(:census, "30 Mar 1851", "47", spouse: "Mary", birthplace: "Ashby"),
+      ],
+      [record(:census, "30 Mar 1851", "30", spouse: "Ann")],
+    ],
+    strays: [
+      record(:census, "7 Apr 1861", "41", spouse: "Ann"),
+      record(:burial, "May 1870"),
+      record(:burial, "1880", "20"),
+    ],
+    labels: ["weaver", "farmer"],
+  )
 }
 
 // Two Johns who each have a wife Mary. Records 1 to 3 are a weaver's, 4 and 5 are a farmer's, and 6
@@ -155,46 +173,16 @@ pub fn two_marys(stray: Record) -> Study {
     ],
   ]
 
-  var study = Study.new("John Hale")
-  for index, members in lanes {
-    study.add_lane("")
-    for member in members {
-      number = study.add(member)
-      study.move(number, index)
-    }
-  }
-
-  _ = study.add(stray)
-  study
+  study_of(lanes, strays: [stray])
 }
 
 // Records 1 and 2 are baptisms on these dates, each in a lane of its own, and 3 is the stray.
 pub fn two_baptisms(first: Str, second: Str, stray: Record) -> Study {
-  lanes_of([record(:baptism, first), record(:baptism, second)], stray)
+  study_of([[record(:baptism, first)], [record(:baptism, second)]], strays: [stray])
 }
 
 // One lane that holds a baptism of 1803, as record 1, and these strays.
-pub fn one_man(strays: [Record]) -> Study {
-  var study = Study.new("John Hale")
-  study.add_lane("")
-  number = study.add(record(:baptism, "3 Feb 1803"))
-  study.move(number, 0)
-  for stray in strays { _ = study.add(stray) }
-  study
-}
-
-// Each of these records has a lane of its own, and the stray is numbered after them.
-pub fn lanes_of(members: [Record], stray: Record, shared_name: Str = "John Hale") -> Study {
-  var study = Study.new(shared_name)
-  for index, member in members {
-    study.add_lane("")
-    number = study.add(member)
-    study.move(number, index)
-  }
-
-  _ = study.add(stray)
-  study
-}
+pub fn one_man(strays: [Record]) -> Study { study_of([[record(:baptism, "3 Feb 1803")]], strays) }
 
 // Every character in one of Unicode's classes, such as P for punctuation.
 pub fn all_in(class: Str) -> List<Char> {

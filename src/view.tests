@@ -1,7 +1,7 @@
 // A Session runs the view with no terminal. Its keys arrive all at once, so `uses_alt: false` keeps
 // Esc apart from the next key. main.tests has the keys that are pressed with Alt.
 import ./example
-import ./helpers { Choice, lanes_of, one_man, record, two_baptisms, two_men }
+import ./helpers { Choice, one_man, record, study_of, two_baptisms, two_men }
 import ./studies { Study }
 import ./wording
 
@@ -77,12 +77,7 @@ test "a married man's burial clashes in the lane of a boy of two" {
 
 // The lane has a census, and the stray is a burial of that year, five years younger.
 fn census_and_burial() -> Study {
-  var study = Study.new("John Hale")
-  study.add_lane("")
-  number = study.add(record(:census, "30 Mar 1851", "51"))
-  study.move(number, 0)
-  _ = study.add(record(:burial, "1851", "46"))
-  study
+  study_of([[record(:census, "30 Mar 1851", "51")]], strays: [record(:burial, "1851", "46")])
 }
 
 test "a burial whose age fits only before the census isn't suggested, and is flagged once moved" {
@@ -110,8 +105,7 @@ test "the ranges follow the tolerance, which stops at 0" {
 }
 
 test "= raises the tolerance as + does, and at 200 there's nothing more to undo" {
-  var study = one_man([])
-  study.correct(1, record(:census, "1851", "48"))
+  var study = study_of([[record(:census, "1851", "48")]])
   study.tolerance = 199
   raised = after("=", study)
   expect raised.study.tolerance == 200 and raised.screen.contains("born 1602–1851")
@@ -190,9 +184,9 @@ fn pasted(text: Str) -> Text { "\x1b[200~{text}\x1b[201~" }
 
 test "a spouse that's pasted with an unseen character is the same spouse, and is saved with it" {
   spouse = each("\u{200e}Mary Cole", "Mary\u{200b} Cole", "Ma\u{ad}ry Cole")
-  study = lanes_of(
-    [record(:marriage, "1826", spouse: "Mary Cole"), record(:baptism, "1800")],
-    record(:census, "1851"),
+  study = study_of(
+    [[record(:marriage, "1826", spouse: "Mary Cole")], [record(:baptism, "1800")]],
+    strays: [record(:census, "1851")],
   )
   outcome = after("e{down.repeat(4)}{pasted(spouse)}{ctrl_s}", study)
   expect outcome.screen.contains("~1") and outcome.study.entries[2].record.spouse == spouse
@@ -205,8 +199,7 @@ test "a date may be pasted with no-break spaces or an unseen character" {
 }
 
 test "a Spouse line with nothing to see is no spouse" {
-  var study = lanes_of([record(:census, "1851", "48")], record(:baptism, "1803"))
-  study.delete(2)
+  study = study_of([[record(:census, "1851", "48")]])
   keys = "a{left.repeat(4)}{down}1803{down.repeat(3)}{pasted("\u{200e}")}{down.repeat(6)}r{ctrl_s}"
   outcome = after(keys, study)
   added = outcome.study.entries[1].record
@@ -214,7 +207,9 @@ test "a Spouse line with nothing to see is no spouse" {
 }
 
 test "nor is one that was saved that way, which stays as it is" {
-  study = lanes_of([record(:census, "1851", "48")], record(:baptism, "1803", spouse: "\u{200e}"))
+  study = study_of([[record(:census, "1851", "48")]], strays: [
+    record(:baptism, "1803", spouse: "\u{200e}"),
+  ])
   outcome = after("", study)
   expect outcome.screen.contains("→1") and not outcome.screen.contains("spouse")
   expect outcome.study == study
@@ -312,18 +307,13 @@ test "Enter compares a record with every lane, starting at one that it fits" {
 
 // A weaver and a farmer each have a wife Mary, and the stray is the baptism of a Mary's child.
 fn weaver_and_farmer(trade: Str) -> Study {
-  var study = Study.new("John Hale")
-  for index, member in [
-    record(:child, "2 Nov 1845", spouse: "Mary", trade: "weaver"),
-    record(:census, "30 Mar 1851", spouse: "Mary", trade: "farmer"),
-  ] {
-    study.add_lane("")
-    number = study.add(member)
-    study.move(number, index)
-  }
-
-  _ = study.add(record(:child, "16 Jan 1848", spouse: "Mary", trade: trade))
-  study
+  study_of(
+    [
+      [record(:child, "2 Nov 1845", spouse: "Mary", trade: "weaver")],
+      [record(:census, "30 Mar 1851", spouse: "Mary", trade: "farmer")],
+    ],
+    strays: [record(:child, "16 Jan 1848", spouse: "Mary", trade: trade)],
+  )
 }
 
 test "Enter starts at a stray's likeliest lane, or else at the first that fits" {
@@ -401,8 +391,9 @@ test "> is only a character in a form, and does nothing behind any other box" {
 }
 
 test "a close baptism is no bar to >, and both rows get their caution" {
-  var study = one_man([record(:child, "29 Jun 1846", spouse: "Mary")])
-  study.correct(1, record(:child, "2 Nov 1845", spouse: "Mary"))
+  study = study_of([[record(:child, "2 Nov 1845", spouse: "Mary")]], strays: [
+    record(:child, "29 Jun 1846", spouse: "Mary"),
+  ])
   screen = after(">", study).screen
   expect screen.contains("?1845 chd") and screen.contains("?1846 chd")
   expect screen.contains("1 stray moved, and 0 are left.")
