@@ -5,27 +5,11 @@ import ./helpers {
   Choice, Sketch, Traces, forty_children, opponents, record, study_of, three_families, three_men,
   two_marys,
 }
+import ./keyboard { down, right }
 import ./records { Record }
 import ./reports
+import ./screens { after }
 import ./studies { Study }
-import ./view
-
-const down = "\x1b[B"
-const right = "\x1b[C"
-
-fn screen_after(keys: Str, study: Study, size: (Int, Int)) -> tui.Frame {
-  var state = App.new(study), session = ui.Session.new(size)
-  session.send_keys(keys, uses_alt: false)
-  session.render((edit provider) => with ui.View = edit provider { view.show(edit state) })
-}
-
-// The rows of one column, from its heading down. The strays are column 0.
-fn column(screen: tui.Frame, index: Size) -> List<Text> {
-  screen.text()
-    .lines()
-    .filter(line => line.contains("│"))
-    .map(line => { Text(line.split_text("│").list()[index].trim_end()) })
-}
 
 fn expected_birth(members: [Entry], tolerance: records.Years) -> Text {
   range =
@@ -44,11 +28,11 @@ test "every lane shows its own records, flags and birth, and every stray its sug
 ) {
   var study = three_men(placed.first_items(16))
   study.tolerance = tolerance
-  screen = screen_after(right.repeat(cursor), study, (100, 32))
+  outcome = after(right.repeat(cursor), study, size: (100, 32))
 
   var clashing_pairs = 0
   for lane in 0..3 {
-    (members, shown) = (study.entries_in(lane), column(screen, lane + 1))
+    (members, shown) = (study.entries_in(lane), outcome.column(lane + 1))
     expect shown[1] == expected_birth(members, tolerance)
     expect shown[2..].count(row => not row.is_empty()) == members.size
     for row, member in members {
@@ -60,9 +44,9 @@ test "every lane shows its own records, flags and birth, and every stray its sug
     }
   }
 
-  expect screen.text().contains(" {clashing_pairs.with_noun("clash", "clashes")} ")
+  expect outcome.screen.contains(" {clashing_pairs.with_noun("clash", "clashes")} ")
 
-  (strays, shown) = (study.entries_in(none), column(screen, 0))
+  (strays, shown) = (study.entries_in(none), outcome.column(0))
   expect shown[1] == "{strays.size} to sort"
   expect shown[2..].count(row => not row.is_empty()) == strays.size
   for row, stray in strays {
@@ -94,8 +78,8 @@ test "the verdicts on the selected record name the lanes and the records that th
   study = three_men(placed.first_items(5))
   lane = Size.of(cursor - 1)
   selected = study.entries_in(lane).first() else return
-  below = screen_after(right.repeat(cursor), study, (200, 24)).text()
-  compared = screen_after(right.repeat(cursor) + "\r", study, (80, 60)).text()
+  below = after(right.repeat(cursor), study, size: (200, 24)).screen
+  compared = after(right.repeat(cursor) + "\r", study, size: (80, 60)).screen
   for index in 0..3 {
     against = opponents(study, selected, index)
     expect compared.contains("✓ Lane {index + 1}") == against.is_empty()
@@ -119,12 +103,12 @@ test "a clash is flagged however far down its lane, with the cursor there or els
     40,
     row => "{if row == one or row == 39 - one { "!" } else { " " }}{1801 + row} chd",
   )
-  expect column(screen_after(each("", right), study, (80, 60)), 1)[2..42] == rows
+  expect after(each("", right), study, size: (80, 60)).column(1)[2..42] == rows
 
   // On a small screen, it has to be scrolled to.
-  scrolled = screen_after(right + down.repeat(39 - one), study, (80, 24))
-  expect ui.highlighted_text(scrolled).contains("!{1840 - one} chd")
-  expect scrolled.text().contains("✗ #{one + 1} (")
+  scrolled = after(right + down.repeat(39 - one), study)
+  expect scrolled.highlighted.contains("!{1840 - one} chd")
+  expect scrolled.screen.contains("✗ #{one + 1} (")
 }
 
 // Twelve men, baptised ten years apart from 1700, and a stray that suits only the last few.
@@ -135,27 +119,24 @@ fn twelve_men(suited: Size) -> Study {
 
 test "a stray's mark names up to three lanes, even those that are off the screen" {
   (suited, mark) = each((1, "→12"), (2, "→11,12"), (3, "→10,11,12"), (4, "many"))
-  expect column(screen_after("", twelve_men(suited), (80, 24)), 0)[2].ends_with(" {mark}")
+  expect after("", twelve_men(suited)).column(0)[2].ends_with(" {mark}")
 }
 
 test "a lane that's scrolled into view brings its own birth and flags" {
   var study = twelve_men(1)
   study.move(13, 10)
-  screen = screen_after(right.repeat(12), study, (80, 24))
-  expect column(screen, 3)[..3] == ["11", "no birth fits", "!1800 bap"]
-  expect column(screen, 4)[..3] == ["12", "born 1807–1810", " 1810 bap"]
+  outcome = after(right.repeat(12), study)
+  expect outcome.column(3)[..3] == ["11", "no birth fits", "!1800 bap"]
+  expect outcome.column(4)[..3] == ["12", "born 1807–1810", " 1810 bap"]
 }
 
 fn stray_mark(study: Study) -> Text {
-  column(screen_after("", study, (80, 24)), 0)[2].words().last() else panic("it has a row")
+  after("", study).column(0)[2].words().last() else panic("it has a row")
 }
-
-fn shown_after(keys: Str, study: Study) -> Text { screen_after(keys, study, (80, 24)).text() }
 
 // The lines under the board for the lanes that the stray fits.
 fn verdicts(study: Study) -> List<Text> {
-  screen_after("", study, (200, 24))
-    .text()
+  after("", study, size: (200, 24)).screen
     .lines()
     .filter(line => line.starts_with("✓"))
     .map(line => Text(line.trim_end()))
@@ -168,11 +149,11 @@ fn wedding(father: Str, mother: Str = "") -> Study {
 test "a marriage fits only the lanes that have its parents" {
   expect stray_mark(wedding("Thomas Hale")) == "→1"
   expect verdicts(wedding("Thomas Hale")) == ["✓ 1 fits, born 1800–1803: father #1, spouse #2"]
-  expect shown_after("", wedding("Thomas Hale"))
+  expect after("", wedding("Thomas Hale")).screen
     .contains("✗ 2 has #4 (1804 baptism): father Thomas Hale against James")
   expect stray_mark(wedding("William")) == "none"
   expect stray_mark(wedding("Thomas", "Lydia")) == "none"
-  expect shown_after("", wedding("Thomas", "Lydia"))
+  expect after("", wedding("Thomas", "Lydia")).screen
     .contains("✗ 1 has #1 (1803 baptism): mother Lydia against Sarah")
   expect stray_mark(wedding("? Hale")) == "→1,2"
 }
@@ -180,27 +161,26 @@ test "a marriage fits only the lanes that have its parents" {
 test "a burial with another father is flagged, though its trade agrees" {
   study = two_marys(record(:burial, "1870", father: "James", trade: "weaver"))
   expect stray_mark(study) == "→2"
-  moved = screen_after("1{right}", study, (80, 24))
-  expect column(moved, 1)[2..6] == ["!1803 bap", " 1845 chd Mary", " 1851 cen 48 Mary", "!1870 bur"]
-  expect moved.text().contains("✗ #6 (1870 burial): father Thomas against James")
+  moved = after("1{right}", study)
+  expect moved.column(1)[2..6] == ["!1803 bap", " 1845 chd Mary", " 1851 cen 48 Mary", "!1870 bur"]
+  expect moved.screen.contains("✗ #6 (1870 burial): father Thomas against James")
 }
 
 test "close baptisms are both marked, with no clash, until the move is undone" {
   study = two_marys(record(:child, "29 Jun 1846", spouse: "Mary"))
-  moved = screen_after("1{right}{down}", study, (80, 24))
-  expect column(moved, 1)[1..6]
+  moved = after("1{right}{down}", study)
+  expect moved.column(1)[1..6]
     == ["born 1800–1803", " 1803 bap", "?1845 chd Mary", "?1846 chd Mary", " 1851 cen 48 Mary"]
-  expect moved.text().contains(" 0 clashes ") and moved.text().contains("✓ It agrees")
-  expect moved.text().contains("? It's close to #6 (29 June 1846).")
-  expect not shown_after("1u", study).contains("?1")
+  expect moved.screen.contains(" 0 clashes ") and moved.screen.contains("✓ It agrees")
+  expect moved.screen.contains("? It's close to #6 (29 June 1846).")
+  expect not after("1u", study).screen.contains("?1")
 }
 
 test "a clash's mark comes before a caution's, for each row by itself" {
   study = two_marys(record(:child, "29 Jun 1846", father: "James"))
-  expect column(screen_after("1", study, (80, 24)), 1)[2..5]
-    == ["!1803 bap", "?1845 chd Mary", "!1846 chd"]
+  expect after("1", study).column(1)[2..5] == ["!1803 bap", "?1845 chd Mary", "!1846 chd"]
 
-  smith = column(screen_after("", example.four_john_hales(), (80, 40)), 3)
+  smith = after("", example.four_john_hales(), size: (80, 40)).column(3)
   expect smith.count(row => row.starts_with("!1855 chd")) == 2
   expect not smith.any(row => row.starts_with("?"))
 }
@@ -218,7 +198,7 @@ test "a trade or a child makes a lane likeliest, unless the lanes are level" {
     ("Lydia", "weaver", "→1,2"),
   )
   expect stray_mark(baptism_of(children, trade)) == mark
-  expect shown_after("", baptism_of(children, trade)).contains("likeliest") == (mark == "~2")
+  expect after("", baptism_of(children, trade)).screen.contains("likeliest") == (mark == "~2")
   expect stray_mark(baptism_of("Jane", "weaver", "Ann")) == "none"
 }
 
@@ -229,12 +209,12 @@ test "the likeliest lane comes first, the other is still offered, and nothing mo
     "✓ 1 fits, born 1800–1803: spouse #2",
   ]
 
-  expect shown_after("", study).contains("1 to sort")
-  compared = shown_after("\r", study)
+  expect after("", study).screen.contains("1 to sort")
+  compared = after("\r", study).screen
   expect compared.contains("✓ Lane 2 (likeliest) fits, born 1801–1804: spouse #5, trade #5")
   expect compared.contains("✓ Lane 1 fits, born 1800–1803: spouse #2")
-  expect shown_after("d", study).contains("Lane 2 is likeliest: spouse #5, trade #5")
-  expect shown_after("d", study).contains("Lane 1: spouse #2")
+  expect after("d", study).screen.contains("Lane 2 is likeliest: spouse #5, trade #5")
+  expect after("d", study).screen.contains("Lane 1: spouse #2")
 }
 
 test "a child's name counts against a census, but not against another baptism" {
@@ -251,12 +231,12 @@ test "a close baptism costs a point, only if it's close on every day that it may
 
   date = each("30 Jun 1846", "Jun 1846", "1846", "2 Nov 1845")
   apart = two_marys(record(:child, date, spouse: "Mary"))
-  expect stray_mark(apart) == "→1,2" and not shown_after("", apart).contains("close")
+  expect stray_mark(apart) == "→1,2" and not after("", apart).screen.contains("close")
   expect stray_mark(two_marys(record(:child, "29 Jun 1846", spouse: "Mrs Hale"))) == "→1,2"
 }
 
 test "a record that's in a lane isn't scored, so it never cites itself" {
-  compared = shown_after("{right}{down}\r", baptism_of("", ""))
+  compared = after("{right}{down}\r", baptism_of("", "")).screen
   expect compared.contains("✓ Lane 2 fits") and not compared.contains("spouse #")
 }
 
@@ -265,13 +245,13 @@ test "a long list of points wraps, so all of it is shown at 80 columns" {
     record(:child, "May 1846", "43", "Mary", "Ashby", "Ashby", "Thomas", "Sarah", "weaver", "Jane")
   )
   study.add_lane("")
-  shown = shown_after(each("", "\r"), study).replace("│", "").words().list().join(" ")
+  shown = after(each("", "\r"), study).screen.replace("│", "").words().list().join(" ")
   expect shown.contains("father #1, mother #1, spouse #2, trade #2, child #3, close to #2")
   expect shown.contains("3 is empty")
 }
 
 test "each of the example's strays has room for a verdict on all four lanes" {
-  shown = shown_after(down.repeat(each(0..12)), example.four_john_hales())
+  shown = after(down.repeat(each(0..12)), example.four_john_hales()).screen
   expect shown.count("✓ ") + shown.count("✗ ") == 4
 }
 
@@ -292,7 +272,7 @@ test "the row, the verdicts and the doubts give the same points and the same lik
   offers = board.offers(stray.to_record())
   likeliest = scores.likeliest(offers)
   (mark, below) = (stray_mark(study), verdicts(study))
-  compared = screen_after("\r", study, (80, 80)).text().replace("│", "").words().list().join(" ")
+  compared = after("\r", study, size: (80, 80)).screen.replace("│", "").words().list().join(" ")
   doubted = reports.doubts(board)
 
   expect below.size == offers.size and mark.starts_with("~") == (likeliest is not none)
@@ -317,14 +297,14 @@ fn census_of_1860(birthplace: Str) -> Record {
 test "a town that's named like its state or county isn't every town there" {
   albany = record(:census, "1850", "30", birthplace: "Albany, New York")
   study = study_of([[albany]], strays: [census_of_1860("New York, New York")])
-  expect stray_mark(study) == "none" and shown_after(">", study).contains("Nothing moved")
+  expect stray_mark(study) == "none" and after(">", study).screen.contains("Nothing moved")
   expect stray_mark(study_of([[albany]], strays: [census_of_1860(each("New York", "Albany"))]))
     == "→1"
 
   baptisms = study_of([[record(:baptism, "3 Feb 1803", place: "Durham, Durham")]], strays: [
     record(:baptism, "3 Feb 1803", place: "Gateshead, Durham"),
   ])
-  expect shown_after("1", baptisms).count("!1803 bap") == 2
+  expect after("1", baptisms).screen.count("!1803 bap") == 2
 }
 
 fn daughter_of(father: Str) -> Study {
@@ -350,7 +330,7 @@ fn born_at(birthplace: Str) -> Study {
 
 test "a state's initials are the same with or without their stops" {
   study = born_at(each("Albany, NY", "Albany, N. Y."))
-  expect stray_mark(study) == "→1,2" and shown_after(">", study).contains("Nothing moved")
+  expect stray_mark(study) == "→1,2" and after(">", study).screen.contains("Nothing moved")
   expect stray_mark(born_at("Albany, New York")) == "→2"
 }
 
@@ -401,8 +381,8 @@ test "a middle name, a husband's name or a remark makes another spouse" {
 test "a vague remarriage is told before the first marriage of that year, with no clash" {
   marriage = record(:marriage, "3 Jan 1826", spouse: "Mary")
   study = study_of([[marriage, record(:remarriage, "1826", spouse: "Ann")]])
-  expect shown_after("", study).contains(" 0 clashes ")
-  (_, rest) = shown_after("s", study).cut_text("In 1826, John married again, to Ann. [#2]")
+  expect after("", study).screen.contains(" 0 clashes ")
+  (_, rest) = after("s", study).screen.cut_text("In 1826, John married again, to Ann. [#2]")
   expect rest is some(later) and later.contains("On 3 January 1826, John married Mary. [#1]")
 }
 
@@ -411,8 +391,7 @@ test "> gives no warning of a clash that a vague date hides" {
     record(:census, "30 Mar 1851"),
   ])
   study.tolerance = 0
-  screen = shown_after(">", study)
-  expect screen.lines().any(line => line.trim() == "1 stray moved, and 0 are left.")
-  expect screen.contains(" 0 clashes ")
-    and column(screen_after(">", study, (80, 24)), 1)[1] == "born 1804"
+  outcome = after(">", study)
+  expect outcome.screen.lines().any(line => line.trim() == "1 stray moved, and 0 are left.")
+  expect outcome.screen.contains(" 0 clashes ") and outcome.column(1)[1] == "born 1804"
 }

@@ -8,6 +8,7 @@ import tasks
 import unix { FakeTerminal }
 import extra/tui
 import ./helpers { record, two_marys, two_men }
+import ./keyboard { ctrl_c, ctrl_s, ctrl_y, down, escape, pasted, right }
 import ./records
 import ./saving { retry_interval }
 
@@ -18,8 +19,6 @@ with Env = FakeEnv { vars: Map(), arguments: ["hale"] },
   Stdin = FakeStdin { input: [], stays_open: true },
   Stdout, Console = FakeStdout.new(),
   Terminal = FakeTerminal.new()
-
-const ctrl_y = "\x19"
 
 fn saved() -> Study { storage.load("hale") else panic("nothing was saved") }
 
@@ -94,7 +93,7 @@ test "a record's new lines are in its story after a restart" {
   expect main() == 0
 
   // This opens the last record of lane 1 in the form, and saves it.
-  Stdin.after(1s, "\x1b[C{"\x1b[B".repeat(3)}e\x13q")
+  Stdin.after(1s, "{right}{down.repeat(3)}e{ctrl_s}q")
   expect main() == 0 and saved().entries[5].record == burial
   expect io.read_text("hale/life-stories.txt")
     .contains("In 1870, John (father James, trade weaver) was buried. [#6]")
@@ -167,7 +166,7 @@ test "typing a word on the board doesn't lose the record that was just added" {
 
 test "Ctrl-C isn't a success" {
   run_as_written()
-  Stdin.after(1s, "John Hale\r\x03")
+  Stdin.after(1s, "John Hale\r{ctrl_c}")
   expect main() == 130 and saved().name == "John Hale"
 }
 
@@ -216,14 +215,14 @@ test "stories whose records have gone missing aren't saved over" {
 
 test "Ctrl-C doesn't lose a record that's being typed" {
   run_as_written()
-  Stdin.after(1s, "John Hale\ra\r1803\x03\r\r\r\r\r\r\r\r\rregister\r\rq")
+  Stdin.after(1s, "John Hale\ra\r1803{ctrl_c}\r\r\r\r\r\r\r\r\rregister\r\rq")
   expect main() == 0 and saved().entries.size == 1
 }
 
 test "a stray Esc doesn't lose a record that's being typed" {
   run_as_written()
   Stdin.after(1s, "John Hale\ra\r1851\rAsh")
-  for index, key in ["\x1b", "q", "\x03", "\x1b", "by\r\r\r\r\r\r\r\rregister\r\r"] {
+  for index, key in [escape, "q", ctrl_c, escape, "by\r\r\r\r\r\r\r\rregister\r\r"] {
     Stdin.after(2s + 1s * index, key)
   }
 
@@ -261,7 +260,7 @@ test "no key but Esc loses the record that's being typed, or changes anything el
   run_as_written()
   Stdin.after(1s, "J\ra\r1851\rp\r7\rs\rb\rf\rm\rt\rc\rr\rn")
   Stdin.after(2s, each(keys_but_escape()))
-  Stdin.after(3s, "\x13")  // Ctrl-S
+  Stdin.after(3s, ctrl_s)
   Signals.after(4s, :term)
   _ = main()
 
@@ -280,13 +279,10 @@ test "no key but Esc loses the record that's being typed, or changes anything el
 test "only Ctrl-Y and Esc answer the form's question, and no key reaches the form behind it" {
   set_time_limit(120s)
   run_as_written()
-  Stdin.after(1s, "J\ra\r1851\r\r\r\r\r\r\r\r\rr\x1b")
-  Stdin.after(
-    2s,
-    each(keys_but_escape().filter(key => key != ctrl_y) + ["\x1b[200~{ctrl_y}\x1b[201~"]),
-  )
-  Stdin.after(3s, "\x1b")
-  Stdin.after(4s, "egister\x13")
+  Stdin.after(1s, "J\ra\r1851\r\r\r\r\r\r\r\r\rr{escape}")
+  Stdin.after(2s, each(keys_but_escape().filter(key => key != ctrl_y) + [pasted(ctrl_y)]))
+  Stdin.after(3s, escape)
+  Stdin.after(4s, "egister{ctrl_s}")
   Signals.after(5s, :term)
   _ = main()
   expect saved().entries.map(entry => entry.record)
@@ -295,8 +291,8 @@ test "only Ctrl-Y and Esc answer the form's question, and no key reaches the for
 
 test "Esc by itself and then Ctrl-Y cancels the record" {
   run_as_written()
-  Stdin.after(1s, "John Hale\ra\r1803\r\r\r\r\r\r\r\r\rregister\x1b")
-  Stdin.after(2s, "{ctrl_y}\x13q")
+  Stdin.after(1s, "John Hale\ra\r1803\r\r\r\r\r\r\r\r\rregister{escape}")
+  Stdin.after(2s, "{ctrl_y}{ctrl_s}q")
   expect main() == 0 and saved() == Study.new("John Hale")
 }
 
@@ -363,7 +359,7 @@ test "only Ctrl-Y and Esc answer the question before an undo" {
   })
 
   // Ctrl-C quits, as it does at the question before a deletion.
-  expect saved().entries.size == if key == "\x03" { 7 } else { 6 }
+  expect saved().entries.size == if key == ctrl_c { 7 } else { 6 }
 }
 
 test "a forgotten window doesn't save over a new study that has taken its folder's name" {
@@ -438,7 +434,7 @@ test "however soon it's ended, the records are in the file, or else are printed 
     time += pause.length
   }
 
-  Stdin.after(time, if ending is :quit { "q" } else { "\x03" })
+  Stdin.after(time, if ending is :quit { "q" } else { ctrl_c })
 
   // This keeps just ahead of the keys, however long its own calls take.
   start = Clock.monotonic() + 1s - 50ms
@@ -483,7 +479,7 @@ test "however soon it's ended, the records are in the file, or else are printed 
 
 test "the warning shows over every box" {
   run_as_written()
-  _ = main_while([each("a", "e", "x", "t", "s", "d", "?", "\r"), "\x1b"], () => {
+  _ = main_while([each("a", "e", "x", "t", "s", "d", "?", "\r"), escape], () => {
     _ = tasks.sleep(2s)
     io.save("hale/records.json", "damaged")
     _ = tasks.sleep(2.5s)

@@ -1,35 +1,9 @@
-// A Session runs the view with no terminal. Its keys arrive all at once, so `uses_alt: false` keeps
-// Esc apart from the next key. main.tests has the keys that are pressed with Alt.
 import ./example
 import ./helpers { Choice, one_man, record, study_of, two_baptisms, two_men }
+import ./keyboard { backspace, ctrl_s, ctrl_u, ctrl_y, down, escape, left, pasted, right, up }
+import ./screens { Window, after }
 import ./studies { Study }
 import ./wording
-
-const escape = "\x1b"
-const ctrl_s = "\x13"
-const ctrl_u = "\x15"
-const ctrl_y = "\x19"
-const up = "\x1b[A"
-const down = "\x1b[B"
-const right = "\x1b[C"
-const left = "\x1b[D"
-
-type Outcome { study: Study, screen: Text, highlighted: Text }
-
-fn render(edit session: ui.Session, edit state: App) -> Outcome {
-  frame = session.render((edit provider) => with ui.View = edit provider { show(edit state) })
-  Outcome {
-    study: state.board.study,
-    screen: frame.text(),
-    highlighted: ui.highlighted_text(frame),
-  }
-}
-
-fn after(keys: Str, study: Study = two_men()) -> Outcome {
-  var state = App.new(study), session = ui.Session.new((80, 24))
-  session.send_keys(keys, uses_alt: false)
-  render(edit session, edit state)
-}
 
 test "the board shows each birth range, and why a stray does or doesn't fit" {
   screen = after("").screen
@@ -180,8 +154,6 @@ test "a spouse is shown and kept as typed, however it's compared" {
   expect outcome.screen.contains("spouse {typed}") and outcome.screen.contains("✓ 1 fits")
 }
 
-fn pasted(text: Str) -> Text { "\x1b[200~{text}\x1b[201~" }
-
 test "a spouse that's pasted with an unseen character is the same spouse, and is saved with it" {
   spouse = each("\u{200e}Mary Cole", "Mary\u{200b} Cole", "Ma\u{ad}ry Cole")
   study = study_of(
@@ -231,7 +203,7 @@ test "a corrected record keeps its lane, which is judged again" {
 }
 
 test "Esc closes an unchanged form at once" {
-  keys = each("a", "e", "a{left}{right}", "e{down}{down}x\x7f", "a{ctrl_s}")
+  keys = each("a", "e", "a{left}{right}", "e{down}{down}x{backspace}", "a{ctrl_s}")
   expect after("{keys}{escape}").screen == after("").screen
 }
 
@@ -332,14 +304,6 @@ test "Enter starts at a placed record's own lane, and at lane 1 for a stray that
 fn with_moves(take study: Study, moves: [(Size, Int)]) -> Study {
   for (number, lane) in moves { study.move(number, lane - 1) }
   study
-}
-
-// Whether the row that begins like this ends with this mark, among the strays.
-fn Outcome.marks(self, opening: Str, mark: Str) -> Bool {
-  @screen.lines().any(line => {
-    row = line.cut_text("│").0.trim_suffix("┃").trim()
-    row.starts_with(opening) and row.ends_with(" {mark}")
-  })
 }
 
 test "> moves each stray that shows one lane, wherever the cursor is, and says how many" {
@@ -450,17 +414,18 @@ test "any keys and clicks, on a screen of any size, can be undone" (
   columns: u8,
   rows: u8,
 ) {
-  var state = App.new(two_men()), session = ui.Session.new((Int(columns), Int(rows) / 4))
-  _ = render(edit session, edit state)
+  var window = Window.new(size: (Int(columns), Int(rows) / 4))
+  _ = window.draw()
   for choice in choices.first_items(40) {
-    events = session.active_events()
-    session.send_event(events[choice % events.size])
-    _ = render(edit session, edit state)
-    expect (state.selected() is none) == state.board.column(state.cursor.lane).is_empty()
+    events = window.session.active_events()
+    window.session.send_event(events[choice % events.size])
+    _ = window.draw()
+    expect (window.app.selected() is none)
+      == window.app.board.column(window.app.cursor.lane).is_empty()
   }
 
-  for _ in choices { state.undo() }
-  expect state.board.study == two_men()
+  for _ in choices { window.app.undo() }
+  expect window.app.board.study == two_men()
 }
 
 type Step =
@@ -511,38 +476,35 @@ fn Step.is_possible(self, state: App) -> Bool {
 data Stage { study: Study, was_typed: Bool }
 
 // Presses u, and Ctrl-Y if it asks, which it must do exactly when the form made the latest study.
-fn go_back(edit session: ui.Session, edit state: App, edit history: List<Stage>) {
+fn go_back(edit window: Window, edit history: List<Stage>) {
   latest = history[history.size - 1]
-  session.send_keys("u")
-  outcome = render(edit session, edit state)
-  expect (state.dialog is some(:undo(_))) == latest.was_typed
+  outcome = window.press("u")
+  expect (window.app.dialog is some(:undo(_))) == latest.was_typed
   if latest.was_typed {
     expect outcome.study == latest.study
-    session.send_keys(ctrl_y)
-    _ = render(edit session, edit state)
+    _ = window.press(ctrl_y)
   }
 
   if history.size > 1 { _ = history.pop() }
-  expect history.last()?.study == state.board.study and state.dialog is none
+  expect history.last()?.study == window.app.board.study and window.app.dialog is none
 }
 
 test "u goes back through each study in turn, whatever was done in between" (steps: List<Step>) {
-  var state = App.new(two_men()), session = ui.Session.new((80, 24))
+  var window = Window.new()
   var history: List<Stage> = [Stage { study: two_men(), was_typed: false }]
   for step in steps.first_items(16) {
     if step is :undo {
-      go_back(edit session, edit state, edit history)
-    } else if step.is_possible(state) {
-      session.send_keys(step.keys(), uses_alt: false)
-      study = render(edit session, edit state).study
-      expect state.dialog is none
+      go_back(edit window, edit history)
+    } else if step.is_possible(window.app) {
+      study = window.press(step.keys()).study
+      expect window.app.dialog is none
       if history.last()?.study != study {
         history.push(Stage { study, was_typed: step is :add | :correct })
       }
     }
   }
 
-  for _ in 0..history.size { go_back(edit session, edit state, edit history) }
+  for _ in 0..history.size { go_back(edit window, edit history) }
 }
 
 fn typed_work(study: Study) -> Set<Text> {
@@ -561,33 +523,31 @@ const some_steps: List<Step> = [
 ]
 
 test "whatever was done before, no single key on the board loses or alters a record" {
-  var state = App.new(two_men()), session = ui.Session.new((80, 24))
+  var window = Window.new()
   for step in [each(some_steps), each(some_steps)] {
-    if not step.is_possible(state) { continue }
-    session.send_keys(step.keys(), uses_alt: false)
-    _ = render(edit session, edit state)
+    if not step.is_possible(window.app) { continue }
+    _ = window.press(step.keys())
   }
 
-  _ = render(edit session, edit state)
-  for event in session.active_events() {
-    var tried = copy state, fresh = ui.Session.new((80, 24))
-    fresh.send_event(event)
-    expect typed_work(render(edit fresh, edit tried).study).has_all(typed_work(state.board.study))
+  _ = window.draw()
+  for event in window.session.active_events() {
+    var tried = Window.new(window.app)
+    tried.session.send_event(event)
+    expect typed_work(tried.draw().study).has_all(typed_work(window.app.board.study))
   }
 }
 
 test "whichever line of a form is changed, no single key or click closes it without saving" {
   line = each(0..12)
   keys = each("a", "e") + down.repeat(line) + if line == 0 { left } else { "x" }
-  var state = App.new(two_men()), session = ui.Session.new((80, 24))
-  session.send_keys(keys)
-  _ = render(edit session, edit state)
-  for event in session.active_events() {
-    var tried = App.new(two_men()), fresh = ui.Session.new((80, 24))
-    fresh.send_keys(keys)
-    fresh.send_event(event)
-    is_saved = render(edit fresh, edit tried).study != two_men()
-    expect not fresh.has_quit() and (tried.dialog is some(:record(_))) != is_saved
+  var window = Window.new()
+  _ = window.press(keys)
+  for event in window.session.active_events() {
+    var tried = Window.new()
+    tried.session.send_keys(keys)
+    tried.session.send_event(event)
+    is_saved = tried.draw().study != two_men()
+    expect not tried.session.has_quit() and (tried.app.dialog is some(:record(_))) != is_saved
   }
 }
 
