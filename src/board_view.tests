@@ -242,7 +242,18 @@ test "a record that's in a lane isn't scored, so it never cites itself" {
 
 test "a long list of points wraps, so all of it is shown at 80 columns" {
   var study = two_marys(
-    record(:child, "May 1846", "43", "Mary", "Ashby", "Ashby", "Thomas", "Sarah", "weaver", "Jane")
+    record(
+      :child,
+      "May 1846",
+      "43",
+      spouse: "Mary",
+      place: "Ashby",
+      birthplace: "Ashby",
+      father: "Thomas",
+      mother: "Sarah",
+      trade: "weaver",
+      children: "Jane",
+    )
   )
   study.add_lane("")
   shown = after(each("", "\r"), study).screen.replace("│", "").words().list().join(" ")

@@ -90,8 +90,8 @@ test "a vague date's age clashes exactly when it would on each of its days" {
     for other_date in ["28 Feb 1851", "30 Mar 1851", "1851", "29 Feb 1852", "1852"] {
       for age in 50..=53 {
         for other_age in 50..=53 {
-          vague = record(kind, date, "{age}", spouse)
-          other = record(other_kind, other_date, "{other_age}", spouse)
+          vague = record(kind, date, "{age}", spouse: spouse)
+          other = record(other_kind, other_date, "{other_age}", spouse: spouse)
           expect contradict(vague, other, [], criteria) == exact_days(vague.date)
             .all(day => contradict(Record { ..vague, date: day }, other, [], criteria))
         }

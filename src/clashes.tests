@@ -93,9 +93,12 @@ test "two records of one event give one age" {
 }
 
 test "nobody is older at a first marriage than when already married" {
-  marriage = record(:marriage, "1851", "31", "Mary")
-  expect why_at(0, marriage, record(each(:census, :remarriage), "30 Mar 1851", "30", "Mary"))
-    == [:ages_out_of_order]
+  marriage = record(:marriage, "1851", "31", spouse: "Mary")
+  expect why_at(
+    0,
+    marriage,
+    record(each(:census, :remarriage), "30 Mar 1851", "30", spouse: "Mary"),
+  ) == [:ages_out_of_order]
   expect why_at(0, marriage, record(each(:census, :child), "30 Mar 1851", "30")) == []
 }
 

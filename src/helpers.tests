@@ -158,7 +158,14 @@ pub fn two_marys(stray: Record) -> Study {
     [
       record(:baptism, "3 Feb 1803", father: "Thomas", mother: "Sarah"),
       record(:child, "2 Nov 1845", spouse: "Mary", trade: "weaver", children: "James"),
-      record(:census, "30 Mar 1851", "48", "Mary", trade: "weaver", children: "James, Jane"),
+      record(
+        :census,
+        "30 Mar 1851",
+        "48",
+        spouse: "Mary",
+        trade: "weaver",
+        children: "James, Jane",
+      ),
     ],
     [
       record(:baptism, "11 Mar 1804", father: "James", mother: "Lydia"),
@@ -166,7 +173,7 @@ pub fn two_marys(stray: Record) -> Study {
         :census,
         "30 Mar 1851",
         "47",
-        "Mary",
+        spouse: "Mary",
         trade: "farmer of 60 acres",
         children: "Lydia Hale",
       ),

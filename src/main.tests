@@ -8,7 +8,7 @@ import tasks
 import unix { FakeTerminal }
 import extra/tui
 import ./helpers { record, two_marys, two_men }
-import ./keyboard { ctrl_c, ctrl_s, ctrl_y, down, escape, pasted, right }
+import ./keyboard { add_a_record, ctrl_c, ctrl_s, ctrl_y, down, enter, escape, fill, pasted, right }
 import ./records
 import ./saving { retry_interval }
 
@@ -66,10 +66,32 @@ test "--example fills a new folder, and never replaces a study" {
 test "every field is saved as it was typed, and survives being opened in the next run" {
   run_as_written()
   typed = each(`Zoë "Z" O’Neil \ {1}`, "two  spaces, 村, 🌳", "a long line ".repeat(40) + "ends")
-  Stdin.after(1s, "John Hale\ra\r1803\rp {typed}\r7\rs {typed}\rb {typed}\r")
-  Stdin.after(2s, "f {typed}\rm {typed}\rt {typed}\rc {typed}\rr {typed}\rn {typed}\rq")
+  Stdin.after(
+    1s,
+    "John Hale\ra"
+      + fill(
+        date: "1803",
+        place: "p {typed}",
+        age: "7",
+        spouse: "s {typed}",
+        birthplace: "b {typed}",
+      )
+      + enter,
+  )
+  Stdin.after(
+    2s,
+    fill(
+      father: "f {typed}",
+      mother: "m {typed}",
+      trade: "t {typed}",
+      children: "c {typed}",
+      source: "r {typed}",
+      note: "n {typed}",
+      from: "Father",
+    ) + "\rq",
+  )
   expect main() == 0
-  Stdin.after(1s, "e\r\r\r\r\r\r\r\r\r\r\r!\rq")
+  Stdin.after(1s, "e" + fill(note: "!") + "\rq")
   expect main() == 0
   expect saved().entries.map(entry => entry.record) == [
     records.Record {
@@ -111,8 +133,7 @@ test "an undo is saved like any other change" {
 test "an undone record's number is used again, but a deleted one's isn't, even in the next run" {
   run_as_written()
   Env.arguments = ["--example", "hale"]
-  add_record = "a\r1851\r\r\r\r\r\r\r\r\rregister\r\r"
-  Stdin.after(1s, "{add_record}u{ctrl_y}{add_record}")
+  Stdin.after(1s, "{add_a_record}u{ctrl_y}{add_a_record}")
   Stdin.after(3s, "x{ctrl_y}q")
   (code, _) = tasks.all(
     () => main(),
@@ -124,7 +145,7 @@ test "an undone record's number is used again, but a deleted one's isn't, even i
 
   expect code == 0 and not Stdout.out.contains("There is nothing to undo.")
   Stdin.after(1s, "u")
-  Stdin.after(2s, "{add_record}q")
+  Stdin.after(2s, "{add_a_record}q")
   expect main() == 0 and Stdout.out.contains("There is nothing to undo.")
   expect saved().entries[60..].map(entry => entry.number) == [62]
 }
@@ -157,7 +178,7 @@ test "what > moves is saved at once, and is in the stories and out of the doubts
 test "typing a word on the board doesn't lose the record that was just added" {
   run_as_written()
   Env.arguments = ["--example", "hale"]
-  Stdin.after(1s, "a\r1851\r\r\r\r\r\r\r\r\rregister\r\r")
+  Stdin.after(1s, add_a_record)
   Stdin.after(2s, each("burial\r", "Bury", "July"))
   Signals.after(3s, :term)
   _ = main()
@@ -215,16 +236,15 @@ test "stories whose records have gone missing aren't saved over" {
 
 test "Ctrl-C doesn't lose a record that's being typed" {
   run_as_written()
-  Stdin.after(1s, "John Hale\ra\r1803{ctrl_c}\r\r\r\r\r\r\r\r\rregister\r\rq")
+  Stdin.after(1s, "John Hale\ra" + fill(date: "1803{ctrl_c}", source: "register", note: "") + "\rq")
   expect main() == 0 and saved().entries.size == 1
 }
 
 test "a stray Esc doesn't lose a record that's being typed" {
   run_as_written()
-  Stdin.after(1s, "John Hale\ra\r1851\rAsh")
-  for index, key in [escape, "q", ctrl_c, escape, "by\r\r\r\r\r\r\r\rregister\r\r"] {
-    Stdin.after(2s + 1s * index, key)
-  }
+  Stdin.after(1s, "John Hale\ra" + fill(date: "1851", place: "Ash"))
+  the_rest = fill(place: "by", source: "register", note: "", from: "Place") + enter
+  for index, key in [escape, "q", ctrl_c, escape, the_rest] { Stdin.after(2s + 1s * index, key) }
 
   Stdin.after(10s, "q")
   expect main() == 0 and saved().entries.map(entry => entry.record.place) == ["Ashby"]
@@ -232,9 +252,9 @@ test "a stray Esc doesn't lose a record that's being typed" {
 
 test "Option-Left goes back a word in a record that's being typed" {
   run_as_written()
-  Stdin.after(1s, "John Hale\ra\r1803\r\r\r\r\r\r\r\r\rAshby register")
+  Stdin.after(1s, "John Hale\ra" + fill(date: "1803", source: "Ashby register"))
   Stdin.after(2s, "\x1bb")  // This is what a Mac's terminal sends.
-  Stdin.after(3s, "parish \r\r")
+  Stdin.after(3s, fill(source: "parish ", note: "", from: "Source") + enter)
   Signals.after(4s, :term)
   _ = main()
   expect saved().entries.map(entry => entry.record.source) == ["Ashby parish register"]
@@ -258,7 +278,22 @@ fn keys_but_escape() -> List<Text> {
 test "no key but Esc loses the record that's being typed, or changes anything else" {
   set_time_limit(120s)
   run_as_written()
-  Stdin.after(1s, "J\ra\r1851\rp\r7\rs\rb\rf\rm\rt\rc\rr\rn")
+  Stdin.after(
+    1s,
+    "J\ra" + fill(
+      date: "1851",
+      place: "p",
+      age: "7",
+      spouse: "s",
+      birthplace: "b",
+      father: "f",
+      mother: "m",
+      trade: "t",
+      children: "c",
+      source: "r",
+      note: "n",
+    ),
+  )
   Stdin.after(2s, each(keys_but_escape()))
   Stdin.after(3s, ctrl_s)
   Signals.after(4s, :term)
@@ -279,7 +314,7 @@ test "no key but Esc loses the record that's being typed, or changes anything el
 test "only Ctrl-Y and Esc answer the form's question, and no key reaches the form behind it" {
   set_time_limit(120s)
   run_as_written()
-  Stdin.after(1s, "J\ra\r1851\r\r\r\r\r\r\r\r\rr{escape}")
+  Stdin.after(1s, "J\ra" + fill(date: "1851", source: "r") + escape)
   Stdin.after(2s, each(keys_but_escape().filter(key => key != ctrl_y) + [pasted(ctrl_y)]))
   Stdin.after(3s, escape)
   Stdin.after(4s, "egister{ctrl_s}")
@@ -291,7 +326,7 @@ test "only Ctrl-Y and Esc answer the form's question, and no key reaches the for
 
 test "Esc by itself and then Ctrl-Y cancels the record" {
   run_as_written()
-  Stdin.after(1s, "John Hale\ra\r1803\r\r\r\r\r\r\r\r\rregister{escape}")
+  Stdin.after(1s, "John Hale\ra" + fill(date: "1803", source: "register") + escape)
   Stdin.after(2s, "{ctrl_y}{ctrl_s}q")
   expect main() == 0 and saved() == Study.new("John Hale")
 }
@@ -353,7 +388,7 @@ test "only Ctrl-Y and Esc answer the question before an undo" {
   set_time_limit(120s)
   run_as_written()
   key = each(keys_but_escape().filter(key => key != ctrl_y))
-  _ = main_while(["a\r1851\r\r\r\r\r\r\r\r\rr\r\ru", key, ctrl_y], () => {
+  _ = main_while(["{add_a_record}u", key, ctrl_y], () => {
     _ = tasks.sleep(turn * 2)
     expect saved().entries.size == 7
   })
@@ -503,7 +538,7 @@ test "saving recovers from a failure at any step, even if the study has changed 
 // before that. It presses q just after `wait` has passed.
 fn main_after_adding(wait: Duration, meanwhile: concurrent fn(Text) fails io.Error) -> u8 {
   Env.arguments = ["--example", "hale"]
-  Stdin.after(2.5s, "a\r1851\r\r\r\r\r\r\r\r\rregister\r\r")
+  Stdin.after(2.5s, add_a_record)
   Stdin.after(3s + wait + 100ms, "q")
   (code, _) = tasks.all(
     () => main(),

@@ -21,7 +21,15 @@ test "a lane is likeliest with at least one point, and more than each of the oth
 
 test "one lane alone isn't likeliest, but an empty lane counts as another" {
   var study = two_marys(
-    record(:burial, "1870", "", "Mary", "", "", "Thomas", "Sarah", "weaver", "James, Jane")
+    record(
+      :burial,
+      "1870",
+      spouse: "Mary",
+      father: "Thomas",
+      mother: "Sarah",
+      trade: "weaver",
+      children: "James, Jane",
+    )
   )
   expect standing(study) == ([5], none)
   study.add_lane("")

@@ -1,6 +1,9 @@
 import ./example
 import ./helpers { Choice, one_man, record, study_of, two_baptisms, two_men }
-import ./keyboard { backspace, ctrl_s, ctrl_u, ctrl_y, down, escape, left, pasted, right, up }
+import ./keyboard {
+  backspace, ctrl_s, ctrl_u, ctrl_y, down, enter, escape, fill, form_lines, go_up, left, pasted,
+  right,
+}
 import ./screens { Window, after }
 import ./studies { Study }
 import ./wording
@@ -109,7 +112,7 @@ test "u asks about a correction, wherever the cursor has gone, but not about a m
   tenth = sixty.entries[9]
   row = sixty.entries_in(tenth.lane).find(tenth) else panic("it's in its own column")
   chosen = right.repeat((tenth.lane else -1) + 1) + down.repeat(row)
-  corrected = "{chosen}e\r\r\r\r\r\r\r\r\r\r, verso{ctrl_s}"
+  corrected = "{chosen}e" + fill(source: ", verso") + ctrl_s
   asked = after("{corrected}{down}u", sixty)
   expect asked.screen.contains("Undo correcting this record?") and asked.screen.contains("│ #10 ")
   expect asked.study.entries[9].record.source == "{tenth.record.source}, verso"
@@ -126,7 +129,21 @@ test "a form that's saved unchanged doesn't hide the record before it from the q
 
 test "a record is typed a line at a time, and is then the selected stray" {
   outcome = after(
-    "a{left}\r2 apr 1871\rLeeds\r68\rMary\rAshby\rTom\rSarah\rsmith\rAnn,Jo\rRG 10/1\rquarryman\r"
+    "a{left}"
+      + fill(
+        date: "2 apr 1871",
+        place: "Leeds",
+        age: "68",
+        spouse: "Mary",
+        birthplace: "Ashby",
+        father: "Tom",
+        mother: "Sarah",
+        trade: "smith",
+        children: "Ann,Jo",
+        source: "RG 10/1",
+        note: "quarryman",
+      )
+      + enter
   )
   entry = outcome.study.entries[6]
   expect wording.facts(entry)
@@ -139,8 +156,7 @@ test "a record is typed a line at a time, and is then the selected stray" {
 
 test "the whole form fits the screen for every kind, and says whose parents it asks for" {
   screen = after("a{left.repeat(each(0..6))}{ctrl_s}").screen
-  names = "Kind Date Place Age Spouse Birthplace Father Mother Trade Children Source Note"
-  rows = names.words().map(name => screen.find_bytes("│ {name} ") else panic("{name} is hidden"))
+  rows = form_lines.map(name => screen.find_bytes("│ {name} ") else panic("{name} is hidden"))
   expect rows.is_sorted()
   expect screen.contains("this person's own parents, even on a child's baptism.")
   expect screen.contains("╭ A new record") and screen.contains("╰")
@@ -149,7 +165,7 @@ test "the whole form fits the screen for every kind, and says whose parents it a
 
 test "a spouse is shown and kept as typed, however it's compared" {
   typed = each("Hale, Mary", "Mrs. Hale", "? Hale")
-  outcome = after("a\r1871\r\r\r{typed}\r\r\r\r\r\rregister{ctrl_s}")
+  outcome = after("a" + fill(date: "1871", spouse: typed, source: "register") + ctrl_s)
   expect outcome.study.entries[6].record.spouse == typed
   expect outcome.screen.contains("spouse {typed}") and outcome.screen.contains("✓ 1 fits")
 }
@@ -160,20 +176,20 @@ test "a spouse that's pasted with an unseen character is the same spouse, and is
     [[record(:marriage, "1826", spouse: "Mary Cole")], [record(:baptism, "1800")]],
     strays: [record(:census, "1851")],
   )
-  outcome = after("e{down.repeat(4)}{pasted(spouse)}{ctrl_s}", study)
+  outcome = after("e" + fill(spouse: pasted(spouse), next: down) + ctrl_s, study)
   expect outcome.screen.contains("~1") and outcome.study.entries[2].record.spouse == spouse
 }
 
 test "a date may be pasted with no-break spaces or an unseen character" {
   date = each("30\u{a0}Mar\u{a0}1851", "\u{200e}30 Mar 1851")
-  outcome = after("a{down}{pasted(date)}{down.repeat(9)}register{ctrl_s}")
+  outcome = after("a" + fill(date: pasted(date), source: "register", next: down) + ctrl_s)
   expect outcome.study.entries.get(6)?.record.date == record(:census, "30 Mar 1851").date
 }
 
 test "a Spouse line with nothing to see is no spouse" {
   study = study_of([[record(:census, "1851", "48")]])
-  keys = "a{left.repeat(4)}{down}1803{down.repeat(3)}{pasted("\u{200e}")}{down.repeat(6)}r{ctrl_s}"
-  outcome = after(keys, study)
+  lines = fill(date: "1803", spouse: pasted("\u{200e}"), source: "r", next: down)
+  outcome = after("a{left.repeat(4)}{lines}{ctrl_s}", study)
   added = outcome.study.entries[1].record
   expect added.kind is :baptism and added.spouse == "" and outcome.screen.contains("→1")
 }
@@ -188,14 +204,15 @@ test "nor is one that was saved that way, which stays as it is" {
 }
 
 test "a mistake keeps what was typed, and goes to its line" {
-  keys = "a{down}31 Feb 1871\rLeeds{ctrl_s}"
+  keys = "a{down}" + fill(date: "31 Feb 1871", place: "Leeds", from: "Date") + ctrl_s
   expect after(keys).study == two_men() and after(keys).screen.contains("Write a real date")
-  entry = after("{keys}{ctrl_u}1871{ctrl_s}register{up.repeat(5)}Ashby{ctrl_s}").study.entries[6]
+  mended = "{ctrl_u}1871{ctrl_s}register" + go_up(from: "Source", to: "Birthplace") + "Ashby"
+  entry = after("{keys}{mended}{ctrl_s}").study.entries[6]
   expect wording.facts(entry) == "#7 burial, 1871, at Leeds, born at Ashby"
 }
 
 test "a corrected record keeps its lane, which is judged again" {
-  keys = "{right}{down}e\r\r\r{ctrl_u}27"
+  keys = "{right}{down}e" + fill(age: "{ctrl_u}27")
   outcome = after("{keys}{ctrl_s}")
   expect outcome.study.entries[1].lane == 0 and outcome.screen.contains("no birth fits")
   expect after("{keys}{escape}{ctrl_y}").screen == after("{right}{down}").screen
@@ -203,12 +220,20 @@ test "a corrected record keeps its lane, which is judged again" {
 }
 
 test "Esc closes an unchanged form at once" {
-  keys = each("a", "e", "a{left}{right}", "e{down}{down}x{backspace}", "a{ctrl_s}")
+  keys =
+    each("a", "e", "a{left}{right}", "e" + fill(place: "x{backspace}", next: down), "a{ctrl_s}")
   expect after("{keys}{escape}").screen == after("").screen
 }
 
 test "Esc asks about any change to a form, even its kind or a space, and Ctrl-Y drops it" {
-  keys = each("a\r1851\rAsh", "a{left}", "e{left}", "a\r ", "e\r\r\r{ctrl_u}", "a\rx{ctrl_s}")
+  keys = each(
+    "a" + fill(date: "1851", place: "Ash"),
+    "a{left}",
+    "e{left}",
+    "a" + fill(date: " "),
+    "e" + fill(age: ctrl_u),
+    "a" + fill(date: "x") + ctrl_s,
+  )
   expect after("{keys}{escape}").screen.contains("Drop what you typed?")
   expect after("{keys}{escape}{escape}").screen == after(keys).screen
   expect after("{keys}{escape}{escape}{escape}").screen.contains("Drop what you typed?")
@@ -217,7 +242,7 @@ test "Esc asks about any change to a form, even its kind or a space, and Ctrl-Y 
 }
 
 test "going back to the form finds the cursor where it was" {
-  keys = "a\r1851\rAsy{left}{escape}{escape}hb\r\r\r\r\r\r\r\rregister{ctrl_s}"
+  keys = "a" + fill(date: "1851", place: "Asy{left}{escape}{escape}hb", source: "register") + ctrl_s
   expect after(keys).study.entries[6].record.place == "Ashby"
 }
 
@@ -228,7 +253,7 @@ test "a record is deleted only after Ctrl-Y, and can be brought back" {
 }
 
 test "each question names Ctrl-Y, which answers it, and y does nothing" {
-  keys = each("x", "{right}X", "a\r1851{escape}", "{Step.add.keys()}u")
+  keys = each("x", "{right}X", "a" + fill(date: "1851") + escape, "{Step.add.keys()}u")
   asked = after(keys)
   expect asked.screen.contains("Ctrl-Y ")
   typed = after(keys + each("y", "Y"))
@@ -451,8 +476,8 @@ fn Step.keys(self) -> Text {
     :go_down => down
     :move(digit) => "{digit}"
     :take_suggestions => ">"
-    :add => "a\r1845\r\r\r\r\r\r\r\r\rregister{ctrl_s}"
-    :correct => "e\r\r, Norfolk{ctrl_s}"
+    :add => "a" + fill(date: "1845", source: "register") + ctrl_s
+    :correct => "e" + fill(place: ", Norfolk") + ctrl_s
     :delete => "x{ctrl_y}"
     :add_lane => "nsmith\r"
     :rename_lane => "r?\r"

@@ -7,6 +7,22 @@ import settings
 import tasks
 import extra/tui
 
+// Each line of the form, and what to type there.
+const baptism: List<(Text, Text)> = [
+  ("Kind", ""),
+  ("Date", "3 Feb 1803"),
+  ("Place", "Ashby"),
+  ("Age", ""),
+  ("Spouse", ""),
+  ("Birthplace", ""),
+  ("Father", ""),
+  ("Mother", ""),
+  ("Trade", ""),
+  ("Children", ""),
+  ("Source", "parish register"),
+  ("Note", ""),
+]
+
 // Plays the program's output on `screen`, which is a terminal emulator, until that shows `text`.
 fn wait_for(terminal: net.Conn, edit screen: tui.Pane, text: Str) {
   while not screen.frame(0).text().contains(text) {
@@ -31,7 +47,9 @@ fn main() {
   wait_for(terminal, edit screen, "±2 years")
   terminal.add("John Hale\r+".bytes)
   wait_for(terminal, edit screen, "±3 years")
-  terminal.add("nweaver\ra\r3 Feb 1803\rAshby\r\r\r\r\r\r\r\rparish register\r\r1".bytes)
+  terminal.add("nweaver\ra".bytes)
+  for (_, typed) in baptism { terminal.add("{typed}\r".bytes) }
+  terminal.add("1".bytes)
   wait_for(terminal, edit screen, "born 1799–1803")
   terminal.add("q".bytes)
 
