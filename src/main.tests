@@ -22,6 +22,23 @@ with Env = FakeEnv { vars: Map(), arguments: ["hale"] },
 
 fn saved() -> Study { storage.load("hale") else panic("nothing was saved") }
 
+fn start_with(study: Study) {
+  io.make_folders("hale")
+  io.save("hale/records.json", storage.encode(study))
+}
+
+// Times count from the start of main, as those of the keys do.
+type Timeline { start: MonotonicTime }
+
+fn Timeline.wait_until(self, time: Duration) { _ = tasks.sleep(@start + time - Clock.monotonic()) }
+
+// Runs main, and beside it `meanwhile`, which can meddle with the files or look at the screen.
+fn main_while<E>(meanwhile: fn(Timeline) fails E) -> u8 {
+  timeline = Timeline { start: Clock.monotonic() }
+  (_, code) = tasks.all(() => meanwhile(timeline), () => main())
+  code
+}
+
 fn has_logged(text: Str) -> Bool { Log.lines.any(line => line.contains(text)) }
 
 fn is_warning_on_screen() -> Bool {
@@ -109,8 +126,7 @@ test "every field is saved as it was typed, and survives being opened in the nex
 test "a record's new lines are in its story after a restart" {
   run_as_written()
   burial = record(:burial, "1870", father: "James", trade: "weaver")
-  io.make_folders("hale")
-  io.save("hale/records.json", storage.encode(two_marys(burial)))
+  start_with(two_marys(burial))
   Stdin.after(1s, "1q")
   expect main() == 0
 
@@ -135,13 +151,10 @@ test "an undone record's number is used again, but a deleted one's isn't, even i
   Env.arguments = ["--example", "hale"]
   Stdin.after(1s, "{add_a_record}u{ctrl_y}{add_a_record}")
   Stdin.after(3s, "x{ctrl_y}q")
-  (code, _) = tasks.all(
-    () => main(),
-    () => {
-      _ = tasks.sleep(2s)
-      expect saved().entries[60..].map(entry => entry.number) == [61]
-    },
-  )
+  code = main_while(timeline => {
+    timeline.wait_until(2s)
+    expect saved().entries[60..].map(entry => entry.number) == [61]
+  })
 
   expect code == 0 and not Stdout.out.contains("There is nothing to undo.")
   Stdin.after(1s, "u")
@@ -155,13 +168,10 @@ test "what > moves is saved at once, and is in the stories and out of the doubts
   Env.arguments = ["--example", "hale"]
   Stdin.after(1s, ">")
   Stdin.after(3s, "q")
-  (code, _) = tasks.all(
-    () => main(),
-    () => {
-      _ = tasks.sleep(2s)
-      expect saved().entries_in(none).size == 6
-    },
-  )
+  code = main_while(timeline => {
+    timeline.wait_until(2s)
+    expect saved().entries_in(none).size == 6
+  })
 
   Stdin.after(1s, "q")
   expect code == 0 and main() == 0
@@ -331,65 +341,46 @@ test "Esc by itself and then Ctrl-Y cancels the record" {
   expect main() == 0 and saved() == Study.new("John Hale")
 }
 
-// Runs main while the disk is full for a time, starting after a second.
-fn main_with_full_disk(duration: Duration) -> u8 {
-  (code, _) = tasks.all(
-    () => main(),
-    () => {
-      _ = tasks.sleep(1s)
-      Fs.free_bytes = 0
-      _ = tasks.sleep(duration)
-      Fs.free_bytes = 1 << 20
-      _ = tasks.sleep(retry_interval + 1s)
-      if Terminal.mode is not :normal { expect saved().name == "John Hale" }
-    },
-  )
-
-  code
-}
-
 test "a failed save is shown, and tried again while the program runs" {
   run_as_written()
   Stdin.after(2s, "John Hale\r")
   Stdin.after(1m, "q")
-  expect main_with_full_disk(10s) == 0 and Stdout.out.contains("NOT SAVED")
+  code = main_while(timeline => {
+    timeline.wait_until(1s)
+    Fs.free_bytes = 0
+    timeline.wait_until(11s)
+    Fs.free_bytes = 1 << 20
+    timeline.wait_until(12s + retry_interval)
+    expect saved().name == "John Hale"
+  })
+
+  expect code == 0 and Stdout.out.contains("NOT SAVED")
 }
 
 test "work that still can't be saved at the end is printed" {
   run_as_written()
   Stdin.after(2s, "John Hale\r")
   Stdin.after(1m, "q")
-  expect main_with_full_disk(1h) == 1 and Stdout.out.contains(`"name": "John Hale"`)
-}
+  code = main_while(timeline => {
+    timeline.wait_until(1s)
+    Fs.free_bytes = 0
+  })
 
-// This is long enough for a failed save to be tried again.
-const turn = retry_interval + 2s
-
-// Runs main on the two men, types the keys for each turn a second into it, and then quits.
-// `meanwhile` begins with the first turn.
-fn main_while(turns: [Text], meanwhile: concurrent fn() fails io.Error) -> u8 {
-  io.make_folders("hale")
-  io.save("hale/records.json", storage.encode(two_men()))
-  for index, keys in turns { Stdin.after(turn * (index + 1) + 1s, keys) }
-  Stdin.after(turn * (turns.size + 1) + 1s, "q")
-  (code, _) = tasks.all(
-    () => main(),
-    () => {
-      _ = tasks.sleep(turn)
-      meanwhile()
-    },
-  )
-
-  code
+  expect code == 1 and Stdout.out.contains(`"name": "John Hale"`)
 }
 
 // If a key had closed the question, the Ctrl-Y that follows it would do nothing.
 test "only Ctrl-Y and Esc answer the question before an undo" {
   set_time_limit(120s)
   run_as_written()
+  start_with(two_men())
   key = each(keys_but_escape().filter(key => key != ctrl_y))
-  _ = main_while(["{add_a_record}u", key, ctrl_y], () => {
-    _ = tasks.sleep(turn * 2)
+  Stdin.after(1s, "{add_a_record}u")
+  Stdin.after(5s, key)
+  Stdin.after(9s, ctrl_y)
+  Stdin.after(13s, "q")
+  _ = main_while(timeline => {
+    timeline.wait_until(8s)
     expect saved().entries.size == 7
   })
 
@@ -399,8 +390,12 @@ test "only Ctrl-Y and Esc answer the question before an undo" {
 
 test "a forgotten window doesn't save over a new study that has taken its folder's name" {
   run_as_written()
+  start_with(two_men())
   newer = storage.encode(Study.new("Ann Roe"))
-  code = main_while(["+"], () => {
+  Stdin.after(5s, "+")
+  Stdin.after(9s, "q")
+  code = main_while(timeline => {
+    timeline.wait_until(4s)
     io.rename("hale", "old hale")
     io.make_folders("hale")
     io.save("hale/records.json", newer)
@@ -418,32 +413,49 @@ table Event        | keys: Str {
   remove_file      | " "
 }
 
+// The study that should be on the screen, and whatever else has been put in records.json.
+type Model { study: Study = two_men(), foreign: Text? = none }
+
+// An event's keys are scheduled before main starts, and this does the rest. `index` makes each file
+// that's put there differ from the last.
+fn Model.play(edit self, event: Event, index: Size) {
+  match event {
+    :change => @study.tolerance += 1
+    :undo => @study.tolerance = max(@study.tolerance - 1, 2)
+    :put_other_study => @put(storage.encode(Study.new("{index} Roe")))
+    :put_damaged_file => @put(storage.encode(@study).first_bytes(20 + index))
+    :remove_file => {
+      io.remove("hale/records.json")
+      @foreign = none
+    }
+  }
+}
+
+fn Model.put(edit self, contents: Str) {
+  io.save("hale/records.json", contents)
+  @foreign = contents
+}
+
+// What must hold once the program has had time to notice an event.
+fn Model.expect_settled(self) {
+  expect is_warning_on_screen() == (@foreign is not none)
+  expect Fs.files.get("hale/records.json")?.utf8_lossy() == (@foreign else storage.encode(@study))
+}
+
 test "whatever else is put in records.json stays there, and otherwise each change is saved" {
   run_as_written()
+  start_with(two_men())
   events = [each(Event.all), each(Event.all), each(Event.all)]
-  _ = main_while(events.map(event => Text(event.keys)), () => {
-    var study = two_men(), on_disk: Text? = storage.encode(study)
-    var is_foreign = false, is_due = false
+  turn = retry_interval + 2s  // This is long enough for a failed save to be tried again.
+  for index, event in events { Stdin.after(turn * (index + 1) + 1s, event.keys) }
+  Stdin.after(turn * (events.size + 1) + 1s, "q")
+  _ = main_while(timeline => {
+    var model = Model {}
     for index, event in events {
-      match event {
-        :change => (study.tolerance, is_due) = (study.tolerance + 1, true)
-        :undo => if study.tolerance > 2 { (study.tolerance, is_due) = (study.tolerance - 1, true) }
-        :put_other_study | :put_damaged_file => {
-          other = storage.encode(Study.new("{index} Roe"))
-          contents: Text = if event is :put_damaged_file { other.first_bytes(20) } else { other }
-          io.save("hale/records.json", contents)
-          (on_disk, is_foreign) = (contents, true)
-        }
-        :remove_file => {
-          io.remove("hale/records.json")
-          (is_foreign, is_due) = (false, true)
-        }
-      }
-
-      _ = tasks.sleep(turn)
-      if is_due and not is_foreign { (on_disk, is_due) = (storage.encode(study), false) }
-      expect Fs.files.get("hale/records.json")?.utf8_lossy() == on_disk
-      expect is_warning_on_screen() == is_foreign
+      timeline.wait_until(turn * (index + 1))
+      model.play(event, index)
+      timeline.wait_until(turn * (index + 2))
+      model.expect_settled()
     }
   })
 }
@@ -461,8 +473,7 @@ test "however soon it's ended, the records are in the file, or else are printed 
   ending: Ending,
 ) {
   run_as_written()
-  io.make_folders("hale")
-  io.save("hale/records.json", storage.encode(two_men()))
+  start_with(two_men())
   var time = 1s
   for (event, pause) in steps.first_items(6) {
     if event is :change | :undo { Stdin.after(time, event.keys) }
@@ -471,53 +482,35 @@ test "however soon it's ended, the records are in the file, or else are printed 
 
   Stdin.after(time, if ending is :quit { "q" } else { ctrl_c })
 
-  // This keeps just ahead of the keys, however long its own calls take.
-  start = Clock.monotonic() + 1s - 50ms
-  var study = two_men(), foreign: Text? = none
-  (_, code) = tasks.all(
-    () => {
-      var due = start
-      _ = tasks.sleep(due - Clock.monotonic())
-      for index, (event, pause) in steps.first_items(6) {
-        match event {
-          :change => study.tolerance += 1
-          :undo => study.tolerance = max(study.tolerance - 1, 2)
-          :put_other_study => foreign = storage.encode(Study.new("{index} Roe"))
-          :put_damaged_file => foreign = storage.encode(study).first_bytes(20)
-          :remove_file => {
-            io.remove("hale/records.json")
-            foreign = none
-          }
-        }
+  var model = Model {}
+  code = main_while(timeline => {
+    var due = 1s - 50ms  // This keeps just ahead of the keys.
+    timeline.wait_until(due)
+    for index, (event, pause) in steps.first_items(6) {
+      model.play(event, index)
+      due += pause.length
+      timeline.wait_until(due)
+      if pause is :long { model.expect_settled() }
+    }
+  })
 
-        if event is :put_other_study | :put_damaged_file and foreign is some(contents) {
-          io.save("hale/records.json", contents)
-        }
-
-        due = due + pause.length
-        _ = tasks.sleep(due - Clock.monotonic())
-        if pause is :long {
-          expect is_warning_on_screen() == (foreign is not none)
-          expect io.read_text("hale/records.json") == (foreign else storage.encode(study))
-        }
-      }
-    },
-    () => main(),
-  )
-
-  if foreign is some(contents) {
-    expect code == 1 and printed() == study and io.read_text("hale/records.json") == contents
+  if model.foreign is some(contents) {
+    expect code == 1 and printed() == model.study and io.read_text("hale/records.json") == contents
   } else {
-    expect code == (if ending is :quit { 0 } else { 130 }) and saved() == study
+    expect code == (if ending is :quit { 0 } else { 130 }) and saved() == model.study
   }
 }
 
 test "the warning shows over every box" {
   run_as_written()
-  _ = main_while([each("a", "e", "x", "t", "s", "d", "?", "\r"), escape], () => {
-    _ = tasks.sleep(2s)
+  start_with(two_men())
+  Stdin.after(5s, each("a", "e", "x", "t", "s", "d", "?", enter))
+  Stdin.after(9s, escape)
+  Stdin.after(13s, "q")
+  _ = main_while(timeline => {
+    timeline.wait_until(6s)
     io.save("hale/records.json", "damaged")
-    _ = tasks.sleep(2.5s)
+    timeline.wait_until(8.5s)
     expect is_warning_on_screen()
   })
 }
@@ -525,40 +518,39 @@ test "the warning shows over every box" {
 // A save that fails may still have replaced the file, which mustn't then be taken for another's.
 test "saving recovers from a failure at any step, even if the study has changed again" {
   run_as_written()
+  start_with(two_men())
   (keys, tolerance) = each(("+", 3), ("++", 4))
   failing_call = each(0..60)
+  Stdin.after(5s, keys)
+  Stdin.after(9s, "q")
+  code = main_while(timeline => {
+    timeline.wait_until(4s)
+    Fs.failing_calls = [failing_call]
+  })
+
+  Fs.failing_calls = []  // A fault that's left over would hit the test's own reading.
   var expected = two_men()
   expected.tolerance = tolerance
-  expect main_while([keys], () => Fs.failing_calls = [failing_call]) == 0
-  Fs.failing_calls = []  // A fault that's left over would hit the test's own reading.
-  expect saved() == expected
+  expect code == 0 and saved() == expected
 }
 
-// Opens the example, adds a record, and runs `meanwhile`, which is given records.json as it was
-// before that. It presses q just after `wait` has passed.
-fn main_after_adding(wait: Duration, meanwhile: concurrent fn(Text) fails io.Error) -> u8 {
+// A record is added to the example, and saved, by three seconds. q comes just after `time`.
+fn add_to_the_example_and_quit(time: Duration) {
   Env.arguments = ["--example", "hale"]
   Stdin.after(2.5s, add_a_record)
-  Stdin.after(3s + wait + 100ms, "q")
-  (code, _) = tasks.all(
-    () => main(),
-    () => {
-      _ = tasks.sleep(1s)
-      old_copy = io.read_text("hale/records.json")
-      _ = tasks.sleep(2s)
-      meanwhile(old_copy)
-    },
-  )
-
-  code
+  Stdin.after(time + 100ms, "q")
 }
 
 test "an old copy that's put back after the last change is warned of, and the records are printed" {
   run_as_written()
   wait = each(5s, 0s)
-  code = main_after_adding(wait, old_copy => {
+  add_to_the_example_and_quit(3s + wait)
+  code = main_while(timeline => {
+    timeline.wait_until(1s)
+    old_copy = io.read_text("hale/records.json")
+    timeline.wait_until(3s)
     io.save("hale/records.json", old_copy)
-    _ = tasks.sleep(wait)
+    timeline.wait_until(3s + wait)
     expect is_warning_on_screen() == (wait == 5s)
   })
 
@@ -568,10 +560,14 @@ test "an old copy that's put back after the last change is warned of, and the re
 test "a records.json that's moved aside or deleted just before quitting is written again" {
   run_as_written()
   is_moved = each(true, false)
-  code = main_after_adding(0s, _ => if is_moved {
-    io.rename("hale/records.json", "hale/aside.json")
-  } else {
-    io.remove("hale/records.json")
+  add_to_the_example_and_quit(3s)
+  code = main_while(timeline => {
+    timeline.wait_until(3s)
+    if is_moved {
+      io.rename("hale/records.json", "hale/aside.json")
+    } else {
+      io.remove("hale/records.json")
+    }
   })
 
   Stdin.after(1s, "q")
@@ -580,8 +576,12 @@ test "a records.json that's moved aside or deleted just before quitting is writt
 
 test "an exact copy of records.json is no cause for a warning" {
   run_as_written()
-  code =
-    main_after_adding(each(0s, 5s), _ => io.save("hale/records.json", io.read("hale/records.json")))
+  add_to_the_example_and_quit(each(3s, 8s))
+  code = main_while(timeline => {
+    timeline.wait_until(3s)
+    io.save("hale/records.json", io.read("hale/records.json"))
+  })
+
   expect code == 0 and not Stdout.out.contains("NOT SAVED") and saved().entries.size == 61
 }
 
@@ -598,15 +598,12 @@ test "the same study in another layout is no cause for a warning, and is saved o
   Env.arguments = ["--example", "hale"]
   Stdin.after(7s, "+")
   Stdin.after(9s, "q")
-  (code, _) = tasks.all(
-    () => main(),
-    () => {
-      _ = tasks.sleep(1s)
-      io.save("hale/records.json", laid_out_otherwise(saved()))
-      _ = tasks.sleep(7s)
-      expect saved().tolerance == 3
-    },
-  )
+  code = main_while(timeline => {
+    timeline.wait_until(1s)
+    io.save("hale/records.json", laid_out_otherwise(saved()))
+    timeline.wait_until(8s)
+    expect saved().tolerance == 3
+  })
 
   expect code == 0 and not Stdout.out.contains("NOT SAVED")
 }
@@ -616,21 +613,18 @@ test "a change that's made while records.json is damaged is saved once the file 
   Env.arguments = ["--example", "hale"]
   Stdin.after(7s, "+")
   Stdin.after(14s, "q")
-  (code, _) = tasks.all(
-    () => main(),
-    () => {
-      _ = tasks.sleep(1s)
-      as_it_was = io.read_text("hale/records.json")
-      io.save("hale/records.json", "damaged")
-      _ = tasks.sleep(5s)
-      expect is_warning_on_screen()
-      _ = tasks.sleep(2s)
-      expect io.read_text("hale/records.json") == "damaged"
-      io.save("hale/records.json", as_it_was)
-      _ = tasks.sleep(5s)
-      expect not is_warning_on_screen() and saved().tolerance == 3
-    },
-  )
+  code = main_while(timeline => {
+    timeline.wait_until(1s)
+    as_it_was = io.read_text("hale/records.json")
+    io.save("hale/records.json", "damaged")
+    timeline.wait_until(6s)
+    expect is_warning_on_screen()
+    timeline.wait_until(8s)
+    expect io.read_text("hale/records.json") == "damaged"
+    io.save("hale/records.json", as_it_was)
+    timeline.wait_until(13s)
+    expect not is_warning_on_screen() and saved().tolerance == 3
+  })
 
   expect code == 0
 }
@@ -639,15 +633,12 @@ test "a folder that's removed isn't made again, and its records are printed" {
   run_as_written()
   Env.arguments = ["--example", "hale"]
   Stdin.after(7s, "q")
-  (code, _) = tasks.all(
-    () => main(),
-    () => {
-      _ = tasks.sleep(1s)
-      io.remove_tree("hale")
-      _ = tasks.sleep(5s)
-      expect is_warning_on_screen()
-    },
-  )
+  code = main_while(timeline => {
+    timeline.wait_until(1s)
+    io.remove_tree("hale")
+    timeline.wait_until(6s)
+    expect is_warning_on_screen()
+  })
 
   expect code == 1 and printed() == example.four_john_hales() and not io.exists("hale")
 }
