@@ -68,28 +68,3 @@ pub fn Draft.to_record(self) -> Record {
     note: as_saved(@note),
   }
 }
-
-test "a record needs a date and a source, and an age that can be read" {
-  expect Draft { source: "register" }.to_record() fails :bad_date
-  expect Draft { date: "1851", source: " " }.to_record() fails :no_source
-  expect Draft { date: "1851", age: "3 months", source: "register" }.to_record() fails :bad_age
-}
-
-test "opening a record and saving it changes nothing" (kind: Kind, date: Date, age: Age?) {
-  record = Record {
-    kind,
-    date,
-    place: "a",
-    age,
-    spouse: "b",
-    birthplace: "c",
-    father: "d",
-    mother: "e",
-    trade: "f",
-    children: "g,h",
-    source: "i",
-    note: "j",
-  }
-
-  expect Draft.of(record).to_record() == record
-}

@@ -123,7 +123,7 @@ test "every field is saved as it was typed, and survives being opened in the nex
   ]
 }
 
-test "a record's new lines are in its story after a restart" {
+test "a record's father and trade are in its story after a restart" {
   run_as_written()
   burial = record(:burial, "1870", father: "James", trade: "weaver")
   start_with(two_marys(burial))

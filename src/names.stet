@@ -160,31 +160,3 @@ fn place_parts(place: Str) -> List<Text> {
 pub fn places_agree(a: Str, b: Str) -> Bool {
   a.is_empty() or b.is_empty() or a == b or one_includes_the_other(place_parts(a), place_parts(b))
 }
-
-test "a spouse may be named in part, or by the shared surname" {
-  expect people_agree(
-    "Mary Ann Cole",
-    each("", "mary", "Mary Hale", "COLE, Mary", "Mary-Ann"),
-    "John Hale",
-  )
-  expect people_agree("Zoë", "ZOE\u{308}", "")
-  expect not people_agree("Mary Cole", each("Ann", "Mary Pratt", "Maria", "Ann Hale"), "John Hale")
-}
-
-test "a forename counts even if it's the shared surname" {
-  expect not people_agree(
-    each("Thomas", "Thomas Cole", "Thomas Thomas"),
-    "William Cole",
-    "Mary Thomas",
-  )
-}
-
-test "a place may be named with or without its county" {
-  expect places_agree("Ashby St. Mary's, Norfolk", each("", "ashby st marys", "Norfolk,"))
-  expect not places_agree("Ashby, Norfolk", each("Great Ashby", "Ashby, Suffolk", "Thurton"))
-}
-
-test "agreement goes both ways" (a: Text, b: Text, name: Text) {
-  expect people_agree(a, b, name) == people_agree(b, a, name)
-  expect places_agree(a, b) == places_agree(b, a)
-}

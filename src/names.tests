@@ -297,3 +297,31 @@ test "a smith isn't a blacksmith" {
   expect trades_match("farmer of 60 acres", each("Farmer", "farmer."))
   expect not trades_match("smith", "blacksmith") and not trades_match("?", each("?", "smith"))
 }
+
+test "a spouse may be named in part, or by the shared surname" {
+  expect people_agree(
+    "Mary Ann Cole",
+    each("", "mary", "Mary Hale", "COLE, Mary", "Mary-Ann"),
+    "John Hale",
+  )
+  expect people_agree("Zoë", "ZOE\u{308}", "")
+  expect not people_agree("Mary Cole", each("Ann", "Mary Pratt", "Maria", "Ann Hale"), "John Hale")
+}
+
+test "a forename counts even if it's the shared surname" {
+  expect not people_agree(
+    each("Thomas", "Thomas Cole", "Thomas Thomas"),
+    "William Cole",
+    "Mary Thomas",
+  )
+}
+
+test "a place may be named with or without its county" {
+  expect places_agree("Ashby St. Mary's, Norfolk", each("", "ashby st marys", "Norfolk,"))
+  expect not places_agree("Ashby, Norfolk", each("Great Ashby", "Ashby, Suffolk", "Thurton"))
+}
+
+test "agreement goes both ways" (a: Text, b: Text, name: Text) {
+  expect people_agree(a, b, name) == people_agree(b, a, name)
+  expect places_agree(a, b) == places_agree(b, a)
+}
