@@ -163,11 +163,7 @@ pub fn App.move_selected(edit self, lane: Size?) {
   spec is_real_lane = if lane is some(index) { index < old @board.lanes.size }
   claim @board.study.entries
     == if (old self).selected() is some(moved) and is_real_lane {
-      (old @board.study.entries).map(entry => if entry.number == moved.number {
-        Entry { ..entry, lane }
-      } else {
-        entry
-      })
+      (old @board.study).entries_after_move(moved.number, lane)
     } else {
       old @board.study.entries
     }

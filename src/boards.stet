@@ -238,7 +238,7 @@ pub proof fn suggested_exactly_when_unopposed(board: Board, stray: Entry, index:
 }
 
 // A suggested stray isn't flagged once it's moved, any other is, and the rest gain no clash with
-// each other. The last `require` is what `Study.move` claims.
+// each other.
 pub proof fn a_suggestion_foretells_the_move(
   before: Board,
   after: Board,
@@ -247,11 +247,7 @@ pub proof fn a_suggestion_foretells_the_move(
 ) {
   require before.strays.has(stray) and index < before.lanes.size and index < after.lanes.size
   require after.study.criteria() == before.study.criteria()
-  require after.study.entries == before.study.entries.map(entry => if entry.number == stray.number {
-    Entry { ..entry, lane: index }
-  } else {
-    entry
-  })
+  require after.study.entries == before.study.entries_after_move(stray.number, index)
 
   claim before.suggestions(stray.record).has(index) != after.is_opposed(stray, index)
   claim every a: Entry {

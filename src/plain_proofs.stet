@@ -9,18 +9,6 @@ spec fn keeps_placed(after: Study, before: Study) -> Bool {
   every entry in before.entries { entry.lane is none or after.entries.has(entry) }
 }
 
-// This is what `Study.move` claims.
-spec fn Move.leads(self, before: Study, after: Study) -> Bool {
-  after.criteria() == before.criteria()
-    and after.lanes == before.lanes
-    and after.next_number == before.next_number
-    and after.entries == before.entries.map(entry => if entry.number == @stray.number {
-      Entry { ..entry, lane: @lane }
-    } else {
-      entry
-    })
-}
-
 // Whether the move adds this record to its lane, and changes nothing else in any lane.
 spec fn Move.is_all_that_differs(self, before: Study, after: Study) -> Bool {
   after.criteria() == before.criteria() and every entry: Entry {
@@ -33,7 +21,7 @@ spec fn Move.is_all_that_differs(self, before: Study, after: Study) -> Bool {
 
 proof fn a_plain_move_changes_nothing_else(move: Move, before: Study, after: Study, board: Board) {
   require move.is_plain_on(board) and has_only_plain_moves(before, board)
-  require move.leads(before, after)
+  require after.is_after_move(before, move.stray.number, move.lane)
 
   claim has_only_plain_moves(after, board)
   claim move.is_all_that_differs(before, after)

@@ -113,14 +113,24 @@ pub fn Study.delete(edit self, number: Size) {
   @entries.retain(entry => entry.number != number)
 }
 
+// The same entries, with that record in that lane.
+pub spec fn Study.entries_after_move(self, number: Size, lane: Size?) -> [Entry] {
+  @entries.map(entry => if entry.number == number { Entry { ..entry, lane } } else { entry })
+}
+
+// Whether that move is all that has changed.
+pub spec fn Study.is_after_move(self, before: Study, number: Size, lane: Size?) -> Bool {
+  @entries == before.entries_after_move(number, lane)
+    and @name == before.name
+    and @tolerance == before.tolerance
+    and @lanes == before.lanes
+    and @next_number == before.next_number
+}
+
 pub fn Study.move(edit self, number: Size, lane: Size?) {
   require if lane is some(index) { index < @lanes.size }
 
-  claim @entries == (old @entries).map(entry => if entry.number == number {
-    Entry { ..entry, lane }
-  } else {
-    entry
-  })
+  claim @is_after_move(old self, number, lane)
 
   for edit entry in @entries {
     if entry.number == number { entry.lane = lane }
