@@ -1,9 +1,49 @@
-// Why comparing two ages is enough, where clash_rules.stet searches every birthday and two days.
+// The lemmas about clashes.
 part of clashes
 
 import ./calendar { Day }
 import ./clash_rules { ages_fit, ages_fit_in_order, dates_fit, is_too_late, keep_order }
 
+// The rest of a lane can only explain a clash, and never cause one.
+pub proof fn more_records_make_no_clash(
+  a: Record,
+  b: Record,
+  lane: [Record],
+  more: [Record],
+  criteria: Criteria,
+) {
+  require every record in lane { more.has(record) }
+
+  claim if clash_rules.clash(a, b, more, criteria) { clash_rules.clash(a, b, lane, criteria) }
+}
+
+pub spec fn is_joined(joined: [Record], lane: [Record], stray: Record) -> Bool {
+  every record: Record { joined.has(record) == (lane.has(record) or record == stray) }
+}
+
+// Once a suggested stray has joined a lane, at any position, it clashes with nothing there. And one
+// that wasn't suggested would have clashed.
+pub proof fn suggested_stray_is_in_no_clash(
+  stray: Record,
+  member: Record,
+  lane: [Record],
+  joined: [Record],
+  criteria: Criteria,
+) {
+  require is_joined(joined, lane, stray)
+
+  claim clash_rules.clash(member, stray, joined, criteria)
+    == clash_rules.clash(member, stray, lane, criteria)
+  claim clash_rules.clash(stray, member, joined, criteria)
+    == clash_rules.clash(member, stray, lane, criteria)
+
+  // A lane is only searched for a remarriage, and the stray is the only new candidate.
+  prove every record in lane { joined.has(record) }
+  prove every record in joined { lane.has(record) or record == stray }
+}
+
+// The rest show why comparing two ages is enough, where clash_rules.stet searches every birthday
+// and two days.
 proof fn too_old_is_out_of_order(record: Record, limit: Record, tolerance: Years) {
   claim if is_too_old_for(record, limit, tolerance) {
     dates_fit(record, limit)

@@ -227,42 +227,3 @@ pub fn fits(stray: Record, lane: [Record], criteria: Criteria) -> Bool {
 
   lane.all(member => not contradict(member, stray, lane, criteria))
 }
-
-// Once a suggested stray has joined a lane, at any position, it clashes with nothing there. And one
-// that wasn't suggested would have clashed.
-pub proof fn suggested_stray_is_in_no_clash(
-  stray: Record,
-  member: Record,
-  lane: [Record],
-  joined: [Record],
-  criteria: Criteria,
-) {
-  require is_joined(joined, lane, stray)
-
-  claim clash_rules.clash(member, stray, joined, criteria)
-    == clash_rules.clash(member, stray, lane, criteria)
-  claim clash_rules.clash(stray, member, joined, criteria)
-    == clash_rules.clash(member, stray, lane, criteria)
-
-  // A lane is only searched for a remarriage, and the stray is the only new candidate.
-  prove every record in lane { joined.has(record) }
-  prove every record in joined { lane.has(record) or record == stray }
-}
-
-// Nor does it set two of the others against each other.
-pub proof fn stray_makes_no_clash_between_others(
-  stray: Record,
-  a: Record,
-  b: Record,
-  lane: [Record],
-  joined: [Record],
-  criteria: Criteria,
-) {
-  require is_joined(joined, lane, stray)
-
-  claim if clash_rules.clash(a, b, joined, criteria) { clash_rules.clash(a, b, lane, criteria) }
-}
-
-pub spec fn is_joined(joined: [Record], lane: [Record], stray: Record) -> Bool {
-  every record: Record { joined.has(record) == (lane.has(record) or record == stray) }
-}

@@ -41,21 +41,8 @@ proof fn a_move_that_fits_adds_no_clash(move: Move, before: Study, after: Study)
     if are_at_odds(a, b, after) and a.lane is some(index) {
       spec (was, now) = (before.records_in(index), after.records_in(index))
       prove every record in was { now.has(record) }
-      more_records_make_no_clash(a.record, b.record, was, now, criteria)
+      clashes.more_records_make_no_clash(a.record, b.record, was, now, criteria)
       clash_rules.order_makes_no_difference(a.record, b.record, was, criteria)
     }
   }
-}
-
-// The rest of a lane can only explain a clash, and never cause one.
-proof fn more_records_make_no_clash(
-  a: Record,
-  b: Record,
-  lane: [Record],
-  more: [Record],
-  criteria: Criteria,
-) {
-  require every record in lane { more.has(record) }
-
-  claim if clash_rules.clash(a, b, more, criteria) { clash_rules.clash(a, b, lane, criteria) }
 }

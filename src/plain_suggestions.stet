@@ -3,7 +3,7 @@ part plain_proofs
 
 import ./boards { Board }
 import ./clash_rules
-import ./clashes { Criteria }
+import ./clashes
 import ./plain_rules { are_at_odds, clashes_in, has_no_new_clash, has_only_plain_moves, is_plain }
 import ./records { Record }
 import ./studies { Entry, Study }
