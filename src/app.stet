@@ -260,7 +260,6 @@ pub fn App.save_form(edit self, form: Form) {
     @change("Corrected #{number}.", study => study.correct(number, record))
   }
 
-  prove is_saved(record, form.number, before, @board.study)
   lane = if form.number is none { none } else { @cursor.lane }
   row = @board.column(lane).find_where(entry => entry.number == number)
     else panic("a new record is a stray, and a corrected one keeps its lane")

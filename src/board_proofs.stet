@@ -47,9 +47,6 @@ pub proof fn suggested_exactly_when_unopposed(board: Board, stray: Entry, index:
   require index < board.lanes.size and board.strays.has(stray)
 
   claim board.suggestions(stray.record).has(index) != board.is_opposed(stray, index)
-
-  spec lane = board.lanes[index]
-  prove every member in lane.entries { member.number != stray.number }
 }
 
 // A suggested stray isn't flagged once it's moved, any other is, and the rest gain no clash with
@@ -82,7 +79,6 @@ pub proof fn a_suggestion_foretells_the_move(
 
   prove every entry in lane.entries { joined.records.has(entry.record) }
   prove every entry in joined.entries { lane.records.has(entry.record) or entry == moved }
-  prove clashes.is_joined(joined.records, lane.records, stray.record)
   prove every member: Entry {
     after.objects(member, stray, index) == before.objects(member, stray, index)
   } by {

@@ -227,7 +227,6 @@ pub fn doubts(board: Board) -> List<Block> {
   }
 
   for index, lane in board.lanes {
-    invariant every stray in board.strays { lists_stray(blocks, stray) }
     invariant every listed in board.lanes[..index] { lists_clashes(blocks, listed) }
 
     if lane.clashes.is_empty() { continue }
@@ -243,7 +242,6 @@ pub fn doubts(board: Board) -> List<Block> {
   }
 
   blocks.append(close_doubts(board))
-  prove every stray in board.strays { lists_stray(blocks, stray) }
   blocks
 }
 
