@@ -2,13 +2,13 @@
 import ./helpers { Litter, all_in, unseen }
 
 type Word = mary | ann | cole | hale
-type Style = plain | capitals | commas | hyphens | spaced
+type Style = ordinary | capitals | commas | hyphens | spaced
 type Words = List<Word> where it.size <= 3
 
 fn Style.write(self, words: [Word], separator: Str) -> Text {
   text = words.map(word => Text(word.name)).join(separator)
   match self {
-    :plain => text
+    :ordinary => text
     :capitals => text.upper_ascii()
     :commas => text.replace(" ", ", ")
     :hyphens => text.replace(" ", "-")
@@ -74,12 +74,12 @@ test "titles, question marks and commas count as the rules say, in any order" {
   for size in 1..=4 {
     name = pieces[..size].map(piece => Text(piece.typed)).join(" ")
     for other in others {
-      expect people_agree(name, Style.plain.write(other, " "), "John Hale")
+      expect people_agree(name, Style.ordinary.write(other, " "), "John Hale")
         == either_has_all(meant(pieces[..size]), other)
       is_match =
         not meant(pieces[..size]).is_empty() and either_has_all(meant(pieces[..size]), other)
-      expect people_match(name, Style.plain.write(other, " "), "John Hale") == is_match
-      expect people_match(Style.plain.write(other, " "), name, "John Hale") == is_match
+      expect people_match(name, Style.ordinary.write(other, " "), "John Hale") == is_match
+      expect people_match(Style.ordinary.write(other, " "), name, "John Hale") == is_match
     }
   }
 }
@@ -91,7 +91,7 @@ fn place(parts: Parts, style: Style) -> Text { parts.map(part => style.write(par
 test "places agree when one has all the parts of the other" (a: Parts, b: Parts, style: Style) {
   // A comma would start a new part.
   if style is :commas { return }
-  expect places_agree(place(a, style), place(b, :plain))
+  expect places_agree(place(a, style), place(b, :ordinary))
     == either_has_all(a.filter(part => not part.is_empty()), b.filter(part => not part.is_empty()))
 }
 
