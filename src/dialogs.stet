@@ -1,8 +1,9 @@
 // The boxes that open over the board.
 import extra/term_ui as ui
-import ./app { App, Dialog, Form, Named, Typed }
+import ./app { App, Dialog, Form, Named }
 import ./board_view
 import ./boards { Board }
+import ./questions
 import ./records { Kind }
 import ./reports { Block }
 import ./scores { Offer }
@@ -10,27 +11,19 @@ import ./studies { Entry }
 import ./styles
 import ./wording
 
-const wide = ui.Length.fixed(80)
 const label_width = ui.Length.fixed(12)
 
 pub fn show(edit app: App) {
   match app.dialog {
     none => {}
     some(:record(form)) => record_form(edit app, form)
-    some(:delete(entry)) => confirm_deletion(edit app, entry)
-    some(:undo(typed)) => confirm_undo(edit app, typed)
+    some(:delete(entry)) => questions.confirm_deletion(edit app, entry)
+    some(:undo(typed)) => questions.confirm_undo(edit app, typed)
     some(:name(named, typed)) => name_prompt(edit app, named, typed)
-    some(:remove_lane(index)) => confirm_lane_removal(edit app, index)
+    some(:remove_lane(index)) => questions.confirm_lane_removal(edit app, index)
     some(:compare(entry, lane)) => comparison(edit app, entry, lane)
     some(:page(title, blocks)) => page(edit app, title, copy blocks)
   }
-}
-
-// Names the two keys that answer a question, and returns true at the one that goes ahead. That
-// isn't a letter, so that no word that's typed on the board can answer.
-fn is_confirmed(yes: Str, no: Str) -> Bool {
-  ui.label("Ctrl-Y {yes}   Esc {no}")
-  ui.is_pressed(:char('y'), mods: :ctrl)
 }
 
 fn close_on_escape(edit app: App, help: Str) {
@@ -49,7 +42,7 @@ table kind_hint(kind: Kind) -> Str {
 
 fn record_form(edit app: App, take form: Form) {
   title = if form.number is some(number) { "Record #{number}" } else { "A new record" }
-  ui.dialog("record", title, width: wide, () => {
+  ui.dialog("record", title, width: styles.wide_box, () => {
     is_finished = form_fields(edit form)
     app.dialog = Dialog.record(form)
     ui.separator()
@@ -62,7 +55,7 @@ fn record_form(edit app: App, take form: Form) {
       }
     }
 
-    ignore_ctrl_c()
+    questions.ignore_ctrl_c()
     if ui.is_pressed(:escape) {
       app.dialog = if form.draft == form.as_opened {
         none
@@ -75,22 +68,8 @@ fn record_form(edit app: App, take form: Form) {
   })
 
   // The form is still drawn underneath, so it keeps its line and its cursor.
-  if form.is_asking_to_drop { confirm_drop(edit app, form) }
+  if form.is_asking_to_drop { questions.confirm_drop(edit app, form) }
 }
-
-fn confirm_drop(edit app: App, form: Form) {
-  ui.dialog("drop", "Drop what you typed?", () => {
-    ui.text("It hasn't been saved, and can't be brought back.")
-    ignore_ctrl_c()
-    if is_confirmed("drop it", "go back to it") { app.dialog = none }
-    if ui.is_pressed(:escape) {
-      app.dialog = Dialog.record(Form { ..form, is_asking_to_drop: false })
-    }
-  })
-}
-
-// Someone who is typing means "copy" by Ctrl-C, and quitting would lose the record.
-fn ignore_ctrl_c() { _ = ui.is_pressed(:char('c'), mods: :ctrl) }
 
 const field_names: List<Text> = [
   "Kind", "Date", "Place", "Age", "Spouse", "Birthplace", "Father", "Mother", "Trade", "Children",
@@ -157,23 +136,6 @@ fn kind_field(edit kind: Kind) {
   ui.separator()
 }
 
-fn confirm_deletion(edit app: App, entry: Entry) {
-  ui.dialog("delete", "Delete this record?", width: wide, () => {
-    board_view.record_details(entry)
-    if is_confirmed("delete it", "keep it") { app.delete(entry) }
-    if ui.is_pressed(:escape) { app.dialog = none }
-  })
-}
-
-fn confirm_undo(edit app: App, typed: Typed) {
-  title = "Undo {if typed.is_new { "adding" } else { "correcting" }} this record?"
-  ui.dialog("undo", title, width: wide, () => {
-    board_view.record_details(typed.entry)
-    if is_confirmed("undo it for good", "keep it") { app.undo() }
-    if ui.is_pressed(:escape) { app.dialog = none }
-  })
-}
-
 fn name_prompt(edit app: App, named: Named, take typed: Text) {
   (title, hint) = match named {
     :study => ("What name do these people share?", "such as John Hale")
@@ -189,17 +151,9 @@ fn name_prompt(edit app: App, named: Named, take typed: Text) {
   })
 }
 
-fn confirm_lane_removal(edit app: App, index: Size) {
-  ui.dialog("remove lane", "Remove {wording.lane_name(app.board.study, index)}?", () => {
-    ui.text("Its records will go back to the strays.")
-    if is_confirmed("remove it", "keep it") { app.remove_lane(index) }
-    if ui.is_pressed(:escape) { app.dialog = none }
-  })
-}
-
 // The whole case for and against each lane. It's also the way to reach a lane beyond the ninth.
 fn comparison(edit app: App, entry: Entry, lane: Size) {
-  ui.dialog("compare", "Whose record is this?", width: wide, height: :fill, () => {
+  ui.dialog("compare", "Whose record is this?", width: styles.wide_box, height: :fill, () => {
     board_view.record_details(entry)
     ui.separator()
     offers: List<Offer> = if entry.lane is none { app.board.offers(entry.record) } else { [] }
@@ -239,7 +193,7 @@ fn verdict(board: Board, entry: Entry, index: Size, offers: [Offer]) {
 }
 
 fn page(edit app: App, title: Str, blocks: Frozen<List<Block>>) {
-  ui.dialog("page", title, width: wide, height: :fill, () => {
+  ui.dialog("page", title, width: styles.wide_box, height: :fill, () => {
     ui.scroll_list("blocks", blocks.value.size, index => match blocks.value[index] {
       :heading(text) => ui.text(text, style: styles.current)
       :paragraph(text) => ui.text(text)
