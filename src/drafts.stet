@@ -19,10 +19,44 @@ pub data Draft {
   note: Text = "",
 }
 
-pub table Mistake | field: Str | message: Str {
-  bad_date        | "Date"     | "Write a real date, as 30 Mar 1851, Mar 1851 or 1851."
-  bad_age         | "Age"      | "Write the age as 48, 40-44, full or minor, and 0 for a baby."
-  no_source       | "Source"   | "Say where you found it, so that the life story can cite it."
+// The lines of the form, from the top.
+pub table Line | label: Str   | hint: Str {
+  kind         | "Kind"       | "← → to choose."
+  date         | "Date"       | "30 Mar 1851, Mar 1851 or 1851"
+  place        | "Place"      | "where it happened"
+  age          | "Age"        | "if stated: 48, 40-44, full or minor"
+  spouse       | "Spouse"     | "if named"
+  birthplace   | "Birthplace" | "if stated"
+  father       | "Father"     | "if named"
+  mother       | "Mother"     | "if named"
+  trade        | "Trade"      | "this person's, if stated"
+  children     | "Children"   | "the child baptised, or those named: James, Jane"
+  source       | "Source"     | "the register or reference"
+  note         | "Note"       | "witnesses, or the clerk's own spelling"
+}
+
+// Returns none for the kind, which is chosen and not typed.
+pub fn Draft.text_on(self, line: Line) -> edit Text? {
+  match line {
+    :kind => none
+    :date => @date
+    :place => @place
+    :age => @age
+    :spouse => @spouse
+    :birthplace => @birthplace
+    :father => @father
+    :mother => @mother
+    :trade => @trade
+    :children => @children
+    :source => @source
+    :note => @note
+  }
+}
+
+pub table Mistake | line: Line | message: Str {
+  bad_date        | :date      | "Write a real date, as 30 Mar 1851, Mar 1851 or 1851."
+  bad_age         | :age       | "Write the age as 48, 40-44, full or minor, and 0 for a baby."
+  no_source       | :source    | "Say where you found it, so that the life story can cite it."
 }
 
 pub fn Draft.of(record: Record) -> Draft {
