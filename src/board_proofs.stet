@@ -31,8 +31,8 @@ pub proof fn flagged_exactly_when_opposed(board: Board, index: Size, position: S
   spec criteria = board.study.criteria()
   prove every other, member in lane.entries {
     board.objects(member, lane.entries[position], index)
-      == (lane.clashes.has(Clash { first: other, second: position })
-        or lane.clashes.has(Clash { first: position, second: other }))
+      == (lane.clashes.has(Pair { first: other, second: position })
+        or lane.clashes.has(Pair { first: position, second: other }))
   } by {
     clash_rules.order_makes_no_difference(
       lane.records[other],

@@ -4,9 +4,9 @@ part board_proofs
 import ./births
 import ./calendar { Day }
 import ./clash_rules
-import ./clashes { Clash, Reason }
-import ./close_baptisms { Pair }
+import ./clashes { Reason }
 import ./hint_rules
+import ./pairs { Pair }
 import ./records { Record }
 import ./scores { Offer }
 import ./studies { Entry, Study }
@@ -17,7 +17,7 @@ pub type Lane {
   pub readonly records: List<Record>,
   // This is none if the lane is empty.
   pub readonly born: births.Range?,
-  pub readonly clashes: List<Clash>,
+  pub readonly clashes: List<Pair>,
   pub readonly close_pairs: List<Pair>,
 }
   // No birth range makes a spouse or a parent younger than 12, unless that record states a number
@@ -27,13 +27,13 @@ pub type Lane {
   }
   // A lane with no flag has a possible birthday.
   claim if @clashes.is_empty() and @born is some(range) { not range.is_empty() }
-  claim close_baptisms.are_all(@close_pairs, @records)
+  claim pairs.are_all(@close_pairs, @records, :close)
 
 // Whether this is the study's lane, with exactly the birth range and the clashes of its records.
 pub spec fn Lane.follows_from(self, study: Study, index: Size) -> Bool {
   study.has_in(index, @entries)
     and @records == @entries.map(entry => entry.record)
-    and clashes.are_all(@clashes, @records, study.criteria())
+    and pairs.are_all(@clashes, @records, :clashing(study.criteria()))
     and (@born is none) == @entries.is_empty()
     and if @born is some(range) {
       every born: Day {
@@ -44,23 +44,26 @@ pub spec fn Lane.follows_from(self, study: Study, index: Size) -> Bool {
 
 fn Lane.new(study: Study, index: Size) -> Lane {
   claim result.entries == study.entries_in(index)
-  claim result.clashes == clashes.in_lane(result.records, study.criteria())
+  claim result.clashes == pairs.in_lane(result.records, :clashing(study.criteria()))
   claim result.follows_from(study, index)
 
   entries = study.entries_in(index)
   members = entries.map(entry => entry.record)
+  proof clashes.no_clash_leaves_a_birthday(members, study.criteria())
   Lane {
     entries,
     born: births.allowed_by_all(members, study.tolerance),
-    clashes: clashes.in_lane(members, study.criteria()),
-    close_pairs: close_baptisms.in_lane(members),
+    clashes: pairs.in_lane(members, :clashing(study.criteria())),
+    close_pairs: pairs.in_lane(members, :close),
     records: members,
   }
 }
 
-pub fn Lane.is_flagged(self, position: Size) -> Bool {
-  @clashes.any(clash => clash.first == position or clash.second == position)
+pub fn Lane.entries_of(self, pair: Pair) -> (read Entry, read Entry) {
+  (@entries[pair.first], @entries[pair.second])
 }
+
+pub fn Lane.is_flagged(self, position: Size) -> Bool { pairs.involve(@clashes, position) }
 
 pub fn Lane.has_caution(self, position: Size) -> Bool {
   require position < @records.size
@@ -75,7 +78,7 @@ pub fn Lane.has_caution(self, position: Size) -> Bool {
     hint_rules.closeness_is_between_two(@records[other], @records[position])
   }
 
-  @close_pairs.any(pair => pair.first == position or pair.second == position)
+  pairs.involve(@close_pairs, position)
 }
 
 // A board is never changed, only made again, so it can't be out of date.

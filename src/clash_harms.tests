@@ -1,5 +1,6 @@
 import ./calendar { Month }
 import ./helpers { Choice, record }
+import ./pairs
 import ./records { Kind }
 
 type Naming = Int where 0 <= it <= 6
@@ -67,7 +68,7 @@ test "the records of one real life never clash, however they were written" (cler
     lane.push(found)
   }
 
-  expect clashes.in_lane(lane, criteria) == []
+  expect pairs.in_lane(lane, :clashing(criteria)) == []
   born = births.allowed_by_all(lane, criteria.tolerance) else panic("the remarriage is there")
   expect born.earliest.rank() <= 1800_06_15 <= born.latest.rank()
 }

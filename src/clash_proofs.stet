@@ -3,6 +3,7 @@ part of clashes
 
 import ./calendar { Day }
 import ./clash_rules { ages_fit, ages_fit_in_order, dates_fit, is_too_late, keep_order }
+import ./pairs
 
 // The rest of a lane can only explain a clash, and never cause one.
 pub proof fn more_records_make_no_clash(
@@ -40,6 +41,25 @@ pub proof fn suggested_stray_is_in_no_clash(
   // A lane is only searched for a remarriage, and the stray is the only new candidate.
   prove every record in lane { joined.has(record) }
   prove every record in joined { lane.has(record) or record == stray }
+}
+
+// Records are only compared in pairs, but a lane with no flag always has a possible birthday.
+pub proof fn no_clash_leaves_a_birthday(lane: [Record], criteria: Criteria) {
+  claim if pairs.are_all([], lane, :clashing(criteria))
+      and births.allowed_by_all(lane, criteria.tolerance) is some(range) {
+    not range.is_empty()
+  }
+
+  prove if pairs.are_all([], lane, :clashing(criteria)) {
+    every j in 0..lane.size {
+      every i in 0..j {
+        births.share_a_birthday(lane[i], lane[j], criteria.tolerance)
+      }
+    }
+  }
+
+  // Birth ranges are intervals, so if every two of them overlap, they all do.
+  births.pairs_are_enough(lane, criteria.tolerance)
 }
 
 // The rest show why comparing two ages is enough, where clash_rules.stet searches every birthday

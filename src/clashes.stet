@@ -24,9 +24,6 @@ pub type Reason =
   | birthplaces
   | two_places  // Different places on the same day.
 
-// Two records, by their positions in the lane, that can't both be about one person.
-pub data Clash { first: Size, second: Size }
-
 // `lane` is where to look for a remarriage that explains a change of spouse.
 fn Reason.applies(self, a: Record, b: Record, lane: [Record], criteria: Criteria) -> Bool {
   claim result == clash_rules.holds(self, a, b, lane, criteria)
@@ -156,69 +153,6 @@ pub fn contradict(a: Record, b: Record, lane: [Record], criteria: Criteria) -> B
   claim result or births.share_a_birthday(a, b, criteria.tolerance)
 
   Reason.all.any(reason => reason.applies(a, b, lane, criteria))
-}
-
-spec fn is_covered(
-  found: [Clash],
-  first: Size,
-  second: Size,
-  lane: [Record],
-  criteria: Criteria,
-) -> Bool {
-  found.has(Clash { first, second })
-    or (not clash_rules.clash(lane[first], lane[second], lane, criteria)
-      and births.share_a_birthday(lane[first], lane[second], criteria.tolerance))
-}
-
-// Whether these are all of the lane's clashing pairs, and no others.
-pub spec fn are_all(found: [Clash], lane: [Record], criteria: Criteria) -> Bool {
-  (every clash in found {
-    clash.first < clash.second < lane.size
-      and clash_rules.clash(lane[clash.first], lane[clash.second], lane, criteria)
-  })
-    and every second in 0..lane.size {
-      every first in 0..second {
-        if clash_rules.clash(lane[first], lane[second], lane, criteria) {
-          found.has(Clash { first, second })
-        }
-      }
-    }
-}
-
-pub fn in_lane(lane: [Record], criteria: Criteria) -> List<Clash> {
-  claim are_all(result, lane, criteria)
-
-  // Records are only compared in pairs, but a lane with no flag always has a possible birthday.
-  claim if result.is_empty() and births.allowed_by_all(lane, criteria.tolerance) is some(range) {
-    not range.is_empty()
-  }
-
-  var found = List<Clash>()
-  for second in 0..lane.size {
-    invariant every j in 0..second {
-      every i in 0..j { is_covered(found, i, j, lane, criteria) }
-    }
-
-    for first in 0..second {
-      invariant every i in 0..first { is_covered(found, i, second, lane, criteria) }
-
-      if contradict(lane[first], lane[second], lane, criteria) {
-        found.push(Clash { first, second })
-      }
-    }
-  }
-
-  prove if found.is_empty() {
-    every j in 0..lane.size {
-      every i in 0..j {
-        births.share_a_birthday(lane[i], lane[j], criteria.tolerance)
-      }
-    }
-  }
-
-  // Birth ranges are intervals, so if every two of them overlap, they all do.
-  proof births.pairs_are_enough(lane, criteria.tolerance)
-  found
 }
 
 // Whether to suggest this stray for this lane.

@@ -1,4 +1,5 @@
 import ./helpers { Sketch, record }
+import ./pairs { Pair }
 
 const usual = Criteria { shared_name: "John Hale", tolerance: 2 }
 
@@ -138,7 +139,7 @@ test "a vague date can still hide a clash among three records, or of two kinds" 
     record(:burial, "1851", "46"),
   ]
 
-  expect in_lane(lane, Criteria { ..usual, tolerance: 0 }) == []
+  expect pairs.in_lane(lane, :clashing(Criteria { ..usual, tolerance: 0 })) == []
   expect why(
     record(:census, "31 Dec 1851", place: "Leeds"),
     record(:burial, "1851", place: "Ashby"),
@@ -220,7 +221,8 @@ test "every reason is given, and every pair" {
   burial = record(:burial, "1850", "70")
   census = record(:census, "1851", "30")
   expect why(burial, census) == [:ages, :after_burial]
-  expect in_lane([burial, record(:child, "1845"), census], usual) == [Clash { first: 0, second: 2 }]
+  expect pairs.in_lane([burial, record(:child, "1845"), census], :clashing(usual))
+    == [Pair { first: 0, second: 2 }]
 }
 
 test "the order of two records never matters" (a: Record, b: Record, lane: List<Record>) {
@@ -240,11 +242,11 @@ test "a stray is suggested exactly when moving it adds no flag" (sketches: List<
   position = at % joined.size
   lane = joined[..position] + joined[position + 1..]
 
-  before = in_lane(lane, usual).map(clash => Clash {
+  before = pairs.in_lane(lane, :clashing(usual)).map(clash => Pair {
     first: if clash.first < position { clash.first } else { clash.first + 1 },
     second: if clash.second < position { clash.second } else { clash.second + 1 },
   })
 
   expect fits(joined[position], lane, usual)
-    == in_lane(joined, usual).all(clash => before.has(clash))
+    == pairs.in_lane(joined, :clashing(usual)).all(clash => before.has(clash))
 }

@@ -1,4 +1,5 @@
 import ./helpers { record }
+import ./pairs
 
 // Also checks that the order of the two records makes no difference.
 fn are_dates_close(one: Str, other: Str) -> Bool {
@@ -34,5 +35,6 @@ test "every close pair in a lane is found, and not only neighbours" {
   lane = ["1 Jan 1845", "1 Jan 1845", "1 May 1845", "1 Dec 1845", "1850"].map(
     date => record(:child, date)
   )
-  expect in_lane(lane).map(pair => (pair.first, pair.second)) == [(0, 2), (1, 2), (2, 3)]
+  expect pairs.in_lane(lane, :close).map(pair => (pair.first, pair.second))
+    == [(0, 2), (1, 2), (2, 3)]
 }

@@ -3,8 +3,9 @@ import unicode
 import unicode/wrapping
 import ./births
 import ./boards { Board, Lane, Objection }
-import ./clashes { Clash, Criteria }
+import ./clashes { Criteria }
 import ./close_baptisms { most_days_apart }
+import ./pairs { Pair }
 import ./records { Record, Years }
 import ./scores
 import ./studies { Entry }
@@ -160,7 +161,7 @@ pub spec fn lists_clashes(blocks: [Block], lane: Lane) -> Bool {
   }
 }
 
-spec fn Block.names(self, clash: Clash, lane: Lane) -> Bool {
+spec fn Block.names(self, clash: Pair, lane: Lane) -> Bool {
   opaque
   self is :item(text)
     and lane.entries.get(clash.first) is some(first)
@@ -191,7 +192,7 @@ fn clash_items(lane: Lane, criteria: Criteria) -> List<Block> {
   claim every row, clash in lane.clashes { result[row].names(clash, lane) }
 
   lane.clashes.map(clash => {
-    (first, second) = (lane.entries[clash.first], lane.entries[clash.second])
+    (first, second) = lane.entries_of(clash)
     against = Objection {
       entry: second,
       reasons: clashes.reasons(first.record, second.record, lane.records, criteria),
@@ -207,7 +208,7 @@ const close_caution: Text = "Children who were baptised 1 to {most_days_apart} d
 
 fn close_items(lane: Lane) -> List<Block> {
   lane.close_pairs.map(pair => {
-    (first, second) = (lane.entries[pair.first], lane.entries[pair.second])
+    (first, second) = lane.entries_of(pair)
     Block.item("{wording.dated(first)} and {wording.dated(second)}")
   })
 }
