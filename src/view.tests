@@ -2,11 +2,43 @@ import ./example
 import ./helpers { Choice, one_man, record, study_of, two_baptisms, two_men }
 import ./keyboard {
   backspace, ctrl_s, ctrl_u, ctrl_y, down, enter, escape, fill, form_lines, go_up, left, pasted,
-  right,
+  right, up,
 }
 import ./screens { Window, after }
 import ./studies { Study }
 import ./wording
+
+test "the example in README.md runs as shown" {
+  var window = Window.new(App.new(example.four_john_hales()))
+  lines = fill(
+    date: "9 Apr 1843",
+    place: "Ashby",
+    spouse: "Ann",
+    children: "Lucy",
+    source: "Ashby baptisms page 106",
+  )
+  added = window.press("a{left}{left}{lines}{ctrl_s}").screen
+  expect added.contains("#61 child's baptism") and added.contains(" 9 clashes ")
+  expect added.contains("✓ 2 fits, born 1796–1798: spouse #16")
+  expect added.contains("✗ 1 has #8 (1826 marriage): spouse Ann against Mary Cole")
+
+  expect window.press(right.repeat(3)).screen
+    .contains("✗ #43 (1855 child's baptism): spouse Mary against Susan")
+  moved = window.press("{down.repeat(4)}4").screen
+  expect moved.contains("#43 went to Lane 4 (labourer).") and moved.contains(" 0 clashes ")
+
+  placed = window.press(">")
+  expect placed.screen.contains("6 strays moved, and 7 are left.")
+  expect placed.study.entries[60].lane == 1 and placed.marks("1894 bur", "→3")
+  doubted = window.press(">{left.repeat(3)}{up.repeat(5)}")
+  expect doubted.highlighted.contains("1832 chd Mary") and doubted.marks("1832 chd", "→1,3")
+
+  story = window.press("1{right}{right}s").screen
+  expect story.contains("Born between 31 March 1796 [#35] and 24 June 1798 [#1], if a stated age")
+  expect story.contains("On 24 June 1798, John (father William, mother Grace) was baptised at")
+  _ = window.press("{escape}q")
+  expect window.session.has_quit()
+}
 
 test "the board shows each birth range, and why a stray does or doesn't fit" {
   screen = after("").screen
