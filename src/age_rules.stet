@@ -1,5 +1,6 @@
-// The rules on ages in NOTES.md, one at a time. They speak of birthdays, and use neither the
-// constants nor the spec in births.stet, so that a slip made there twice still shows here.
+// The rules on ages in README.md and NOTES.md, one at a time. They speak of birthdays, and use
+// neither the constants nor the spec in births.stet, so that a slip made there twice still shows
+// here.
 import ./births { allowed_by }
 import ./calendar { Day }
 import ./records { AgeBand, Record, Years }

@@ -1,4 +1,5 @@
-// The proofs take the matching of names and places as given, so this compares it with NOTES.md.
+// The proofs take the matching of names and places as given, so this compares it with README.md and
+// NOTES.md.
 import ./helpers { Litter, all_in, unseen }
 
 type Word = mary | ann | cole | hale
@@ -52,7 +53,7 @@ table Piece     | typed: Str | word: Word? {
   unknown       | "?"        | none
 }
 
-// The words that count, by the rules in NOTES.md.
+// The words that count, by the rules in README.md and NOTES.md.
 fn meant(pieces: [Piece]) -> List<Word> {
   first = pieces.find_where(piece => piece.word is not none) else return []
   turned = if pieces[first] is :index_heading {
