@@ -21,7 +21,7 @@ The example has four John Hales and sixty records, of which one is in the wrong 
 
 Each row gives a record's year and kind, and then any age and spouse. So `1832 chd Mary` is the baptism of a child of John and Mary, and its `→1` says that it fits only lane 1.
 
-1. **Type in a record.** Press `a` to open the form, and `←` twice to choose `child`. Enter goes down a line. Fill in these lines, leave the others blank, and press Ctrl-S.
+1. **Type in a record.** Press `a` to open the form, and the left arrow twice to choose `child`. Enter goes down a line. Fill in these lines, leave the others blank, and press Ctrl-S.
 
        Date        9 Apr 1843
        Place       Ashby
@@ -34,11 +34,11 @@ Each row gives a record's year and kind, and then any age and spouse. So `1832 c
        ✓ 2 fits, born 1796–1798: spouse #16
        ✗ 1 has #8 (1826 marriage): spouse Ann against Mary Cole
 
-2. **Find the misplaced record.** The top line counts 9 clashes, and the smith's lane is full of `!`. Press `→` three times to go there. The record that you land on clashes with #43:
+2. **Find the misplaced record.** The top line counts 9 clashes, and the smith's lane is full of `!`. Press the right arrow three times to go there. The record that you land on clashes with #43:
 
        ✗ #43 (1855 child's baptism): spouse Mary against Susan
 
-3. **Move it.** Press `↓` four times to reach #43. The smith's wife is Mary, and Susan is the labourer's, so press `4`. The top line now counts 0 clashes.
+3. **Move it.** Press the down arrow four times to reach #43. The smith's wife is Mary, and Susan is the labourer's, so press `4`. The top line now counts 0 clashes.
 
        #43 went to Lane 4 (labourer).
 
@@ -46,9 +46,9 @@ Each row gives a record's year and kind, and then any age and spouse. So `1832 c
 
        6 strays moved, and 7 are left.
 
-   That leaves the burial of 1894 only one lane, so press `>` again. The rest are for you to judge. Press `←` three times, and then `↑` until you're on `1832 chd Mary` at the top, which fits lanes 1 and 3. The smith was only a boy then, so press `1` to give it to the weaver.
+   That leaves the burial of 1894 only one lane, so press `>` again. The rest are for you to judge. Press the left arrow three times, and then the up arrow until you're on `1832 chd Mary` at the top, which fits lanes 1 and 3. The smith was only a boy then, so press `1` to give it to the weaver.
 
-5. **Read a story.** Press `→` twice to go to the farmer, and then `s`. Each number in brackets refers to a source at the end.
+5. **Read a story.** Press the right arrow twice to go to the farmer, and then `s`. Each number in brackets refers to a source at the end.
 
        Born between 31 March 1796 [#35] and 24 June 1798 [#1], if a stated age may
        be out by 2 years.
